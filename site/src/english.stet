@@ -1,0 +1,29 @@
+// The built-in list. Its words are in words/, sorted by the endings that they take.
+import ./endings { with_ed, with_ing, with_s }
+import ./lexicon { Lexicon }
+
+const nouns: Str = embed "words/nouns.txt"
+const verbs: Str = embed "words/verbs.txt"
+const irregular_verbs: Str = embed "words/irregular_verbs.txt"
+const others: Str = embed "words/others.txt"
+
+// Rare words, and the forms that no rule makes, such as "geese" and "swam".
+const unfamiliar: Str = embed "words/unfamiliar.txt"
+
+pub fn built_in_list() -> Lexicon {
+  var forms = words_of([unfamiliar])
+  for word in words_of([nouns, verbs, irregular_verbs]) { forms.push(with_s(word)) }
+  for verb in words_of([verbs, irregular_verbs]) { forms.push(with_ing(verb)) }
+  for verb in words_of([verbs]) { forms.push(with_ed(verb)) }
+
+  Lexicon(words_of([nouns, verbs, irregular_verbs, others]), unfamiliar: forms)
+}
+
+fn words_of(files: [Str]) -> List<Text> {
+  var words = List<Text>()
+  for file in files {
+    for word in file.words() { words.push(word) }
+  }
+
+  words
+}

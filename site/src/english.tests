@@ -1,0 +1,20 @@
+test "every word in the files has three to eight small letters, and is listed once" {
+  words = words_of([nouns, verbs, irregular_verbs, others, unfamiliar])
+  expect words.filter(word => not (3 <= word.size <= 8)) == []
+  expect words.filter(word => word.bytes.any(letter => letter is not 'a'..='z')) == []
+  expect Set.of(words).size == words.size
+}
+
+test "the list knows words in their usual forms, and no others" {
+  list = built_in_list()
+  for word in "elephant ribs breathed walking ran geese colour".words() { expect list.knows(word) }
+  for word in "runned sheeps happyed walkd xyzzy".words() { expect not list.knows(word) }
+}
+
+test "a form or a rare word is accepted, but never offered" {
+  list = built_in_list()
+  offered = list.familiar_starting('r', 4)
+  expect offered.has("rain") and offered.all(word => word.size == 4 and word.starts_with("r"))
+  expect list.knows("ribs") and not offered.has("ribs")
+  expect list.knows("roux") and not list.familiar(4).has("roux")
+}
