@@ -1,6 +1,6 @@
 // What one breath has to satisfy, and the judge of whether some ribs do.
 import ./lexicon { Lexicon }
-import ./shape { Shape }
+import ./shape { RibLength, Shape }
 
 // The word that's about to be breathed in, and the shape that its ribs must take. `used` has the
 // ribs of all earlier breaths, and `said` has every word so far, including this one.
@@ -76,4 +76,10 @@ pub fn Chest.after(self, ribs: [Text], new_word: Str) -> Chest {
   require new_word.size == @word.size
 
   Chest { word: new_word, shape: @shape, used: @used + ribs, said: @said + [new_word] }
+}
+
+pub fn Chest.with_shape(self, shape: [RibLength]) -> Chest {
+  require shape.size == @word.size
+
+  Chest { ..self, shape }
 }

@@ -7,6 +7,12 @@ pub type Lexicon {
   familiar_by_size: Map<Int, List<Text>> = Map(),
   familiar_by_start: Map<(u8, Int), List<Text>> = Map(),
 }
+  claim every size, words in @familiar_by_size {
+    every word in words { @known.has(word) and word.size == size }
+  }
+  claim every start, words in @familiar_by_start {
+    every word in words { @known.has(word) and word.size == start.1 > 0 and word[0] == start.0 }
+  }
 
 pub fn Lexicon.new(familiar: [Text], unfamiliar: [Text] = []) -> Lexicon {
   var lexicon = Lexicon {}
