@@ -72,7 +72,7 @@ pub fn Chest.judge(self, lexicon: Lexicon, ribs: [Text]) -> Verdict {
 }
 
 // The chest just after a good breath, before it has deepened.
-pub fn Chest.after(self, ribs: [Text], new_word: Str) -> Chest {
+pub fn Chest.after(take self, ribs: [Text], new_word: Str) -> Chest {
   require new_word.size == @word.size
 
   Chest { word: new_word, shape: @shape, used: @used + ribs, said: @said + [new_word] }

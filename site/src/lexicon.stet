@@ -11,7 +11,9 @@ pub type Lexicon {
     every word in words { @known.has(word) and word.size == size }
   }
   claim every start, words in @familiar_by_start {
-    every word in words { @known.has(word) and word.size == start.1 > 0 and word[0] == start.0 }
+    every word in words {
+      @known.has(word) and word.size == start.1 > 0 and word[0] == start.0
+    }
   }
 
 pub fn Lexicon.new(familiar: [Text], unfamiliar: [Text] = []) -> Lexicon {

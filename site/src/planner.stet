@@ -44,7 +44,7 @@ pub fn fill(lexicon: Lexicon, chest: Chest, edit rng: Rng) -> Answer? {
   rng.shuffle(edit words)
   for word in words {
     answer = spell(lexicon, chest, word, edit rng) else continue
-    if can_go_on(lexicon, chest.after(answer.ribs, word)) { return answer }
+    if can_go_on(lexicon, (copy chest).after(answer.ribs, word)) { return answer }
     if dead_end is none { dead_end = answer }
   }
 

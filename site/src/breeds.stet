@@ -1,0 +1,22 @@
+// The sizes of puppet that there are to wake, and the words that each may start on.
+import ./game { Game }
+import ./lexicon { Lexicon }
+import ./shape { Shape }
+
+pub table Breed | title: Str | first_shape: Shape | deepest: Int {
+  calf          | "Calf"     | [3, 4, 3]          | 22
+  elephant      | "Elephant" | [3, 4, 4, 3]       | 30
+  mammoth       | "Mammoth"  | [3, 4, 5, 4, 3]    | 38
+}
+
+table first_words(breed: Breed) -> Str {
+  :calf     => "air ear nap hay sun mud bed dew oak sea tea fog owl ant elm pea hum rib toe map"
+  :elephant => "tusk moon herd wake dawn rope wood star rain drum path lamp reed fern tent bell"
+  :mammoth  => "dream sleep trunk stars grass river heart stone cloud plain brass ember march"
+}
+
+pub fn Breed.start(self, lexicon: Frozen<Lexicon>, seed: Int) -> Game {
+  words = first_words(self).words().list()
+  Game.start(lexicon, words[seed.floor_mod(words.size)], @first_shape, seed)
+    else panic("The list can't fill the first chest.")
+}

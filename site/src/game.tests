@@ -1,0 +1,90 @@
+import ./breeds { Breed }
+import ./english
+import ./helpers { lexicon_of, words }
+
+fn game_on(list: Str, word: Str) -> Game {
+  Game.start(Frozen.of(lexicon_of(list)), word, [3, 4, 3], 1) else panic("It can't start.")
+}
+
+fn follow_answer(edit game: Game) {
+  answer = game.answer else panic("The game is over.")
+  expect game.exhale(answer.ribs) == :good(answer.word)
+}
+
+// Swaps one of the answer's ribs for another that fits, but spoils the word.
+fn cough(edit game: Game) {
+  answer = game.answer else panic("The game is over.")
+  for place in 0..answer.ribs.size {
+    for rib in planner.unused_ribs(game.lexicon, game.chest, place) {
+      var ribs = copy answer.ribs
+      ribs[place] = rib
+      if game.chest.judge(game.lexicon, ribs) is :not_a_word(_) {
+        _ = game.exhale(ribs)
+        return
+      }
+    }
+  }
+
+  panic("Every choice spells a word.")
+}
+
+fn real_game(breed: Breed, seed: Int) -> Game {
+  breed.start(Frozen.of(english.built_in_list()), seed)
+}
+
+test "a game doesn't start on a chest that can't be filled" {
+  expect Game.start(Frozen.of(lexicon_of("cat cod also dog")), "cat", [3, 4, 3], 1) is none
+}
+
+test "a good breath brings the new word, and a deeper chest" {
+  var game = game_on("cod also tug dog drip olive gun pen", "cat")
+  expect game.exhale(words("cod also tug")) == :good("dog")
+  expect game.chest.word == "dog" and game.chest.shape == [4, 5, 3]
+  expect game.run == 1 and game.stage() == :asleep
+}
+
+test "she's stranded if the words run out while the chest could still deepen" {
+  var game = game_on("cod also tug dog", "cat")
+  follow_answer(edit game)
+  expect game.stage() == :stranded
+}
+
+test "the fourth good breath in a row wakes her, and a cough starts the count again" {
+  var game = real_game(:elephant, 0)
+  for _ in 0..3 { follow_answer(edit game) }
+  cough(edit game)
+  expect game.run == 0 and game.coughs == 1 and game.breaths.size == 3
+  for _ in 0..3 { follow_answer(edit game) }
+  expect game.stage() == :asleep
+  follow_answer(edit game)
+  expect game.stage() == :walking
+}
+
+test "a cough doesn't put her back to sleep" {
+  var game = real_game(:calf, 0)
+  for _ in 0..4 { follow_answer(edit game) }
+  cough(edit game)
+  expect game.stage() == :walking
+}
+
+test "she oversleeps if the chest is at its deepest before any run is finished" {
+  var game = real_game(:calf, 0)
+  while game.answer is not none {
+    cough(edit game)
+    follow_answer(edit game)
+  }
+
+  expect game.stage() == :overslept
+}
+
+test "from every first word, the answers lead to the deepest chest with her awake" {
+  set_time_limit(120s)
+  breed = each(Breed.all)
+  lexicon = Frozen.of(english.built_in_list())
+  for seed in 0..20 {
+    var game = breed.start(lexicon, seed)
+    expect lexicon.knows(game.chest.word)
+    while game.answer is not none { follow_answer(edit game) }
+    expect game.stage() == :arrived and shape.depth(game.chest.shape) == breed.deepest
+  }
+}
