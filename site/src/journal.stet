@@ -1,0 +1,30 @@
+// What's saved of a game is the moves that were made. They're played again through the rules, so
+// saved text that has been damaged or edited can't give a game that breaks them.
+import json { Json }
+import ./baskets
+import ./breeds { Breed }
+import ./game { Game }
+import ./lexicon { Lexicon }
+
+// `exhales` has the ribs of each good breath and each cough.
+pub data Journal { breed: Breed, seed: u32, exhales: List<List<Text>> = [], hints: u32 = 0 }
+Journal is Json
+
+// `own_ribs` are those that the player thought of, and didn't find in a basket.
+pub data Replay { game: Game, own_ribs: List<Text> }
+
+// A move that the rules refuse is skipped, so that the ones made after it still count.
+pub fn Journal.replay(self, lexicon: Frozen<Lexicon>) -> Replay {
+  var game = @breed.start(lexicon, @seed)
+  var own_ribs = List<Text>()
+  for ribs in @exhales {
+    if game.answer is none or ribs.size != game.chest.word.size { continue }
+    dealt = baskets.deal(game)
+    if game.exhale(ribs) is not :good(_) { continue }
+    for place, rib in ribs {
+      if not dealt[place].has(rib) { own_ribs.push(rib) }
+    }
+  }
+
+  Replay { game, own_ribs }
+}
