@@ -1,0 +1,64 @@
+// The page's state, and the moves that change it.
+import storage
+import ./baskets
+import ./chest { Flaw }
+import ./english
+import ./journal { Journal }
+import ./wording
+
+live lexicon = Frozen.of(english.built_in_list())
+
+// Everyone's first elephant is the same one, whose first breath is an easy one.
+live saved = storage.slot(
+  "breathing-elephant",
+  Journal { breed: :elephant, seed: 0 },
+  on.outside_change: clear_bench(),
+)
+
+live replay = @saved.value.replay(@lexicon)
+pub live game = @replay.game
+pub live dealt = baskets.deal(@game)
+
+var typed = Map<Int, Text>()
+
+// What's in each place of the chest so far.
+pub live ribs = List.filled_by(@game.chest.word.size, place => @typed.get(place) else "")
+pub live flaws = List.filled_by(@ribs.size, place => @game.chest.flaw(@lexicon, @ribs, place))
+
+// What came of the last thing that the player did.
+var notice: Text? = none
+
+pub live message = @notice else first_mistake() else advice()
+
+// A rib that's only unfinished isn't a mistake yet.
+pub fn is_mistake(flaw: Flaw?) -> Bool { flaw is some(it) and it is not :empty | :too_short }
+
+fn first_mistake() -> Text? {
+  place = try @flaws.find_where(is_mistake)
+  wording.about_flaw(@game.chest, @ribs[place], place, try @flaws[place])
+}
+
+fn advice() -> Text {
+  if @flaws.all(flaw => flaw is none) { return "If the last letters spell a word, breathe it out." }
+  "Pick or type a rib for each letter, so that their last letters spell a new word."
+}
+
+pub fn set_rib(place: Int, text: Str) {
+  @typed[place] = text.lower_ascii().bytes.filter(letter => letter is 'a'..='z').utf8_lossy()
+  @notice = none
+}
+
+pub fn exhale() {
+  if @game.answer is none { return }
+  tried = copy @ribs
+  verdict = @game.chest.judge(@lexicon, tried)
+  outcome = wording.about_verdict(@game, tried, verdict)
+  if verdict is :good(_) | :not_a_word(_) { @saved.change(it => it.exhales.push(copy tried)) }
+  if verdict is :good(_) { clear_bench() }
+  @notice = outcome
+}
+
+fn clear_bench() {
+  @typed.clear()
+  @notice = none
+}

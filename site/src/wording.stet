@@ -1,0 +1,45 @@
+// What the page says about each turn of the game.
+import ./chest { Chest, Flaw, Verdict }
+import ./game { Game, run_to_wake }
+
+pub fn capitals(word: Str) -> Text { word.upper_ascii() }
+
+pub fn letter_at(word: Str, place: Int) -> Text { capitals(word[place..place + 1]) }
+
+pub fn about_flaw(chest: Chest, rib: Str, place: Int, flaw: Flaw) -> Text {
+  (word, first, length) = (capitals(rib), letter_at(chest.word, place), chest.shape[place])
+  match flaw {
+    :empty => "Rib {place + 1} is missing. It needs {length} letters, starting with {first}."
+    :wrong_start => "Rib {place + 1} has to start with {first}."
+    :too_short => "{word} is too short. Rib {place + 1} needs {length} letters."
+    :too_long => "{word} is too long. Rib {place + 1} needs {length} letters."
+    :unknown => "{word} isn't in her list of words. Try another rib."
+    :used => "{word} was a rib in an earlier breath, and can't be used again."
+    :doubled => "{word} is already a rib in this breath."
+  }
+}
+
+// `before` is the game as it was when she was asked to breathe out these ribs.
+pub fn about_verdict(before: Game, ribs: [Text], verdict: Verdict) -> Text {
+  match verdict {
+    :good(word) => "She breathes out {capitals(word)}. {stirring(before)}"
+    :flawed(place, flaw) => about_flaw(before.chest, ribs[place], place, flaw)
+    :already_said(word) => "She has already breathed {capitals(word)}. It has to be a new word."
+    :not_a_word(letters) =>
+      "She coughs! {capitals(letters)} isn't a word that she knows. {cost_of_cough(before)}"
+  }
+}
+
+fn stirring(before: Game) -> Str {
+  if before.is_awake { return "On she goes." }
+  match run_to_wake - before.run {
+    1 => "She's awake, and on her feet!"
+    2 => "One eye opens a crack."
+    3 => "Her trunk lifts from the ground."
+    else => "An ear twitches."
+  }
+}
+
+fn cost_of_cough(before: Game) -> Str {
+  if before.run > 0 and not before.is_awake { "The run starts again." } else { "Change a rib." }
+}
