@@ -1,6 +1,6 @@
 @import "stet/look";
 
-@palette { color: #a8322d; gray: warm }
+@palette { color: #17696b; gray: warm }
 
 :root {
   --font-heading: "Iowan Old Style", "Palatino Linotype", Palatino, Georgia, "Liberation Serif", serif;

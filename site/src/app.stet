@@ -1,8 +1,15 @@
 import ./bench { Bench }
+import ./scene { Scene }
 
 view Page() {
-  <main class="light">
-    <h1>"The Breathing Elephant"</h1>
-    <Bench/>
+  <main class="light theater">
+    <header class="marquee">
+      <hgroup>
+        <h1>"The Breathing Elephant"</h1>
+        <p>"Grow each letter into a rib. Breathe out a new word. Wake her."</p>
+      </hgroup>
+    </header>
+    <Scene/>
+    <div class="desk"><Bench/></div>
   </main>
 }

@@ -1,5 +1,5 @@
 .bench { display: grid; gap: 12px; max-width: none; }
-h2 { margin: 0; font-size: 1.25rem; font-weight: 400; }
+h2 { margin: 0; font: 1.35rem var(--font-heading); }
 h2 b { margin-inline-start: 0.2em; letter-spacing: 0.12em; color: var(--teal); }
 
 .places { display: grid; grid-auto-flow: column; grid-auto-columns: minmax(0, 1fr); gap: 8px; }
@@ -27,38 +27,33 @@ input {
   min-width: 0;
   padding-inline: 2px;
   text-align: center;
-  font: 600 min(1rem, 20cqw) var(--font-heading);
+  font: 600 min(1.2rem, 21cqw) var(--font-heading);
   background: #fff;
 }
 
 input::placeholder { letter-spacing: 0.08em; }
 .fits input { border-color: var(--teal); }
 
-/* The endings line up down the right of each basket, where they can be read across. */
 .basket { display: grid; align-content: start; gap: 4px; }
 
 .choice {
   display: block;
   min-width: 0;
   height: 36px;
-  padding: 0 min(6px, 4cqw) 0 0;
+  padding: 0;
   border: 1px solid var(--edge);
   border-radius: 18px;
   background: var(--bone);
-  font: min(1rem, 17cqw) var(--font-heading);
-  text-align: end;
+  font: min(1.2rem, 19cqw) var(--font-heading);
+  text-align: center;
   white-space: nowrap;
   transition: background 0.15s, color 0.15s;
 }
 
 .choice b {
-  display: inline-block;
-  width: 1.45em;
-  margin-inline-start: 1px;
-  border-radius: 50%;
-  line-height: 1.45em;
-  text-align: center;
-  text-transform: uppercase;
+  margin-inline-start: 0.06em;
+  padding: 0.05em 0.16em;
+  border-radius: 0.3em;
   background: var(--brass-pale);
   color: var(--ink);
 }
@@ -68,6 +63,7 @@ input::placeholder { letter-spacing: 0.08em; }
 .choice[aria-pressed="true"] b { background: var(--brass); }
 
 .message { min-height: 2.8em; margin: 0; line-height: 1.4; text-align: center; text-wrap: balance; }
-footer { display: flex; flex-wrap: nowrap; gap: 8px; margin: 0; }
+footer { display: flex; flex-wrap: nowrap; gap: 8px; margin: 0; padding: 0; border: 0; }
 footer button { height: 46px; }
-.exhale { flex: 1; font: 700 1.1rem var(--font-heading); }
+.exhale { flex: 1; background: var(--red); color: #fff; font: 700 1.1rem var(--font-heading); }
+.exhale:hover { background: #8f2824; }

@@ -16,3 +16,13 @@ pub fn breathe(tab: BrowserTab, ribs: Str) {
   type_ribs(tab, ribs)
   tab.click("Breathe out")
 }
+
+// The ribs as the picture spells them, with a dash for each bead that's blank.
+pub fn drawn_ribs(tab: BrowserTab) -> Text {
+  ribs = List.filled_by(tab.count(css(".ribs .rib")), place => {
+    letters = tab.texts(css(".ribs .rib:nth-of-type({place + 1}) .bead"))
+    letters.map(letter => if letter == "" { "-" } else { letter }).join("")
+  })
+
+  ribs.join(" ")
+}

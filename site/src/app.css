@@ -1,0 +1,37 @@
+.theater {
+  position: relative;
+  display: grid;
+  grid-template: "marquee desk" auto "scene desk" minmax(0, 1fr) / minmax(0, 1fr) clamp(420px, 38vw, 560px);
+  height: 100dvh;
+  overflow: clip;
+  background: #1b1c40;
+}
+
+.marquee { grid-area: marquee; z-index: 1; display: flex; gap: 12px; justify-content: space-between; align-items: start; padding: 20px 8px 0 28px; color: var(--paper); }
+h1 { margin: 0; font-size: clamp(1.2rem, 2.6vw, 2.4rem); font-weight: 700; line-height: 1.15; color: inherit; }
+.marquee p { margin: 2px 0 0; font: italic 1.05rem var(--font-heading); color: inherit; }
+
+.theater > :global(.scene) { grid-area: scene; width: 100%; height: 100%; overflow: visible; }
+
+.desk {
+  grid-area: desk;
+  z-index: 1;
+  display: grid;
+  gap: 14px;
+  align-self: center;
+  max-height: calc(100% - 32px);
+  margin: 16px 20px 16px 8px;
+  padding: 18px 20px;
+  overflow-y: auto;
+  border-radius: 18px;
+  background: var(--paper);
+  color: var(--ink);
+  box-shadow: 0 0 0 3px var(--brass-dark), 0 18px 50px rgb(10 5 30 / 0.45);
+}
+
+@media (max-width: 860px) and (orientation: portrait), (max-width: 640px) {
+  .theater { grid-template: "marquee" auto "scene" min(78vw, 44dvh) "desk" 1fr / minmax(0, 1fr); height: auto; min-height: 100dvh; }
+  .marquee { align-items: center; padding: 8px 6px 0 14px; }
+  .marquee p { display: none; }
+  .desk { align-self: stretch; align-content: start; gap: 10px; max-height: none; margin: 0; padding: 12px 8px 20px; overflow: visible; border-radius: 16px 16px 0 0; }
+}
