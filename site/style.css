@@ -21,3 +21,9 @@
 body { margin: 0; background: var(--paper); color: var(--ink); }
 
 @keyframes pop { from { scale: 0.4; opacity: 0; } }
+@keyframes fade-in { from { opacity: 0; } }
+@keyframes fade-out { to { opacity: 0; } }
+
+@media (prefers-reduced-motion: reduce) {
+  *, ::before { animation-duration: 0s !important; animation-delay: 0s !important; transition: none !important; }
+}

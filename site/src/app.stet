@@ -1,4 +1,5 @@
 import ./bench { Bench }
+import ./progress { Progress }
 import ./scene { Scene }
 
 view Page() {
@@ -10,6 +11,9 @@ view Page() {
       </hgroup>
     </header>
     <Scene/>
-    <div class="desk"><Bench/></div>
+    <div class="desk">
+      <Progress/>
+      <Bench/>
+    </div>
   </main>
 }

@@ -123,6 +123,11 @@ fn Game.breathe(edit self, ribs: [Text], word: Str) {
   }
 }
 
+// From 0, when she's fast asleep, to `run_to_wake`.
+pub fn Game.wakefulness(self) -> Int {
+  if @is_awake { run_to_wake } else { @run }
+}
+
 // A game ends when no deeper chest can be filled. If that's because the chest is at its deepest,
 // she has either `arrived` or `overslept`. If it's for want of words, she's `stranded`.
 pub type Stage = asleep | walking | arrived | overslept | stranded

@@ -3,6 +3,7 @@ import storage
 import ./baskets
 import ./chest { Flaw }
 import ./english
+import ./game { Breath }
 import ./journal { Journal }
 import ./wording
 
@@ -17,6 +18,7 @@ live saved = storage.slot(
 
 live replay = @saved.value.replay(@lexicon)
 pub live game = @replay.game
+pub live breed = @saved.value.breed
 pub live dealt = baskets.deal(@game)
 
 var typed = Map<Int, Text>()
@@ -27,6 +29,11 @@ pub live flaws = List.filled_by(@ribs.size, place => @game.chest.flaw(@lexicon, 
 
 // What came of the last thing that the player did.
 var notice: Text? = none
+
+// What she's doing in answer to a move. It's only for show, since the move has already been saved.
+pub type Gesture = exhale(Breath) | cough(letters: Text)
+pub var gesture: Gesture? = none
+pub var gestures_made = 0
 
 pub live message = @notice else first_mistake() else advice()
 
@@ -54,11 +61,26 @@ pub fn exhale() {
   verdict = @game.chest.judge(@lexicon, tried)
   outcome = wording.about_verdict(@game, tried, verdict)
   if verdict is :good(_) | :not_a_word(_) { @saved.change(it => it.exhales.push(copy tried)) }
-  if verdict is :good(_) { clear_bench() }
+  if verdict is :not_a_word(letters) { perform(:cough(letters), 1.2s) }
+  if verdict is :good(_) and @game.breaths.last() is some(breath) {
+    clear_bench()
+    perform(:exhale(breath), 2.6s)
+  }
+
   @notice = outcome
+}
+
+action perform(next: Gesture, time: Duration) {
+  restart if running
+
+  @gesture = next
+  @gestures_made += 1
+  await sleep(time)
+  @gesture = none
 }
 
 fn clear_bench() {
   @typed.clear()
+  @gesture = none
   @notice = none
 }

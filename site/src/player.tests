@@ -1,5 +1,12 @@
 // The steps that the page tests share.
+import json
 import test_tabs { BrowserTab, css }
+import ./baskets
+import ./english
+import ./game { Game }
+import ./journal { Journal }
+
+pub const saved_key = "breathing-elephant"
 
 pub fn message(tab: BrowserTab) -> Text { tab.texts(css("[role=status].message")).join("") }
 
@@ -19,10 +26,42 @@ pub fn breathe(tab: BrowserTab, ribs: Str) {
 
 // The ribs as the picture spells them, with a dash for each bead that's blank.
 pub fn drawn_ribs(tab: BrowserTab) -> Text {
-  ribs = List.filled_by(tab.count(css(".ribs .rib")), place => {
-    letters = tab.texts(css(".ribs .rib:nth-of-type({place + 1}) .bead"))
+  ribs = List.filled_by(tab.count(css(".current .rib")), place => {
+    letters = tab.texts(css(".current .rib:nth-of-type({place + 1}) .bead"))
     letters.map(letter => if letter == "" { "-" } else { letter }).join("")
   })
 
   ribs.join(" ")
+}
+
+fn saved_game(tab: BrowserTab) -> Game {
+  text = tab.stored(:local, saved_key) else `{"breed": "elephant", "seed": 0}`
+  journal = json.try_decode<Journal>(text) else panic("The journal can't be read.")
+  journal.replay(Frozen.of(english.built_in_list())).game
+}
+
+// Looks up an answer to each of the next chests, and picks its ribs from the baskets.
+pub fn breathe_well(tab: BrowserTab, times: Int = 1) {
+  for _ in 0..times {
+    answer = saved_game(tab).answer else panic("The game is over.")
+    for place, rib in answer.ribs {
+      if tab.value("Rib {place + 1}") != rib { tab.click("{rib}, for rib {place + 1}") }
+    }
+
+    tab.click("Breathe out")
+  }
+}
+
+// Picks the first rib of each basket, and then tries others in the last until they spell no word.
+pub fn cough(tab: BrowserTab) {
+  game = saved_game(tab)
+  dealt = baskets.deal(game)
+  for last in dealt[dealt.size - 1] {
+    ribs = dealt[..dealt.size - 1].map(basket => copy basket[0]) + [last]
+    if game.chest.judge(game.lexicon, ribs) is :not_a_word(_) {
+      return breathe(tab, ribs.join(" "))
+    }
+  }
+
+  panic("Every choice spells a word.")
 }

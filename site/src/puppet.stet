@@ -18,8 +18,10 @@ pub view Puppet(pose: Pose, children: view(), ...g) {
       <Leg x={215} class="hind far"/>
       <Leg x={510} class="fore far"/>
       <Tail/>
-      <Howdah/>
-      <Barrel/>
+      <g class="barrel">
+        <Howdah/>
+        <Barrel/>
+      </g>
       <Leg x={160} class="hind near"/>
       <Leg x={565} class="fore near"/>
       <Head pose={pose}/>

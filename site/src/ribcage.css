@@ -23,3 +23,5 @@ path { stroke-linecap: round; stroke-linejoin: round; }
 
 .rib .bead.first circle { fill: var(--teal); stroke: #8fd3cb; scale: 1.14; }
 .rib .bead.first text { fill: #fff; }
+
+.bead.loose circle { fill: var(--brass); stroke: var(--brass-dark); }

@@ -1,27 +1,69 @@
 // The picture: the puppet, her chest, and the world around her.
+import ./air { Cough, Flight, Snores }
 import ./play
-import ./puppet { Puppet }
+import ./puppet { Pose, Puppet }
 import ./ribcage { Bellows, Ribs }
 import ./wording { capitals }
 
+table resting_pose(wakefulness: Int) -> Pose {
+  0..=1 => :slumped
+  2..=3 => :sniffing
+  else  => :alert
+}
+
 pub view Scene() {
   live chest = play.game.chest
+  live stirring = play.game.wakefulness()
+  live is_exhaling = play.gesture is some(:exhale(_))
+  live doing = if play.game.is_awake { "on her feet" } else { "asleep" }
 
   <svg
     class="scene"
-    viewBox="40 -20 920 800"
+    viewBox="40 -20 930 800"
     preserveAspectRatio="xMidYMax meet"
     role="img"
-    aria-label="An elephant puppet, with {capitals(@chest.word)} along her spine"
+    aria-label="An elephant puppet, {@doing}, with {capitals(@chest.word)} along her spine"
   >
-    <Puppet pose={:slumped} class="lying">
+    <Puppet
+      pose={if @is_exhaling { :trumpeting } else { resting_pose(@stirring) }}
+      class.lying={not play.game.is_awake}
+      class.walking={play.game.stage() == :walking}
+      class.stirring={@stirring > 0}
+      class.coughing={play.gesture is some(:cough(_))}
+      style.--eye={if play.game.is_awake { 1.0 } else if @stirring == 3 { 0.45 } else { 0.0 }}
+      style.--fullness={F64(play.flaws.count(flaw => flaw is none)) / F64(@chest.word.size)}
+    >
       <Bellows shape={@chest.shape}/>
-      <Ribs
-        word={@chest.word}
-        shape={@chest.shape}
-        ribs={play.ribs}
-        fits={play.flaws.map(flaw => flaw is none)}
-      />
+      <Breathing key={play.gestures_made}/>
+      if @stirring < 3 and play.gesture is none { <Snores/> }
     </Puppet>
   </svg>
+}
+
+view Breathing() {
+  live chest = play.game.chest
+
+  <g class="current" class.arriving={play.gesture is some(:exhale(_))}>
+    <Ribs
+      word={@chest.word}
+      shape={@chest.shape}
+      ribs={play.ribs}
+      fits={play.flaws.map(flaw => flaw is none)}
+    />
+  </g>
+  match play.gesture {
+    some(:exhale(breath)) => {
+      <g class="spent">
+        <Ribs
+          word={breath.old_word}
+          shape={breath.shape}
+          ribs={breath.ribs}
+          fits={breath.ribs.map(_ => true)}
+        />
+      </g>
+      <Flight breath={breath}/>
+    }
+    some(:cough(letters)) => <Cough letters={letters}/>
+    none => {}
+  }
 }

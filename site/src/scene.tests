@@ -1,5 +1,5 @@
-import test_tabs { css, open_tab }
-import ./player { breathe, drawn_ribs, type_ribs }
+import test_tabs { css, open_tab, wait }
+import ./player { breathe, breathe_well, cough, drawn_ribs, message, type_ribs }
 
 with test_tabs
 
@@ -8,7 +8,7 @@ test "the chest is drawn with a bead for each letter, and spells what's typed" {
   expect drawn_ribs(tab) == "T-- U--- S--- K--"
   type_ribs(tab, "tab un wrong kitten")
   expect drawn_ribs(tab) == "TAB UN-- S--- KIT"
-  expect tab.count(css(".ribs .rib.fits")) == 1
+  expect tab.count(css(".current .rib.fits")) == 1
 }
 
 test "after a breath, the drawn chest has the new word and the lengths that the bench asks for" {
@@ -16,4 +16,41 @@ test "after a breath, the drawn chest has the new word and the lengths that the 
   breathe(tab, "tab undo sofa kit")
   expect tab.texts(css(".need small")) == ["3 letters", "5 letters", "5 letters", "3 letters"]
   expect drawn_ribs(tab) == "B-- O---- A---- T--"
+}
+
+test "the new word flies out of her trunk, and a cough scatters its letters" {
+  tab = open_tab("/")
+  breathe(tab, "tab upon sand kid")
+  expect tab.texts(css(".splutter")) == ["B", "N", "D", "D"]
+  breathe(tab, "tab undo sofa kit")
+  expect tab.texts(css(".flier")) == ["B", "O", "A", "T"] and tab.count(css(".splutter")) == 0
+  wait(3s)
+  expect tab.count(css(".flier")) == 0
+}
+
+test "four good breaths in a row light the lanterns, and set her walking" {
+  tab = open_tab("/")
+  breathe_well(tab, times: 3)
+  expect tab.is_visible("3 of 4 in a row") and tab.count(css(".lit")) == 3
+  expect tab.count(css(".puppet.lying")) == 1 and tab.count(css(".puppet.walking")) == 0
+  breathe_well(tab)
+  expect message(tab).ends_with("She's awake, and on her feet!")
+  expect tab.is_visible("Awake") and tab.count(css(".lit")) == 4
+  expect tab.count(css(".puppet.lying")) == 0 and tab.count(css(".puppet.walking")) == 1
+}
+
+test "a cough puts the lanterns out, and a reload doesn't light them again" {
+  tab = open_tab("/")
+  breathe_well(tab, times: 2)
+  cough(tab)
+  expect message(tab).ends_with("The run starts again.")
+  tab.reload()
+  expect tab.is_visible("0 of 4 in a row") and tab.count(css(".lit")) == 0
+}
+
+test "the gauge counts the letters that the chest holds" {
+  tab = open_tab("/")
+  expect tab.is_visible("Chest: 14 of 30 letters")
+  breathe(tab, "tab undo sofa kit")
+  expect tab.is_visible("Chest: 16 of 30 letters")
 }

@@ -1,0 +1,26 @@
+// How near she is to waking, and how deep her chest has grown.
+import ./game { run_to_wake }
+import ./play
+import ./shape { depth }
+
+pub view Progress() {
+  live lit = play.game.wakefulness()
+  live letters = depth(play.game.chest.shape)
+
+  <div class="progress">
+    <div class="run">
+      <span class="lanterns" aria-hidden="true">
+        for lantern in 0..run_to_wake {
+          <i class.lit={lantern < @lit}></i>
+        }
+      </span>
+      <span>
+        if play.game.is_awake { "Awake" } else { "{@lit} of {run_to_wake} in a row" }
+      </span>
+    </div>
+    <label class="depth">
+      <span>"Chest: {@letters} of {play.breed.deepest} letters"</span>
+      <progress value={@letters} max={play.breed.deepest}></progress>
+    </label>
+  </div>
+}
