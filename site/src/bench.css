@@ -4,9 +4,9 @@ h2 b { margin-inline-start: 0.2em; letter-spacing: 0.12em; color: var(--teal); }
 
 .places { display: grid; grid-auto-flow: column; grid-auto-columns: minmax(0, 1fr); gap: 8px; }
 .place { display: grid; grid-template-rows: auto 1fr auto; gap: 8px; container-type: inline-size; }
-label { gap: 6px; }
+label { gap: 6px; justify-items: stretch; }
 
-.need { display: grid; justify-items: center; gap: 2px; }
+.need { width: 100%; display: grid; justify-items: center; gap: 2px; }
 .need small { font-size: 0.75rem; white-space: nowrap; }
 
 .need b, .ending {
@@ -51,10 +51,9 @@ input::placeholder { letter-spacing: 0.08em; }
 }
 
 .choice b {
-  margin-inline-start: 0.06em;
-  padding: 0.05em 0.16em;
-  border-radius: 0.3em;
-  background: var(--brass-pale);
+  padding: 0.1em 0.05em;
+  border-radius: 0.25em;
+  background: #fbdf98;
   color: var(--ink);
 }
 

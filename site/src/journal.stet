@@ -10,21 +10,24 @@ import ./lexicon { Lexicon }
 pub data Journal { breed: Breed, seed: u32, exhales: List<List<Text>> = [], hints: u32 = 0 }
 Journal is Json
 
-// `own_ribs` are those that the player thought of, and didn't find in a basket.
-pub data Replay { game: Game, own_ribs: List<Text> }
+// `own_ribs` are those that the player thought of, and didn't find in a basket. `strides`
+// counts the good breaths since she woke.
+pub data Replay { game: Game, own_ribs: List<Text>, strides: Int }
 
 // A move that the rules refuse is skipped, so that the ones made after it still count.
 pub fn Journal.replay(self, lexicon: Frozen<Lexicon>) -> Replay {
   var game = @breed.start(lexicon, @seed)
-  var own_ribs = List<Text>()
+  var own_ribs = List<Text>(), strides = 0
   for ribs in @exhales {
     if game.answer is none or ribs.size != game.chest.word.size { continue }
     dealt = baskets.deal(game)
+    was_awake = game.is_awake
     if game.exhale(ribs) is not :good(_) { continue }
+    if was_awake { strides += 1 }
     for place, rib in ribs {
       if not dealt[place].has(rib) { own_ribs.push(rib) }
     }
   }
 
-  Replay { game, own_ribs }
+  Replay { game, own_ribs, strides }
 }

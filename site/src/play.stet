@@ -5,6 +5,7 @@ import ./chest { Flaw }
 import ./english
 import ./game { Breath }
 import ./journal { Journal }
+import ./route
 import ./wording
 
 live lexicon = Frozen.of(english.built_in_list())
@@ -19,6 +20,7 @@ live saved = storage.slot(
 live replay = @saved.value.replay(@lexicon)
 pub live game = @replay.game
 pub live breed = @saved.value.breed
+pub live country = route.country(@game, @replay.strides)
 pub live dealt = baskets.deal(@game)
 
 var typed = Map<Int, Text>()

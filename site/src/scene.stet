@@ -3,6 +3,8 @@ import ./air { Cough, Flight, Snores }
 import ./play
 import ./puppet { Pose, Puppet }
 import ./ribcage { Bellows, Ribs }
+import ./route
+import ./scenery { Crew, Scenery }
 import ./wording { capitals }
 
 table resting_pose(wakefulness: Int) -> Pose {
@@ -14,6 +16,7 @@ table resting_pose(wakefulness: Int) -> Pose {
 pub view Scene() {
   live chest = play.game.chest
   live stirring = play.game.wakefulness()
+  live is_walking = play.game.stage() == :walking
   live is_exhaling = play.gesture is some(:exhale(_))
   live doing = if play.game.is_awake { "on her feet" } else { "asleep" }
 
@@ -24,10 +27,15 @@ pub view Scene() {
     role="img"
     aria-label="An elephant puppet, {@doing}, with {capitals(@chest.word)} along her spine"
   >
+    <Scenery
+      country={play.country}
+      hour={route.hour(@stirring, play.country)}
+      is_moving={@is_walking}
+    />
     <Puppet
       pose={if @is_exhaling { :trumpeting } else { resting_pose(@stirring) }}
       class.lying={not play.game.is_awake}
-      class.walking={play.game.stage() == :walking}
+      class.walking={@is_walking}
       class.stirring={@stirring > 0}
       class.coughing={play.gesture is some(:cough(_))}
       style.--eye={if play.game.is_awake { 1.0 } else if @stirring == 3 { 0.45 } else { 0.0 }}
@@ -37,6 +45,7 @@ pub view Scene() {
       <Breathing key={play.gestures_made}/>
       if @stirring < 3 and play.gesture is none { <Snores/> }
     </Puppet>
+    <Crew is_walking={@is_walking}/>
   </svg>
 }
 

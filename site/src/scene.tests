@@ -35,7 +35,7 @@ test "four good breaths in a row light the lanterns, and set her walking" {
   expect tab.count(css(".puppet.lying")) == 1 and tab.count(css(".puppet.walking")) == 0
   breathe_well(tab)
   expect message(tab).ends_with("She's awake, and on her feet!")
-  expect tab.is_visible("Awake") and tab.count(css(".lit")) == 4
+  expect tab.is_visible("Walking through town") and tab.count(css(".lit")) == 4
   expect tab.count(css(".puppet.lying")) == 0 and tab.count(css(".puppet.walking")) == 1
 }
 
@@ -53,4 +53,18 @@ test "the gauge counts the letters that the chest holds" {
   expect tab.is_visible("Chest: 14 of 30 letters")
   breathe(tab, "tab undo sofa kit")
   expect tab.is_visible("Chest: 16 of 30 letters")
+}
+
+test "the sun rises as she wakes, and each breath after that takes her nearer the sea" {
+  tab = open_tab("/")
+  stops: List<Text> = [
+    "night.town", "twilight.town", "dawn.town", "dawn.town", "sunrise.town.moving",
+    "morning.fields.moving", "fields.moving", "woods.moving", "dunes.moving",
+  ]
+  for stop in stops {
+    expect tab.count(css(".scenery.{stop}")) == 1
+    breathe_well(tab)
+  }
+
+  expect tab.is_visible("At the sea") and tab.count(css(".moving")) == 0
 }
