@@ -86,3 +86,49 @@ test "the game goes on when it can't be saved" {
   breathe(tab, "tab undo sofa kit")
   expect tab.texts(css("h2 b")) == ["BOAT"]
 }
+
+test "Enter explains an unfinished rib, moves on from a good one, and breathes out after the last" {
+  tab = open_tab("/")
+  tab.type("Rib 2", "un")
+  tab.press("enter")
+  expect message(tab) == "UN is too short. Rib 2 needs 4 letters." and tab.is_focused("Rib 2")
+  tab.type("Rib 2", "undo")
+  tab.press("enter")
+  expect tab.is_focused("Rib 1")
+  type_ribs(tab, "tab undo sofa kit")
+  tab.press("enter")
+  expect tab.texts(css("h2 b")) == ["BOAT"] and tab.is_focused("Rib 1")
+}
+
+test "each hint puts in one more rib of an answer, and leaves those that are right" {
+  tab = open_tab("/")
+  type_ribs(tab, "tab upon")
+  tab.click("Hint")
+  expect message(tab) == "A puppeteer whispers: “Try URGE for rib 2.”" and endings(tab) == "BE--"
+  for _ in 0..3 { tab.click("Hint") }
+  expect endings(tab) == "BEST" and message(tab).contains("That's all of them.")
+}
+
+test "a rib from an earlier breath is refused, at no cost to the run" {
+  tab = open_tab("/")
+  breathe(tab, "tab undo sofa kit")
+  breathe(tab, "bat opera again tab")
+  expect message(tab) == "TAB was a rib in an earlier breath, and can't be used again."
+  expect tab.is_visible("1 of 4 in a row")
+}
+
+test "a word that she has already breathed is refused, at no cost to the run" {
+  tab = open_tab("/")
+  breathe(tab, "tab urge suds kit")
+  breathe(tab, "bib eerie stars tot")
+  expect message(tab) == "She has already breathed BEST. It has to be a new word."
+  expect tab.is_visible("1 of 4 in a row")
+}
+
+test "breathing out twice takes one breath, and costs no cough" {
+  tab = open_tab("/")
+  type_ribs(tab, "tab undo sofa kit")
+  tab.double_click("Breathe out")
+  expect tab.texts(css("h2 b")) == ["BOAT"] and tab.is_visible("1 of 4 in a row")
+  expect message(tab) == "She breathes out BOAT. An ear twitches."
+}

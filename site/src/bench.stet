@@ -3,6 +3,16 @@ import icons { Icon }
 import ./play
 import ./wording { capitals, letter_at }
 
+fn first_unfinished() -> Int? { play.flaws.find_where(flaw => flaw is not none) }
+
+// Enter goes on to a rib that still needs work, and breathes out once there's none. The button
+// doesn't move the focus, since that would raise a phone's keyboard.
+fn enter(place: Int) {
+  if play.flaws[place] is not none { return play.explain(place) }
+  if first_unfinished() is none { play.exhale() }
+  if first_unfinished() is some(next) { Window.focus("rib-{next}") }
+}
+
 pub view Bench() {
   live chest = play.game.chest
 
@@ -15,6 +25,7 @@ pub view Bench() {
     </div>
     <p class="message" role="status">{play.message}</p>
     <footer>
+      <button type="button" on.click={play.hint()}><Icon name={icons.lightbulb}/>"Hint"</button>
       <button class="primary exhale"><Icon name={icons.wind}/>"Breathe out"</button>
     </footer>
   </form>
@@ -34,12 +45,13 @@ view Place(place: Int, basket: [Text]) {
         aria-label="Rib {place + 1}"
         aria-description="{@length} letters, starting with {@first}"
         aria-invalid={play.is_mistake(play.flaws[place])}
-        placeholder={@first.lower_ascii() + "·".repeat(@length - 1)}
+        placeholder={@first + "·".repeat(@length - 1)}
         autocomplete="off"
         autocapitalize="none"
         spellcheck="false"
         value={@rib}
         on.input={play.set_rib(place, value)}
+        on.keydown.enter.prevent={enter(place)}
       />
     </label>
     <div class="basket" role="group" aria-label="Basket for rib {place + 1}">

@@ -42,10 +42,13 @@ pub live message = @notice else first_mistake() else advice()
 // A rib that's only unfinished isn't a mistake yet.
 pub fn is_mistake(flaw: Flaw?) -> Bool { flaw is some(it) and it is not :empty | :too_short }
 
-fn first_mistake() -> Text? {
-  place = try @flaws.find_where(is_mistake)
+fn first_mistake() -> Text? { trouble_with(try @flaws.find_where(is_mistake)) }
+
+fn trouble_with(place: Int) -> Text? {
   wording.about_flaw(@game.chest, @ribs[place], place, try @flaws[place])
 }
+
+pub fn explain(place: Int) { @notice = trouble_with(place) }
 
 fn advice() -> Text {
   if @flaws.all(flaw => flaw is none) { return "If the last letters spell a word, breathe it out." }
@@ -57,8 +60,25 @@ pub fn set_rib(place: Int, text: Str) {
   @notice = none
 }
 
+// Puts in the first rib of the known answer that isn't already in its place.
+pub fn hint() {
+  answer = @game.answer else return
+  for place, rib in answer.ribs {
+    if @ribs[place] == rib { continue }
+    @typed[place] = rib
+    @notice = "A puppeteer whispers: “Try {wording.capitals(rib)} for rib {place + 1}.”"
+    @saved.change(it => it.hints = it.hints.checked_add(1) else it.hints)
+    return
+  }
+
+  @notice = "A puppeteer whispers: “That's all of them. Let her breathe out.”"
+}
+
 pub fn exhale() {
-  if @game.answer is none { return }
+  // The second half of a double click finds an empty chest, which isn't worth a complaint.
+  is_echo = @gesture is some(:exhale(_)) and @typed.is_empty()
+  if @game.answer is none or is_echo { return }
+
   tried = copy @ribs
   verdict = @game.chest.judge(@lexicon, tried)
   outcome = wording.about_verdict(@game, tried, verdict)
