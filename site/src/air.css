@@ -1,6 +1,9 @@
 .flier { animation: fly 2.15s calc(var(--place) * 50ms) ease-in-out both; }
 .cloud { fill: #fffaf0; transform-origin: 930px 110px; animation: billow 2.2s ease-out both; }
 
+/* A fraction of a run stops each animation while the word is in the air. */
+.lingering :is(.flier, .cloud) { animation-iteration-count: 0.6; }
+
 @keyframes fly {
   0% { translate: var(--tip); scale: 1.14; }
   16% { translate: 700px 320px; scale: 0.7; }

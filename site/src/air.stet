@@ -7,11 +7,11 @@ import ./wording { letter_at }
 const origin = Point { x: 0.0, y: 0.0 }
 
 // The last letters leave their ribs, go out by the trunk, hang in the air as a word, and are drawn
-// back in to the spine.
-pub view Flight(breath: Breath) {
+// back in to the spine. The game's last word stays in the air.
+pub view Flight(breath: Breath, is_last: Bool = false) {
   live count = breath.ribs.size
 
-  <g class="flight">
+  <g class="flight" class.lingering={is_last}>
     <path
       class="cloud"
       d="M 618 62 a 42 42 0 0 1 10 -82 a 52 52 0 0 1 88 -16 a 58 58 0 0 1 104 -2 a 50 50 0 0 1 84 18 a 43 43 0 0 1 4 84 a 60 40 0 0 1 -96 8 a 70 46 0 0 1 -104 0 a 60 40 0 0 1 -90 -10 Z"

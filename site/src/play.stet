@@ -1,12 +1,13 @@
 // The page's state, and the moves that change it.
 import storage
 import ./baskets
+import ./breeds { Breed }
 import ./chest { Flaw }
 import ./english
 import ./game { Breath }
 import ./journal { Journal }
 import ./route
-import ./wording
+import ./wording { capitals }
 
 live lexicon = Frozen.of(english.built_in_list())
 
@@ -20,6 +21,10 @@ live saved = storage.slot(
 live replay = @saved.value.replay(@lexicon)
 pub live game = @replay.game
 pub live breed = @saved.value.breed
+pub live hints = @saved.value.hints
+pub live own_ribs = @replay.own_ribs
+pub live is_over = @game.answer is none
+pub live is_under_way = not @is_over and not @game.breaths.is_empty()
 pub live country = route.country(@game, @replay.strides)
 pub live dealt = baskets.deal(@game)
 
@@ -66,7 +71,7 @@ pub fn hint() {
   for place, rib in answer.ribs {
     if @ribs[place] == rib { continue }
     @typed[place] = rib
-    @notice = "A puppeteer whispers: “Try {wording.capitals(rib)} for rib {place + 1}.”"
+    @notice = "A puppeteer whispers: “Try {capitals(rib)} for rib {place + 1}.”"
     @saved.change(it => it.hints = it.hints.checked_add(1) else it.hints)
     return
   }
@@ -77,7 +82,7 @@ pub fn hint() {
 pub fn exhale() {
   // The second half of a double click finds an empty chest, which isn't worth a complaint.
   is_echo = @gesture is some(:exhale(_)) and @typed.is_empty()
-  if @game.answer is none or is_echo { return }
+  if @is_over or is_echo { return }
 
   tried = copy @ribs
   verdict = @game.chest.judge(@lexicon, tried)
@@ -90,6 +95,21 @@ pub fn exhale() {
   }
 
   @notice = outcome
+}
+
+// A dead end can't be seen coming, so the breath that led to it is the one move that can be undone.
+pub fn take_back() {
+  if @game.stage() != :stranded { return }
+  last = copy @game.breaths.last() else return
+  @saved.change(it => it.exhales.retain(ribs => ribs != last.ribs))
+  clear_bench()
+  for place, rib in last.ribs { @typed[place] = rib }
+  @notice = "Change a rib, so that she breathes out something other than {capitals(last.new_word)}."
+}
+
+pub fn start(next_breed: Breed) {
+  @saved.set(Journal { breed: next_breed, seed: u32(Random.below(1_000_000_000)) })
+  clear_bench()
 }
 
 action perform(next: Gesture, time: Duration) {

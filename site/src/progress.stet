@@ -15,7 +15,13 @@ pub view Progress() {
         }
       </span>
       <span>
-        if play.game.is_awake { {play.country.caption} } else { "{@lit} of {run_to_wake} in a row" }
+        if play.game.stage() == :stranded and play.game.is_awake {
+          "Awake"
+        } else if play.game.is_awake {
+          {play.country.caption}
+        } else {
+          "{@lit} of {run_to_wake} in a row"
+        }
       </span>
     </div>
     <label class="depth">

@@ -1,11 +1,11 @@
 // The picture: the puppet, her chest, and the world around her.
 import ./air { Cough, Flight, Snores }
+import ./game { Breath }
 import ./play
 import ./puppet { Pose, Puppet }
 import ./ribcage { Bellows, Ribs }
 import ./route
 import ./scenery { Crew, Scenery }
-import ./wording { capitals }
 
 table resting_pose(wakefulness: Int) -> Pose {
   0..=1 => :slumped
@@ -25,7 +25,7 @@ pub view Scene() {
     viewBox="40 -20 930 800"
     preserveAspectRatio="xMidYMax meet"
     role="img"
-    aria-label="An elephant puppet, {@doing}, with {capitals(@chest.word)} along her spine"
+    aria-label="An elephant puppet, {@doing}, with {@chest.word.size} ribs"
   >
     <Scenery
       country={play.country}
@@ -33,7 +33,9 @@ pub view Scene() {
       is_moving={@is_walking}
     />
     <Puppet
-      pose={if @is_exhaling { :trumpeting } else { resting_pose(@stirring) }}
+      pose={
+        if @is_exhaling or play.country == :shore { :trumpeting } else { resting_pose(@stirring) }
+      }
       class.lying={not play.game.is_awake}
       class.walking={@is_walking}
       class.stirring={@stirring > 0}
@@ -42,8 +44,13 @@ pub view Scene() {
       style.--fullness={F64(play.flaws.count(flaw => flaw is none)) / F64(@chest.word.size)}
     >
       <Bellows shape={@chest.shape}/>
-      <Breathing key={play.gestures_made}/>
-      if @stirring < 3 and play.gesture is none { <Snores/> }
+      if play.is_over and play.game.breaths.last() is some(last) {
+        <g class="current"><FilledRibs breath={last}/></g>
+        <Flight breath={last} is_last={true}/>
+      } else {
+        <Breathing key={play.gestures_made}/>
+      }
+      if @stirring < 3 and play.gesture is none and not play.is_over { <Snores/> }
     </Puppet>
     <Crew is_walking={@is_walking}/>
   </svg>
@@ -62,17 +69,19 @@ view Breathing() {
   </g>
   match play.gesture {
     some(:exhale(breath)) => {
-      <g class="spent">
-        <Ribs
-          word={breath.old_word}
-          shape={breath.shape}
-          ribs={breath.ribs}
-          fits={breath.ribs.map(_ => true)}
-        />
-      </g>
+      <g class="spent"><FilledRibs breath={breath}/></g>
       <Flight breath={breath}/>
     }
     some(:cough(letters)) => <Cough letters={letters}/>
     none => {}
   }
+}
+
+view FilledRibs(breath: Breath) {
+  <Ribs
+    word={breath.old_word}
+    shape={breath.shape}
+    ribs={breath.ribs}
+    fits={breath.ribs.map(_ => true)}
+  />
 }

@@ -43,3 +43,38 @@ fn stirring(before: Game) -> Str {
 fn cost_of_cough(before: Game) -> Str {
   if before.run > 0 and not before.is_awake { "The run starts again." } else { "Change a rib." }
 }
+
+pub fn chain(game: Game) -> Text { game.chest.said.map(word => capitals(word)).join(" → ") }
+
+pub fn headline(game: Game) -> Str {
+  match game.stage() {
+    :arrived => "She reaches the sea"
+    :overslept => "She sleeps on"
+    :stranded => "Out of breath"
+    :asleep => "She's asleep"
+    :walking => "She's walking"
+  }
+}
+
+pub fn epilogue(game: Game) -> Text {
+  word = capitals(game.chest.word)
+  match game.stage() {
+    :arrived => "Her chest is as deep as it goes, and her last word, {word}, drifts over the water."
+    :overslept =>
+      "Her chest is as deep as it goes, but she never had {run_to_wake} good breaths in a row."
+    :stranded => "No basket of unused ribs can grow {word} into her next chest."
+    :asleep | :walking => ""
+  }
+}
+
+// The game, told for pasting to a friend.
+pub fn story(game: Game, hints: Int, own_ribs: Int) -> Text {
+  counts = [
+    game.breaths.size.with_noun("breath", "breaths"),
+    game.coughs.with_noun("cough", "coughs"),
+    hints.with_noun("hint", "hints"),
+    own_ribs.with_noun("rib", "ribs") + " of my own",
+  ]
+
+  "🐘 The Breathing Elephant\n{chain(game)}\n{headline(game)}: {counts.join(", ")}."
+}

@@ -1,0 +1,16 @@
+h2 { font: 700 1.5rem var(--font-heading); }
+
+.breeds { display: grid; grid-template-columns: repeat(3, 1fr); gap: 8px; margin-block: 12px; }
+.breed { display: grid; justify-items: center; gap: 2px; padding: 14px 4px; border: 1px solid var(--edge); border-radius: var(--radius); background: var(--bone); }
+.breed:hover { border-color: var(--teal); }
+.breed b { font: 700 1.1rem var(--font-heading); }
+
+/* A little chest, with a stripe for each rib. */
+.sketch { display: flex; gap: 4px; height: 66px; }
+
+.sketch i {
+  width: 12px;
+  height: calc(var(--length) * 12px);
+  border-radius: 6px;
+  background: linear-gradient(var(--teal) 12px, var(--edge) 0 calc(100% - 12px), var(--brass) 0);
+}

@@ -1,0 +1,41 @@
+// What takes the bench's place once no deeper chest can be filled.
+import icons { Icon }
+import widgets/toasts
+import ./play
+import ./wording
+
+pub view Finale(on.restart) {
+  live is_stranded = play.game.stage() == :stranded
+
+  <section class="finale">
+    <h2 tabindex="-1" autofocus>{wording.headline(play.game)}</h2>
+    <p class="epilogue">{wording.epilogue(play.game)}</p>
+    <dl class="tally">
+      <div><dt>"Breaths"</dt><dd>{play.game.breaths.size}</dd></div>
+      <div><dt>"Coughs"</dt><dd>{play.game.coughs}</dd></div>
+      <div><dt>"Hints"</dt><dd>{play.hints}</dd></div>
+      <div><dt>"Your own ribs"</dt><dd>{play.own_ribs.size}</dd></div>
+    </dl>
+    <div class="buttons">
+      if @is_stranded {
+        <button class="primary" on.click={play.take_back()}>
+          <Icon name={icons.undo_2}/>
+          "Take that breath back"
+        </button>
+      } else {
+        <button on.click={copy_story()}><Icon name={icons.share_2}/>"Copy the result"</button>
+      }
+      <button class.primary={not @is_stranded} on.click={on.restart()}>"Wake another"</button>
+    </div>
+  </section>
+}
+
+action copy_story() {
+  skip if running
+
+  if await Clipboard.write(wording.story(play.game, play.hints, play.own_ribs.size)) {
+    toasts.show("Copied.", kind: :success)
+  } else {
+    toasts.show("This browser wouldn't copy it.", kind: :error)
+  }
+}

@@ -1,0 +1,96 @@
+import test_tabs { BrowserTab, css, open_tab, role }
+import ./player { breathe, breathe_well, cough, drawn_ribs, message, saved_key }
+
+with test_tabs
+
+fn open_calf(seed: Int) -> BrowserTab {
+  tab = open_tab("/")
+  tab.store(:local, saved_key, "\{\"breed\": \"calf\", \"seed\": {seed}}")
+  tab
+}
+
+test "a whole walk ends at the sea, with a tally that can be copied" {
+  tab = open_tab("/")
+  cough(tab)
+  for _ in 0..2 { tab.click("Hint") }
+  breathe(tab, "tab undo sofa kit")
+
+  // After the cough, her chests hold 14, 15, 16, 17, 19, 21, 23, 25, 27, 29 and 30 letters.
+  breathe_well(tab, times: 10)
+  expect tab.is_focused(role(:heading, "She reaches the sea"))
+  expect tab.texts(css("dt")) == ["Breaths", "Coughs", "Hints", "Your own ribs"]
+  expect tab.texts(css("dd")) == ["11", "1", "2", "1"]
+  expect tab.is_visible("Chest: 30 of 30 letters")
+
+  tab.click("Copy the result")
+  chain = tab.texts(css("summary"))[0]
+  expect chain.starts_with("TUSK → BOAT → ") and chain.split_text("→").list().size == 12
+  expect tab.copied()
+    == "🐘 The Breathing Elephant\n{chain}\n"
+      + "She reaches the sea: 11 breaths, 1 cough, 2 hints, 1 rib of my own."
+}
+
+test "she sleeps on if every run is broken" {
+  tab = open_calf(0)
+  while tab.count(css(".bench")) == 1 {
+    cough(tab)
+    breathe_well(tab)
+  }
+
+  expect tab.is_visible("She sleeps on") and tab.count(css(".puppet.lying")) == 1
+  expect not tab.is_visible("Take that breath back")
+}
+
+test "the logbook lists each breath's ribs, and gilds those that weren't in a basket" {
+  tab = open_tab("/")
+  breathe(tab, "tab undo sofa kit")
+  breathe(tab, "bat okapi again tug")
+  tab.click("TUSK → BOAT → TING")
+  expect tab.texts(css(".logbook li"))
+    == ["TUSK tab undo sofa kit BOAT", "BOAT bat okapi again tug TING"]
+  expect tab.texts(css(".logbook li .own")) == ["sofa", "again"]
+}
+
+test "a new game warns that it ends this one, and can be canceled" {
+  tab = open_tab("/")
+  breathe(tab, "tab undo sofa kit")
+  tab.type("Rib 1", "bat")
+  tab.click("New game")
+  expect tab.is_visible("This ends the game that you're playing.")
+  tab.click("Cancel")
+  expect tab.value("Rib 1") == "bat" and tab.is_visible("1 of 4 in a row")
+}
+
+test "a new game starts clean, even in the middle of a breath" {
+  tab = open_tab("/")
+  breathe(tab, "tab undo sofa kit")
+  tab.click("Hint")
+  tab.click("New game")
+  tab.click("Mammoth, with 5 ribs")
+  expect tab.texts(css(".need small")).join("").replace(" letters", "") == "34543"
+  expect tab.value("Rib 1") == "" and tab.count(css(".flier, .logbook")) == 0
+  expect tab.is_visible("0 of 4 in a row") and tab.is_visible("Chest: 19 of 38 letters")
+}
+
+test "a journal that can't be read gives the first game" {
+  tab = open_tab("/")
+  tab.store(:local, saved_key, `{"breed": "walrus"`)
+  tab.reload()
+  expect tab.texts(css("h2 b")) == ["TUSK"]
+}
+
+test "a word that no ribs can grow leaves her out of breath, until it's taken back" {
+  tab = open_calf(2)
+  breathe_well(tab, times: 5)
+
+  // The next chest would need a rib of eight letters that starts with X.
+  breathe(tab, "retina orthodox empire")
+  expect tab.is_visible("Out of breath") and tab.count(css(".puppet.walking")) == 0
+  expect drawn_ribs(tab) == "RETINA ORTHODOX EMPIRE" and tab.texts(css(".flier")) == ["A", "X", "E"]
+
+  tab.click("Take that breath back")
+  expect message(tab) == "Change a rib, so that she breathes out something other than AXE."
+  expect tab.value("Rib 2") == "orthodox" and tab.count(css(".puppet.walking")) == 1
+  breathe_well(tab, times: 2)
+  expect tab.is_visible("She reaches the sea") and tab.texts(css("dd")) == ["7", "0", "0", "0"]
+}
