@@ -7,6 +7,8 @@
   --font-size: 15px;
   --radius: 10px;
 
+  --secondary: #f1e3c4;
+  --accent: #e8d5ab;
   --ink: #35211a;
   --paper: #fbf3e2;
   --bone: #fffaf0;

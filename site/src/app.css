@@ -17,6 +17,7 @@ h1 { margin: 0; font-size: clamp(1.2rem, 2.6vw, 2.4rem); font-weight: 700; line-
 .tools button:focus-visible { outline-color: var(--brass); }
 .theater :global(dialog) { background: var(--paper); color: var(--ink); }
 
+@media (max-height: 520px) { .marquee p { display: none; } }
 @media (max-width: 1240px) { .tools span { display: none; } }
 
 .theater > :global(.scene) { grid-area: scene; width: 100%; height: 100%; overflow: visible; }
@@ -38,8 +39,8 @@ h1 { margin: 0; font-size: clamp(1.2rem, 2.6vw, 2.4rem); font-weight: 700; line-
 }
 
 @media (max-width: 860px) and (orientation: portrait), (max-width: 640px) {
-  .theater { grid-template: "marquee" auto "scene" min(78vw, 44dvh) "desk" 1fr / minmax(0, 1fr); height: auto; min-height: 100dvh; }
+  .theater { grid-template: "marquee" auto "scene" min(72vw, 42dvh) "desk" 1fr / minmax(0, 1fr); height: auto; min-height: 100dvh; }
   .marquee { align-items: center; padding: 8px 6px 0 14px; }
   .marquee p { display: none; }
-  .desk { align-self: stretch; align-content: start; gap: 10px; max-height: none; margin: 0; padding: 12px 8px 20px; overflow: visible; border-radius: 16px 16px 0 0; }
+  .desk { align-self: stretch; align-content: start; gap: 10px; max-height: none; margin: 0; padding: 12px max(8px, 50vw - 290px) 20px; overflow: visible; border-radius: 16px 16px 0 0; }
 }

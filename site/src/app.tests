@@ -1,5 +1,5 @@
 import test_tabs { css, open_tab }
-import ./player { breathe, endings, message, type_ribs }
+import ./player { breathe, breathe_well, endings, message, type_ribs }
 
 with test_tabs
 
@@ -131,4 +131,20 @@ test "breathing out twice takes one breath, and costs no cough" {
   tab.double_click("Breathe out")
   expect tab.texts(css("h2 b")) == ["BOAT"] and tab.is_visible("1 of 4 in a row")
   expect message(tab) == "She breathes out BOAT. An ear twitches."
+}
+
+test "the widest chest fits a phone, and can be breathed without scrolling" {
+  set_time_limit(120s)
+  tab = open_tab("/")
+  tab.resize(390, 800)
+  tab.click("New game")
+  tab.click("Mammoth, with 5 ribs")
+  breathe_well(tab, times: 9)
+  expect not tab.overflows_horizontally(css("html"))
+  for place in 1..=5 {
+    expect not tab.overflows_horizontally(css(".place:nth-child({place}) .basket"))
+  }
+
+  (top, button) = (tab.bounding_box(css("main")), tab.bounding_box("Breathe out"))
+  expect button.y + button.height - top.y <= 800.0
 }

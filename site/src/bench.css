@@ -4,9 +4,9 @@ h2 b { margin-inline-start: 0.2em; letter-spacing: 0.12em; color: var(--teal); }
 
 .places { display: grid; grid-auto-flow: column; grid-auto-columns: minmax(0, 1fr); gap: 8px; }
 .place { display: grid; grid-template-rows: auto 1fr auto; gap: 8px; container-type: inline-size; }
-label { gap: 6px; justify-items: stretch; }
+label { display: block; }
 
-.need { width: 100%; display: grid; justify-items: center; gap: 2px; }
+.need { display: grid; justify-items: center; gap: 2px; margin-bottom: 6px; }
 .need small { font-size: 0.75rem; white-space: nowrap; }
 
 .need b, .ending {
@@ -27,7 +27,7 @@ input {
   min-width: 0;
   padding-inline: 2px;
   text-align: center;
-  font: 600 min(1.2rem, 21cqw) var(--font-heading);
+  font: 600 min(1.2rem, 20cqw) var(--font-heading);
   background: #fff;
 }
 
@@ -63,6 +63,18 @@ input::placeholder { letter-spacing: 0.08em; }
 
 .message { min-height: 2.8em; margin: 0; line-height: 1.4; text-align: center; text-wrap: balance; }
 footer { display: flex; flex-wrap: nowrap; gap: 8px; margin: 0; padding: 0; border: 0; }
-footer button { height: 46px; }
-.exhale { flex: 1; background: var(--red); color: #fff; font: 700 1.1rem var(--font-heading); }
-.exhale:hover { background: #8f2824; }
+footer button { flex: none; height: 46px; }
+footer .exhale { flex: 1; background: var(--red); color: #fff; font: 700 1.1rem var(--font-heading); }
+footer .exhale:hover { background: #8f2824; }
+
+/* On a small screen, the whole bench has to fit with the picture. */
+@media (max-width: 640px), (max-height: 690px) {
+  .bench { gap: 6px; }
+  h2 { position: absolute; clip-path: inset(50%); }
+  .places, .place { gap: 5px; }
+  .need { gap: 0; margin-bottom: 3px; }
+  .need b, .ending { width: 34px; height: 34px; font-size: 1.2rem; }
+  .basket { gap: 3px; }
+  .choice { height: 34px; }
+  .message { display: grid; place-content: center; font-size: 0.92rem; }
+}

@@ -1,12 +1,15 @@
-.puppet { --outline: #3d2317; --timber: #cf9a5f; stroke-linecap: round; stroke-linejoin: round; }
-.far { --timber: #96683f; }
-.head { --timber: #deae74; }
+.puppet { --outline: #3d2317; stroke-linecap: round; stroke-linejoin: round; }
+.calf { --timber: #a9b3bd; --shaded: #76808f; --pale: #bfc8cf; --leather: #d79a9a; }
+.elephant { --timber: #cf9a5f; --shaded: #96683f; --pale: #deae74; --leather: #a9653f; }
+.mammoth { --timber: #9c6240; --shaded: #6d412b; --pale: #b2754c; --leather: #74412a; }
+.far { --timber: var(--shaded); }
+.head { --timber: var(--pale); }
 
 .wood, .cloth, .paint, .leather, .ivory, .brass { stroke: var(--outline); stroke-width: 4; }
 .wood { fill: var(--timber); }
 .cloth, .pennant { fill: var(--red); }
 .paint { fill: var(--teal); }
-.leather { fill: #a9653f; }
+.leather { fill: var(--leather); }
 .ivory { fill: var(--bone); stroke-width: 3; }
 .brass { fill: var(--brass); stroke-width: 3; }
 .lamp { fill: #ffe9a8; stroke: rgb(255 214 110 / 0.3); stroke-width: 16; }
@@ -18,7 +21,7 @@
 .seam { stroke-width: 2.5; opacity: 0.35; }
 .slot, .lashes { stroke-width: 3.5; }
 .post { stroke: var(--brass-dark); stroke-width: 6; }
-.rope { stroke: #96683f; stroke-width: 11; }
+.rope { stroke: var(--shaded); stroke-width: 11; }
 .band { stroke: var(--teal); stroke-width: 14; stroke-linecap: butt; }
 .rivets { stroke: var(--brass); stroke-width: 6; stroke-dasharray: 0 20; }
 .stitches { stroke: var(--brass-pale); stroke-width: 2.5; stroke-dasharray: 7 9; }

@@ -1,5 +1,6 @@
 // The elephant herself, who faces right and stands on y = 730. Each joint is a group whose origin
 // is its pivot, so that puppet.css can turn it.
+import ./breeds { Breed }
 
 // The angles of her head and of each joint of her trunk, in degrees.
 pub table Pose | head: Int | trunk: [Int; 9] {
@@ -10,8 +11,8 @@ pub table Pose | head: Int | trunk: [Int; 9] {
 }
 
 // `children` is what shows through her side.
-pub view Puppet(pose: Pose, children: view(), ...g) {
-  <g class="puppet" ...>
+pub view Puppet(breed: Breed, pose: Pose, children: view(), ...g) {
+  <g class="puppet {breed.name}" ...>
     <ellipse class="shadow" cx="400" cy="732" rx="370" ry="16"/>
     <g class="frame">
       <Strings/>
@@ -20,11 +21,12 @@ pub view Puppet(pose: Pose, children: view(), ...g) {
       <Tail/>
       <g class="barrel">
         <Howdah/>
+        if breed == :mammoth { <Fringe/> }
         <Barrel/>
       </g>
       <Leg x={160} class="hind near"/>
       <Leg x={565} class="fore near"/>
-      <Head pose={pose}/>
+      <Head breed={breed} pose={pose}/>
       children()
     </g>
   </g>
@@ -52,6 +54,17 @@ view Barrel() {
   <path class="rivets" d="M 183 174 Q 140 290 158 420"/>
 }
 
+view Fringe() {
+  for tassel in 0..15 {
+    across = tassel - 7
+    <path
+      class="leather"
+      transform="translate({352 + across * 26} {556 - across * across * 2 / 3})"
+      d="M -15 -10 Q -16 24 0 44 Q 16 24 15 -10 Z"
+    />
+  }
+}
+
 view Howdah() {
   <g transform="translate(352 134)">
     <path class="post" d="M -66 0 V -74 M 66 0 V -74 M 0 -118 V -146"/>
@@ -64,7 +77,6 @@ view Howdah() {
     <path class="paint" d="M -78 -28 H 78 L 70 6 H -70 Z"/>
     <path class="rivets" d="M -60 -12 H 62"/>
   </g>
-  <path class="cloth" d="M 215 152 Q 270 126 352 128 T 500 132 L 508 180 H 205 Z"/>
 }
 
 view Tail() {
@@ -106,7 +118,7 @@ view Pin(y: Int, radius: Int) {
   <path class="slot" d="M {-radius / 2} {y} H {radius / 2}"/>
 }
 
-view Head(pose: Pose) {
+view Head(breed: Breed, pose: Pose) {
   <g transform="translate(620 260)">
     <g class="head" style.rotate="{pose.head}deg">
       <g transform="translate(140 52)"><Trunk angles={pose.trunk} joint={0}/></g>
@@ -120,12 +132,18 @@ view Head(pose: Pose) {
         d="M 28 -137 C 74 -154 120 -140 148 -102 Q 170 -70 177 -26 Q 130 -96 28 -137 Z"
       />
       <path class="rivets" d="M 52 -130 Q 128 -104 166 -50"/>
-      <path class="ivory" d="M 86 66 C 110 120 170 150 238 108 C 180 120 140 96 116 52 Z"/>
+      <path class="ivory" d={tusk(breed)}/>
       <path class="band" d="M 90 70 L 116 55"/>
       <Eye/>
       <Ear/>
     </g>
   </g>
+}
+
+table tusk(breed: Breed) -> Str {
+  :calf     => "M 86 66 C 98 92 122 106 152 102 C 136 92 124 74 116 52 Z"
+  :elephant => "M 86 66 C 110 120 170 150 238 108 C 180 120 140 96 116 52 Z"
+  :mammoth  => "M 86 66 C 110 190 330 200 268 34 C 274 150 150 140 116 52 Z"
 }
 
 view Eye() {

@@ -10,7 +10,7 @@ pub table Country | caption: Str {
   shore           | "At the sea"
 }
 
-pub type Hour = night | twilight | dawn | sunrise | morning
+pub type Hour = night | twilight | dawn | sunrise | morning | sunset
 
 // `strides` counts her good breaths since she woke.
 pub fn country(game: Game, strides: Int) -> Country {
@@ -20,11 +20,12 @@ pub fn country(game: Game, strides: Int) -> Country {
   if strides <= 2 { :fields } else { :woods }
 }
 
-// The sun comes up as she wakes.
+// The sun comes up as she wakes, and goes down over the sea.
 pub table hour(wakefulness: Int, place: Country) -> Hour {
-  0     | _               => :night
-  1     | _               => :twilight
-  2..=3 | _               => :dawn
-  _     | :town or :shore => :sunrise
-  _     | _               => :morning
+  0     | _      => :night
+  1     | _      => :twilight
+  2..=3 | _      => :dawn
+  _     | :town  => :sunrise
+  _     | :shore => :sunset
+  _     | _      => :morning
 }

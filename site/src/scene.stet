@@ -33,6 +33,7 @@ pub view Scene() {
       is_moving={@is_walking}
     />
     <Puppet
+      breed={play.breed}
       pose={
         if @is_exhaling or play.country == :shore { :trumpeting } else { resting_pose(@stirring) }
       }

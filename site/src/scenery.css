@@ -1,11 +1,12 @@
 .night    { --zenith: #12132f; --midway: #23235a; --horizon: #45357a; --far: #2a2660; --near: #1d1a47; --ground: #191536; --dark: 1;   --sun: 400px; }
 .twilight { --zenith: #181a45; --midway: #3a2f74; --horizon: #864a86; --far: #3d3070; --near: #282055; --ground: #221a42; --dark: 0.8; --sun: 400px; }
 .dawn     { --zenith: #27306b; --midway: #77488a; --horizon: #ee8672; --far: #6a4480; --near: #442e66; --ground: #352450; --dark: 0.4; --sun: 60px; }
-.sunrise  { --zenith: #35548f; --midway: #e58c86; --horizon: #ffd68a; --far: #c07880; --near: #87516f; --ground: #5e3d58; --dark: 0;   --sun: -20px; }
+.sunrise, .sunset
+          { --zenith: #35548f; --midway: #e58c86; --horizon: #ffd68a; --far: #c07880; --near: #87516f; --ground: #5e3d58; --dark: 0;   --sun: -20px; }
 .morning  { --zenith: #2a6aa8; --midway: #86c2dd; --horizon: #fdf0c8; --far: #93bfa4; --near: #55916a; --ground: #7d6247; --dark: 0;   --sun: -330px; }
 .woods { --far: #6fa48c; --near: #356b55; --ground: #554632; }
-.dunes { --far: #ecd7a6; --near: #d9b87a; --ground: #b8935a; }
-.shore { --ground: #d2a679; }
+.dunes { --far: #ecd7a6; --near: #d9b87a; --ground: #a9824c; }
+.shore { --ground: #a97c58; }
 
 stop { transition: stop-color 2.5s; }
 .zenith { stop-color: var(--zenith); }
@@ -28,7 +29,8 @@ stop { transition: stop-color 2.5s; }
 .windows { fill: #f9c96a; fill-opacity: 0.75; }
 .far .windows { fill-opacity: 0.3; }
 .stones { stroke: rgb(255 255 255 / 0.12); stroke-width: 6; stroke-linecap: round; }
-.sails { fill: var(--bone); animation: turn 14s linear infinite; }
+.mill { fill: #b9644c; }
+.sails { fill: var(--bone); stroke: #6b4630; stroke-width: 3; animation: turn 14s linear infinite; }
 
 .water { fill: #3f86a3; }
 .sparkle, .surf { stroke: #ffe9b0; stroke-width: 6; stroke-linecap: round; }
@@ -47,7 +49,7 @@ stop { transition: stop-color 2.5s; }
 .pole { stroke: #c9a36b; stroke-width: 2.5; }
 .lantern { fill: #ffd66e; stroke: rgb(255 214 110 / 0.3); stroke-width: 14; }
 .coat { fill: #d0413a; }
-.face { fill: #d9a47c; }
+.face { fill: #e8b992; }
 .hat { fill: #120c1c; }
 .marching .trouser { animation: step 0.45s calc(var(--place) * -0.2s) ease-in-out infinite alternate; }
 .marching .trouser.other { animation-direction: alternate-reverse; }

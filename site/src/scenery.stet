@@ -79,10 +79,13 @@ view Roadside(country: Country) {
 
 view Windmill() {
   <g transform="translate(880 -250)">
-    <path d="M -44 200 L -22 0 Q 0 -34 22 0 L 44 200 Z"/>
+    <path class="mill" d="M -44 200 L -22 0 Q 0 -34 22 0 L 44 200 Z"/>
     <g class="sails">
       for sail in 0..4 {
-        <path transform="rotate({sail * 90})" d="M -3 0 V -120 H 26 V -30 H 3 V 0 Z"/>
+        <path
+          transform="rotate({45 + sail * 90})"
+          d="M 0 0 V -120 M -8 -24 L -17 -120 H 17 L 8 -24 Z"
+        />
       }
     </g>
   </g>
