@@ -12,13 +12,13 @@ h1 { margin: 0; font-size: clamp(1.2rem, 2.6vw, 2.4rem); font-weight: 700; line-
 .marquee p { margin: 2px 0 0; font: italic 1.05rem var(--font-heading); color: inherit; }
 
 .tools { display: flex; gap: 6px; }
-.tools button { border: 1px solid rgb(255 255 255 / 0.35); border-radius: 20px; background: rgb(18 19 47 / 0.4); color: var(--paper); }
+.tools button { padding-inline: 10px; border: 1px solid rgb(255 255 255 / 0.35); border-radius: 20px; background: rgb(18 19 47 / 0.4); color: var(--paper); }
 .tools button:hover { background: rgb(18 19 47 / 0.75); }
 .tools button:focus-visible { outline-color: var(--brass); }
 .theater :global(dialog) { background: var(--paper); color: var(--ink); }
 
 @media (max-height: 520px) { .marquee p { display: none; } }
-@media (max-width: 1240px) { .tools span { display: none; } }
+@media (max-width: 1300px) { .tools span { display: none; } }
 
 .theater > :global(.scene) { grid-area: scene; width: 100%; height: 100%; overflow: visible; }
 

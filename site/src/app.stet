@@ -1,14 +1,17 @@
 import icons { Icon }
 import widgets/toasts
 import ./bench { Bench }
-import ./dialogs { NewGame }
+import ./dialogs { Help, NewGame }
 import ./finale { Finale }
 import ./logbook { Logbook }
 import ./play
 import ./progress { Progress }
 import ./scene { Scene }
+import ./sound
 
-var is_choosing = false
+type Popup = help | new_game
+
+var popup: Popup? = none
 
 view Page() {
   <main class="light theater">
@@ -17,7 +20,7 @@ view Page() {
     <div class="desk">
       <Progress/>
       if play.is_over {
-        <Finale on.restart={@is_choosing = true}/>
+        <Finale on.restart={@popup = :new_game}/>
       } else {
         <Bench/>
       }
@@ -25,8 +28,10 @@ view Page() {
         <Logbook key={play.is_over} is_open={play.is_over}/>
       }
     </div>
-    if @is_choosing {
-      <NewGame on.close={@is_choosing = false}/>
+    match @popup {
+      some(:help) => <Help on.close={@popup = none}/>
+      some(:new_game) => <NewGame on.close={@popup = none}/>
+      none => {}
     }
     <toasts.ToastList/>
   </main>
@@ -39,7 +44,14 @@ view Marquee() {
       <p>"Grow each letter into a rib. Breathe out a new word. Wake her."</p>
     </hgroup>
     <div class="tools">
-      <button aria-label="New game" on.click={@is_choosing = true}>
+      <button aria-label="Sound" aria-pressed={sound.is_on} on.click={sound.toggle()}>
+        <Icon name={if sound.is_on { icons.volume_2 } else { icons.volume_x }}/>
+      </button>
+      <button aria-label="How to play" on.click={@popup = :help}>
+        <Icon name={icons.book_open}/>
+        <span>"How to play"</span>
+      </button>
+      <button aria-label="New game" on.click={@popup = :new_game}>
         <Icon name={icons.rotate_ccw}/>
         <span>"New game"</span>
       </button>

@@ -1,10 +1,10 @@
 import test_tabs { css, open_tab }
-import ./player { breathe, breathe_well, endings, message, type_ribs }
+import ./player { breathe, breathe_well, cough, endings, message, open_page, type_ribs }
 
 with test_tabs
 
 test "the first chest shows each letter, with its length and its basket" {
-  tab = open_tab("/")
+  tab = open_page()
   expect tab.texts(css(".need b")) == ["T", "U", "S", "K"]
   expect tab.texts(css(".need small")) == ["3 letters", "4 letters", "4 letters", "3 letters"]
   expect tab.texts(css(".place:first-child .choice")) == ["tab", "tee", "tag", "two", "tar"]
@@ -12,7 +12,7 @@ test "the first chest shows each letter, with its length and its basket" {
 }
 
 test "ribs that are picked from the baskets breathe out a new word" {
-  tab = open_tab("/")
+  tab = open_page()
   for place, rib in ["tab", "urge", "suds", "kit"] { tab.click("{rib}, for rib {place + 1}") }
   expect endings(tab) == "BEST" and tab.value("Rib 2") == "urge"
   tab.click("Breathe out")
@@ -22,7 +22,7 @@ test "ribs that are picked from the baskets breathe out a new word" {
 }
 
 test "picking a rib again puts it back, and picking another replaces it" {
-  tab = open_tab("/")
+  tab = open_page()
   tab.click("tab, for rib 1")
   tab.click("two, for rib 1")
   expect endings(tab) == "O---" and tab.texts(css("[aria-pressed=true].choice")) == ["two"]
@@ -31,7 +31,7 @@ test "picking a rib again puts it back, and picking another replaces it" {
 }
 
 test "any word in the list can be typed, in capitals or with stray marks" {
-  tab = open_tab("/")
+  tab = open_page()
   type_ribs(tab, "TAB Undo so-fá")
   expect tab.value("Rib 1") == "tab" and tab.value("Rib 3") == "sof"
   tab.type("Rib 3", "sof ")
@@ -41,7 +41,7 @@ test "any word in the list can be typed, in capitals or with stray marks" {
 }
 
 test "a mistake is explained as it's typed, but an unfinished rib isn't one" {
-  tab = open_tab("/")
+  tab = open_page()
   tab.type("Rib 2", "un")
   expect tab.attribute("Rib 2", "aria-invalid") == "false"
   tab.type("Rib 2", "an")
@@ -55,7 +55,7 @@ test "a mistake is explained as it's typed, but an unfinished rib isn't one" {
 }
 
 test "a chest that's half filled is refused, and keeps its ribs" {
-  tab = open_tab("/")
+  tab = open_page()
   breathe(tab, "tab undo")
   expect message(tab) == "Rib 3 is missing. It needs 4 letters, starting with S."
   breathe(tab, "tab undo so")
@@ -64,15 +64,15 @@ test "a chest that's half filled is refused, and keeps its ribs" {
 }
 
 test "letters that aren't a word make her cough, and the ribs stay to be mended" {
-  tab = open_tab("/")
+  tab = open_page()
   breathe(tab, "tab upon sand kid")
   expect message(tab) == "She coughs! BNDD isn't a word that she knows. Change a rib."
   expect endings(tab) == "BNDD"
 }
 
 test "the game outlasts a reload, and follows another tab" {
-  tab = open_tab("/")
-  other = open_tab("/")
+  tab = open_page()
+  other = open_page()
   other.type("Rib 1", "two")
   breathe(tab, "tab undo sofa kit")
   tab.reload()
@@ -81,14 +81,14 @@ test "the game outlasts a reload, and follows another tab" {
 }
 
 test "the game goes on when it can't be saved" {
-  tab = open_tab("/")
+  tab = open_page()
   tab.set_storage_full(true)
   breathe(tab, "tab undo sofa kit")
   expect tab.texts(css("h2 b")) == ["BOAT"]
 }
 
 test "Enter explains an unfinished rib, moves on from a good one, and breathes out after the last" {
-  tab = open_tab("/")
+  tab = open_page()
   tab.type("Rib 2", "un")
   tab.press("enter")
   expect message(tab) == "UN is too short. Rib 2 needs 4 letters." and tab.is_focused("Rib 2")
@@ -101,7 +101,7 @@ test "Enter explains an unfinished rib, moves on from a good one, and breathes o
 }
 
 test "each hint puts in one more rib of an answer, and leaves those that are right" {
-  tab = open_tab("/")
+  tab = open_page()
   type_ribs(tab, "tab upon")
   tab.click("Hint")
   expect message(tab) == "A puppeteer whispers: “Try URGE for rib 2.”" and endings(tab) == "BE--"
@@ -110,7 +110,7 @@ test "each hint puts in one more rib of an answer, and leaves those that are rig
 }
 
 test "a rib from an earlier breath is refused, at no cost to the run" {
-  tab = open_tab("/")
+  tab = open_page()
   breathe(tab, "tab undo sofa kit")
   breathe(tab, "bat opera again tab")
   expect message(tab) == "TAB was a rib in an earlier breath, and can't be used again."
@@ -118,7 +118,7 @@ test "a rib from an earlier breath is refused, at no cost to the run" {
 }
 
 test "a word that she has already breathed is refused, at no cost to the run" {
-  tab = open_tab("/")
+  tab = open_page()
   breathe(tab, "tab urge suds kit")
   breathe(tab, "bib eerie stars tot")
   expect message(tab) == "She has already breathed BEST. It has to be a new word."
@@ -126,7 +126,7 @@ test "a word that she has already breathed is refused, at no cost to the run" {
 }
 
 test "breathing out twice takes one breath, and costs no cough" {
-  tab = open_tab("/")
+  tab = open_page()
   type_ribs(tab, "tab undo sofa kit")
   tab.double_click("Breathe out")
   expect tab.texts(css("h2 b")) == ["BOAT"] and tab.is_visible("1 of 4 in a row")
@@ -135,7 +135,7 @@ test "breathing out twice takes one breath, and costs no cough" {
 
 test "the widest chest fits a phone, and can be breathed without scrolling" {
   set_time_limit(120s)
-  tab = open_tab("/")
+  tab = open_page()
   tab.resize(390, 800)
   tab.click("New game")
   tab.click("Mammoth, with 5 ribs")
@@ -147,4 +147,32 @@ test "the widest chest fits a phone, and can be breathed without scrolling" {
 
   (top, button) = (tab.bounding_box(css("main")), tab.bounding_box("Breathe out"))
   expect button.y + button.height - top.y <= 800.0
+}
+
+test "the help opens over a half-filled chest, and leaves it as it was" {
+  tab = open_page()
+  type_ribs(tab, "tab undo")
+  tab.click("How to play")
+  expect tab.is_visible("She breathes in CAT, and breathes out DOG.")
+  tab.press("escape")
+  expect tab.count(css("dialog")) == 0 and endings(tab) == "BO--"
+}
+
+test "each sound plays without an error, and once it's turned off it stays off" {
+  set_time_limit(120s)
+  tab = open_tab("/")
+  cough(tab)
+  breathe_well(tab, times: 4)
+  expect tab.is_visible("Walking through town") and tab.browser_messages() == []
+  expect tab.attribute("Sound", "aria-pressed") == "true"
+  tab.click("Sound")
+  tab.reload()
+  expect tab.attribute("Sound", "aria-pressed") == "false"
+}
+
+test "nothing that's done at random makes the page panic" {
+  set_time_limit(120s)
+  tab = open_page()
+  breathe_well(tab, times: each(0, 8))
+  tab.run_random_steps(150)
 }

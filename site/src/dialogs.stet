@@ -1,6 +1,40 @@
 import widgets/dialog { Dialog }
 import ./breeds { Breed }
+import ./game { run_to_wake }
 import ./play
+
+pub view Help(on.close) {
+  <Dialog aria-label="How to play" on.close={on.close()}>
+    <h2 tabindex="-1" autofocus>"How to play"</h2>
+    <figure>
+      <div class="example" role="img" aria-label="The ribs cod, also and tug">
+        for rib in ["COD", "ALSO", "TUG"] {
+          <div>
+            for index in 0..rib.size {
+              <span>{rib[index..=index]}</span>
+            }
+          </div>
+        }
+      </div>
+      <figcaption>
+        "She breathes in " <b>"CAT"</b> ", and breathes out " <b>"DOG"</b> "."
+      </figcaption>
+    </figure>
+    <p>
+      <b>"Breathe in. "</b>
+      "Grow each letter into a rib: a word that starts with it, and is just as long as the chest asks. Pick from the baskets, which always hold an answer, or type any word in her list."
+    </p>
+    <p>
+      <b>"Breathe out. "</b>
+      "The ribs' last letters, in order, have to spell a new word. That's the next one to breathe in, with a deeper chest. No rib can be used twice."
+    </p>
+    <p>
+      <b>"Wake her. "</b>
+      "After {run_to_wake} good breaths in a row, she sets off for the sea. Until then, letters that spell no word make her cough, and start the run again."
+    </p>
+    <footer><button class="primary" on.click={on.close()}>"Got it"</button></footer>
+  </Dialog>
+}
 
 pub view NewGame(on.close) {
   <Dialog aria-label="New game" on.close={on.close()}>

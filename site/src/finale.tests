@@ -1,16 +1,16 @@
-import test_tabs { BrowserTab, css, open_tab, role }
-import ./player { breathe, breathe_well, cough, drawn_ribs, message, saved_key }
+import test_tabs { BrowserTab, css, role }
+import ./player { breathe, breathe_well, cough, drawn_ribs, message, open_page, saved_key }
 
 with test_tabs
 
 fn open_calf(seed: Int) -> BrowserTab {
-  tab = open_tab("/")
+  tab = open_page()
   tab.store(:local, saved_key, "\{\"breed\": \"calf\", \"seed\": {seed}}")
   tab
 }
 
 test "a whole walk ends at the sea, with a tally that can be copied" {
-  tab = open_tab("/")
+  tab = open_page()
   cough(tab)
   for _ in 0..2 { tab.click("Hint") }
   breathe(tab, "tab undo sofa kit")
@@ -42,7 +42,7 @@ test "she sleeps on if every run is broken" {
 }
 
 test "the logbook lists each breath's ribs, and gilds those that weren't in a basket" {
-  tab = open_tab("/")
+  tab = open_page()
   breathe(tab, "tab undo sofa kit")
   breathe(tab, "bat okapi again tug")
   tab.click("TUSK → BOAT → TING")
@@ -52,7 +52,7 @@ test "the logbook lists each breath's ribs, and gilds those that weren't in a ba
 }
 
 test "a new game warns that it ends this one, and can be canceled" {
-  tab = open_tab("/")
+  tab = open_page()
   breathe(tab, "tab undo sofa kit")
   tab.type("Rib 1", "bat")
   tab.click("New game")
@@ -62,7 +62,7 @@ test "a new game warns that it ends this one, and can be canceled" {
 }
 
 test "a new game starts clean, even in the middle of a breath" {
-  tab = open_tab("/")
+  tab = open_page()
   breathe(tab, "tab undo sofa kit")
   tab.click("Hint")
   tab.click("New game")
@@ -73,7 +73,7 @@ test "a new game starts clean, even in the middle of a breath" {
 }
 
 test "a journal that can't be read gives the first game" {
-  tab = open_tab("/")
+  tab = open_page()
   tab.store(:local, saved_key, `{"breed": "walrus"`)
   tab.reload()
   expect tab.texts(css("h2 b")) == ["TUSK"]

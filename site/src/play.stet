@@ -7,6 +7,7 @@ import ./english
 import ./game { Breath }
 import ./journal { Journal }
 import ./route
+import ./sound
 import ./wording { capitals }
 
 live lexicon = Frozen.of(english.built_in_list())
@@ -63,6 +64,7 @@ fn advice() -> Text {
 pub fn set_rib(place: Int, text: Str) {
   @typed[place] = text.lower_ascii().bytes.filter(letter => letter is 'a'..='z').utf8_lossy()
   @notice = none
+  if @flaws[place] is none { sound.rib(place) }
 }
 
 // Puts in the first rib of the known answer that isn't already in its place.
@@ -70,7 +72,7 @@ pub fn hint() {
   answer = @game.answer else return
   for place, rib in answer.ribs {
     if @ribs[place] == rib { continue }
-    @typed[place] = rib
+    set_rib(place, rib)
     @notice = "A puppeteer whispers: “Try {capitals(rib)} for rib {place + 1}.”"
     @saved.change(it => it.hints = it.hints.checked_add(1) else it.hints)
     return
@@ -84,17 +86,36 @@ pub fn exhale() {
   is_echo = @gesture is some(:exhale(_)) and @typed.is_empty()
   if @is_over or is_echo { return }
 
-  tried = copy @ribs
-  verdict = @game.chest.judge(@lexicon, tried)
-  outcome = wording.about_verdict(@game, tried, verdict)
-  if verdict is :good(_) | :not_a_word(_) { @saved.change(it => it.exhales.push(copy tried)) }
-  if verdict is :not_a_word(letters) { perform(:cough(letters), 1.2s) }
-  if verdict is :good(_) and @game.breaths.last() is some(breath) {
-    clear_bench()
-    perform(:exhale(breath), 2.6s)
+  verdict = @game.chest.judge(@lexicon, @ribs)
+  outcome = wording.about_verdict(@game, @ribs, verdict)
+  match verdict {
+    :good(_) => breathe()
+    :not_a_word(letters) => cough(letters)
+    :flawed(_, _) | :already_said(_) => {}
   }
 
   @notice = outcome
+}
+
+fn breathe() {
+  was_awake = @game.is_awake
+  save_exhale()
+  clear_bench()
+  breath = @game.breaths.last() else return
+  perform(:exhale(breath), 2.6s)
+  sound.exhale(breath.ribs.size)
+  if @game.is_awake != was_awake or @game.stage() == :arrived { sound.trumpet() }
+}
+
+fn cough(letters: Str) {
+  save_exhale()
+  perform(:cough(letters), 1.2s)
+  sound.cough()
+}
+
+fn save_exhale() {
+  tried = copy @ribs
+  @saved.change(it => it.exhales.push(copy tried))
 }
 
 // A dead end can't be seen coming, so the breath that led to it is the one move that can be undone.

@@ -1,12 +1,19 @@
 // The steps that the page tests share.
 import json
-import test_tabs { BrowserTab, css }
+import test_tabs { BrowserTab, css, open_tab }
 import ./baskets
 import ./english
 import ./game { Game }
 import ./journal { Journal }
 
 pub const saved_key = "breathing-elephant"
+
+// The sound is turned off, since a note would move the test to Chromium, which is much slower.
+pub fn open_page() -> BrowserTab {
+  tab = open_tab("/")
+  tab.store(:local, "breathing-elephant-muted", "true")
+  tab
+}
 
 pub fn message(tab: BrowserTab) -> Text { tab.texts(css("[role=status].message")).join("") }
 

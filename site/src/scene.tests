@@ -1,10 +1,10 @@
-import test_tabs { css, open_tab, wait }
-import ./player { breathe, breathe_well, cough, drawn_ribs, message, type_ribs }
+import test_tabs { css, wait }
+import ./player { breathe, breathe_well, cough, drawn_ribs, message, open_page, type_ribs }
 
 with test_tabs
 
 test "the chest is drawn with a bead for each letter, and spells what's typed" {
-  tab = open_tab("/")
+  tab = open_page()
   expect drawn_ribs(tab) == "T-- U--- S--- K--"
   type_ribs(tab, "tab un wrong kitten")
   expect drawn_ribs(tab) == "TAB UN-- S--- KIT"
@@ -12,14 +12,14 @@ test "the chest is drawn with a bead for each letter, and spells what's typed" {
 }
 
 test "after a breath, the drawn chest has the new word and the lengths that the bench asks for" {
-  tab = open_tab("/")
+  tab = open_page()
   breathe(tab, "tab undo sofa kit")
   expect tab.texts(css(".need small")) == ["3 letters", "5 letters", "5 letters", "3 letters"]
   expect drawn_ribs(tab) == "B-- O---- A---- T--"
 }
 
 test "the new word flies out of her trunk, and a cough scatters its letters" {
-  tab = open_tab("/")
+  tab = open_page()
   breathe(tab, "tab upon sand kid")
   expect tab.texts(css(".splutter")) == ["B", "N", "D", "D"]
   breathe(tab, "tab undo sofa kit")
@@ -29,7 +29,7 @@ test "the new word flies out of her trunk, and a cough scatters its letters" {
 }
 
 test "four good breaths in a row light the lanterns, and set her walking" {
-  tab = open_tab("/")
+  tab = open_page()
   breathe_well(tab, times: 3)
   expect tab.is_visible("3 of 4 in a row") and tab.count(css(".lit")) == 3
   expect tab.count(css(".puppet.lying")) == 1 and tab.count(css(".puppet.walking")) == 0
@@ -40,7 +40,7 @@ test "four good breaths in a row light the lanterns, and set her walking" {
 }
 
 test "a cough puts the lanterns out, and a reload doesn't light them again" {
-  tab = open_tab("/")
+  tab = open_page()
   breathe_well(tab, times: 2)
   cough(tab)
   expect message(tab).ends_with("The run starts again.")
@@ -49,14 +49,14 @@ test "a cough puts the lanterns out, and a reload doesn't light them again" {
 }
 
 test "the gauge counts the letters that the chest holds" {
-  tab = open_tab("/")
+  tab = open_page()
   expect tab.is_visible("Chest: 14 of 30 letters")
   breathe(tab, "tab undo sofa kit")
   expect tab.is_visible("Chest: 16 of 30 letters")
 }
 
 test "the sun rises as she wakes, and each breath after that takes her nearer the sea" {
-  tab = open_tab("/")
+  tab = open_page()
   stops: List<Text> = [
     "night.town", "twilight.town", "dawn.town", "dawn.town", "sunrise.town.moving",
     "morning.fields.moving", "fields.moving", "woods.moving", "dunes.moving",
