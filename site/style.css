@@ -7,8 +7,8 @@
   --font-size: 15px;
   --radius: 10px;
 
-  --secondary: #f1e3c4;
-  --accent: #e8d5ab;
+  --secondary: light-dark(#f5e9ce, #35211a);
+  --accent: light-dark(#faf0da, #2a1620);
   --ink: #35211a;
   --paper: #fbf3e2;
   --bone: #fffaf0;

@@ -32,7 +32,7 @@ pub view Flight(breath: Breath, is_last: Bool = false) {
 }
 
 pub view Cough(letters: Str) {
-  <g class="cough" transform="translate(830 400)">
+  <g class="cough" transform="translate(850 470)">
     for place in 0..letters.size {
       <g class="splutter" style.--place={place}>
         <circle r="26"/>

@@ -12,8 +12,8 @@ h1 { margin: 0; font-size: clamp(1.2rem, 2.6vw, 2.4rem); font-weight: 700; line-
 .marquee p { margin: 2px 0 0; font: italic 1.05rem var(--font-heading); color: inherit; }
 
 .tools { display: flex; gap: 6px; }
-.tools button { padding-inline: 10px; border: 1px solid rgb(255 255 255 / 0.35); border-radius: 20px; background: rgb(18 19 47 / 0.4); color: var(--paper); }
-.tools button:hover { background: rgb(18 19 47 / 0.75); }
+.tools button { padding-inline: 10px; border: 1px solid rgb(255 255 255 / 0.35); border-radius: 20px; background: rgb(24 26 66 / 0.85); color: var(--paper); }
+.tools button:hover { background: #3a3672; }
 .tools button:focus-visible { outline-color: var(--brass); }
 .theater :global(dialog) { background: var(--paper); color: var(--ink); }
 

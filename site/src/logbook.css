@@ -6,3 +6,4 @@ b { font-size: 0.85rem; text-align: end; color: #85560c; }
 b.old { text-align: start; color: var(--teal); }
 .ribs { display: flex; flex-wrap: wrap; justify-content: center; gap: 0 0.55em; }
 .own { padding-inline: 0.25em; border-radius: 0.3em; background: var(--brass); }
+summary::after { flex: none; }

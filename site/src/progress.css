@@ -15,4 +15,4 @@ i {
 i.lit { border-color: var(--red); background: #ffb62e; box-shadow: 0 0 10px 2px rgb(255 182 46 / 0.7); }
 
 .depth { flex: none; gap: 3px; font-size: inherit; font-weight: 400; }
-progress { width: 100%; height: 6px; }
+progress { --accent: var(--edge); width: 100%; height: 6px; }

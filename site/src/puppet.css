@@ -38,22 +38,25 @@
 .open-eye { scale: 1 var(--eye, 0); transition: scale 0.8s; }
 .shut-eye { opacity: calc(1 - 3 * var(--eye, 0)); transition: opacity 0.4s; }
 
+/* No keyframes here may use `transform`. In Chromium, animating that on an SVG group drops the
+   group's own `translate` and `rotate`, which hold her pose. */
+
 /* She breathes all the time, and swells as her ribs go in. */
-.barrel { transform-origin: 352px 564px; scale: calc(1 + 0.045 * var(--fullness)); transition: scale 0.6s; }
+.barrel { transform-origin: 352px 564px; scale: calc(1 + 0.03 * var(--fullness)); transition: scale 0.6s; }
 .lying .frame { transform-origin: 352px 564px; animation: breathe 2.4s ease-in-out infinite alternate; }
-@keyframes breathe { to { transform: scale(1.004, 1.016); } }
+@keyframes breathe { to { scale: 1.004 1.016; } }
 
 .stirring .ear { animation: flap 1.7s ease-in-out infinite alternate; }
 .stirring .tail, .pennant { animation: swish 1.3s ease-in-out infinite alternate; }
-.stirring .joint { animation: curl 1.9s ease-in-out infinite alternate; }
+.stirring .joint { animation: curl 1.9s ease-in-out infinite alternate; animation-composition: add; }
 .pennant { animation-name: flutter; animation-duration: 0.7s; }
-@keyframes flap { to { transform: scaleX(0.84) rotate(-3deg); } }
-@keyframes swish { to { transform: rotate(13deg); } }
-@keyframes curl { to { transform: rotate(-2.2deg); } }
-@keyframes flutter { to { transform: scaleX(0.75); } }
+@keyframes flap { to { scale: 0.84 1; rotate: -3deg; } }
+@keyframes swish { to { rotate: 13deg; } }
+@keyframes curl { to { rotate: -2.2deg; } }
+@keyframes flutter { to { scale: 0.75 1; } }
 
 .coughing { animation: cough 0.22s 3; }
-@keyframes cough { 40% { transform: translate(9px, -5px); } }
+@keyframes cough { 40% { translate: 9px -5px; } }
 
 /* Her legs move a quarter of a stride apart, as a real elephant's do, once she's had time to rise. */
 .hind.near { --beat: 0; }
@@ -63,8 +66,8 @@
 .walking .thigh { animation: stride 3.2s calc(2s + var(--beat) * 0.8s) linear infinite; }
 .walking .shin { animation: knee 3.2s calc(2s + var(--beat) * 0.8s) ease-in-out infinite; }
 .walking .frame { animation: bob 0.8s 2s ease-in-out infinite alternate; }
-.walking .head { animation: nod 1.6s 2s ease-in-out infinite alternate; }
-@keyframes stride { 30% { transform: rotate(14deg); } 56% { transform: rotate(-21deg); } 70% { transform: rotate(-14deg); } }
-@keyframes knee { 28%, 70% { transform: none; } 48% { transform: rotate(42deg); } }
-@keyframes bob { to { transform: translateY(6px); } }
-@keyframes nod { to { transform: rotate(2.5deg); } }
+.walking .head { animation: nod 1.6s 2s ease-in-out infinite alternate; animation-composition: add; }
+@keyframes stride { 30% { rotate: 14deg; } 56% { rotate: -21deg; } 70% { rotate: -14deg; } }
+@keyframes knee { 28%, 70% { rotate: 0deg; } 48% { rotate: 42deg; } }
+@keyframes bob { to { translate: 0 6px; } }
+@keyframes nod { to { rotate: 2.5deg; } }
