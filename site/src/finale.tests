@@ -1,12 +1,13 @@
 import test_tabs { BrowserTab, css, role }
-import ./player { breathe, breathe_well, cough, drawn_ribs, message, open_page, saved_key }
+import ./planner
+import ./player {
+  breathe, breathe_well, cough, drawn_ribs, message, open_page, saved_game, saved_key,
+}
 
 with test_tabs
 
-fn open_calf(seed: Int) -> BrowserTab {
-  tab = open_page()
+fn start_calf(tab: BrowserTab, seed: Int) {
   tab.store(:local, saved_key, "\{\"breed\": \"calf\", \"seed\": {seed}}")
-  tab
 }
 
 test "a whole walk ends at the sea, with a tally that can be copied" {
@@ -31,7 +32,8 @@ test "a whole walk ends at the sea, with a tally that can be copied" {
 }
 
 test "she sleeps on if every run is broken" {
-  tab = open_calf(0)
+  tab = open_page()
+  start_calf(tab, 0)
   while tab.count(css(".bench")) == 1 {
     cough(tab)
     breathe_well(tab)
@@ -79,18 +81,36 @@ test "a journal that can't be read gives the first game" {
   expect tab.texts(css("h2 b")) == ["TUSK"]
 }
 
-test "a word that no ribs can grow leaves her out of breath, until it's taken back" {
-  tab = open_calf(2)
-  breathe_well(tab, times: 5)
+// Finds a calf whose last chest but one can spell AXE, and breathes up to there. The last chest
+// would then need a rib of eight letters that starts with X, and the list has none.
+fn approach_dead_end(tab: BrowserTab) -> List<Text> {
+  for seed in 0..20 {
+    start_calf(tab, seed)
+    breathe_well(tab, times: 5)
+    game = saved_game(tab)
+    ribs = [0, 1, 2].filter_map(place => {
+      planner.unused_ribs(game.lexicon, game.chest, place)
+        .first_where(rib => rib[rib.size - 1] == "axe"[place])
+    })
 
-  // The next chest would need a rib of eight letters that starts with X.
-  breathe(tab, "retina orthodox empire")
+    if ribs.size == 3 { return ribs }
+  }
+
+  panic("No calf can spell it.")
+}
+
+test "a word that no ribs can grow leaves her out of breath, until it's taken back" {
+  set_time_limit(120s)
+  tab = open_page()
+  ribs = approach_dead_end(tab)
+  breathe(tab, ribs.join(" "))
   expect tab.is_visible("Out of breath") and tab.count(css(".puppet.walking")) == 0
-  expect drawn_ribs(tab) == "RETINA ORTHODOX EMPIRE" and tab.texts(css(".flier")) == ["A", "X", "E"]
+  expect drawn_ribs(tab) == ribs.join(" ").upper_ascii()
+  expect tab.texts(css(".flier")) == ["A", "X", "E"]
 
   tab.click("Take that breath back")
   expect message(tab) == "Change a rib, so that she breathes out something other than AXE."
-  expect tab.value("Rib 2") == "orthodox" and tab.count(css(".puppet.walking")) == 1
+  expect tab.value("Rib 2") == ribs[1] and tab.count(css(".puppet.walking")) == 1
   breathe_well(tab, times: 2)
   expect tab.is_visible("She reaches the sea") and tab.texts(css("dd")) == ["7", "0", "0", "0"]
 }

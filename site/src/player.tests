@@ -41,7 +41,7 @@ pub fn drawn_ribs(tab: BrowserTab) -> Text {
   ribs.join(" ")
 }
 
-fn saved_game(tab: BrowserTab) -> Game {
+pub fn saved_game(tab: BrowserTab) -> Game {
   text = tab.stored(:local, saved_key) else `{"breed": "elephant", "seed": 0}`
   journal = json.try_decode<Journal>(text) else panic("The journal can't be read.")
   journal.replay(Frozen.of(english.built_in_list())).game
