@@ -13,6 +13,7 @@ fn start_calf(tab: BrowserTab, seed: Int) {
 test "a whole walk ends at the sea, with a tally that can be copied" {
   tab = open_page()
   cough(tab)
+  tab.click("Breathe out")  // The same ribs again aren't a second cough.
   for _ in 0..2 { tab.click("Hint") }
   breathe(tab, "tab undo sofa kit")
 

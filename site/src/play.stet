@@ -108,7 +108,8 @@ fn breathe() {
 }
 
 fn cough(letters: Str) {
-  save_exhale()
+  // Trying the very same ribs again is still the one mistake.
+  if @saved.value.exhales.last() != @ribs { save_exhale() }
   perform(:cough(letters), 1.2s)
   sound.cough()
 }
