@@ -52,6 +52,14 @@ pub type Game {
   claim every breath in @breaths {
     every rib in breath.ribs { @chest.used.has(rib) }
   }
+  // Nothing but those ribs is ever refused as used.
+  claim @chest.used == @breaths.flat_map(breath => breath.ribs)
+  // Each word that she breathes out is a new one.
+  claim @chest.said.has(@chest.word)
+    and every breath in @breaths { @chest.said.has(breath.old_word) }
+  claim every later, breath in @breaths {
+    every earlier in 0..=later { breath.new_word != @breaths[earlier].old_word }
+  }
   // Each breath takes in the word that the one before let out, and has a deeper chest.
   claim every i in 1..@breaths.size {
     @breaths[i].old_word == @breaths[i - 1].new_word
@@ -60,6 +68,7 @@ pub type Game {
   claim if @breaths.last() is some(last) {
     @chest.word == last.new_word and (@answer is none or is_deeper(@chest.shape, last.shape))
   }
+  claim is_rounded(@chest.shape)
   // The player is never shown a chest that unused words can't fill.
   claim if @answer is some(answer) { @chest.is_good_breath(@lexicon, answer.ribs, answer.word) }
   // She's awake after a full run, and never before there could have been one.
@@ -69,7 +78,7 @@ pub type Game {
 
 // Returns none if the list can't fill that chest.
 pub fn Game.start(lexicon: Frozen<Lexicon>, word: Str, shape: Shape, seed: Int) -> Game? {
-  require word.size == shape.size
+  require word.size == shape.size and is_rounded(shape)
   claim if result is some(game) { game.breaths.is_empty() and game.answer is not none }
 
   var rng = random.stream(seed, 0)

@@ -17,6 +17,10 @@ pub fn depth(shape: [RibLength]) -> Int { shape.sum(length => Int(length)) }
 
 // A deeper chest holds more letters, and none of its ribs is shorter.
 pub fn is_deeper(shape: [RibLength], than: [RibLength]) -> Bool {
+  claim if result {
+    every i in 0..than.size { shape[i] >= than[i] } and any i in 0..than.size { shape[i] > than[i] }
+  }
+
   shape.size == than.size
     and depth(shape) > depth(than)
     and every i in 0..shape.size { shape[i] >= than[i] }

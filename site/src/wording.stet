@@ -62,7 +62,7 @@ pub fn epilogue(game: Game) -> Text {
     :arrived => "Her chest is as deep as it goes, and her last word, {word}, drifts over the water."
     :overslept =>
       "Her chest is as deep as it goes, but she never had {run_to_wake} good breaths in a row."
-    :stranded => "No basket of unused ribs can grow {word} into her next chest."
+    :stranded => "The baskets have no unused ribs that could grow {word} into her next chest."
     :asleep | :walking => ""
   }
 }
