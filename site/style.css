@@ -27,5 +27,9 @@ body { margin: 0; background: var(--paper); color: var(--ink); }
 @keyframes fade-out { to { opacity: 0; } }
 
 @media (prefers-reduced-motion: reduce) {
-  *, ::before { animation-duration: 0s !important; animation-delay: 0s !important; transition: none !important; }
+  *, ::before {
+    animation-duration: 0s !important;
+    animation-delay: 0s !important;
+    transition: none !important;
+  }
 }

@@ -7,12 +7,37 @@
   background: #1b1c40;
 }
 
-.marquee { grid-area: marquee; z-index: 1; display: flex; gap: 12px; justify-content: space-between; align-items: start; padding: 20px 8px 0 28px; color: var(--paper); }
-h1 { margin: 0; font-size: clamp(1.2rem, 2.6vw, 2.4rem); font-weight: 700; line-height: 1.15; color: inherit; }
+.marquee {
+  grid-area: marquee;
+  z-index: 1;
+  display: flex;
+  gap: 12px;
+  justify-content: space-between;
+  align-items: start;
+  padding: 20px 8px 0 28px;
+  color: var(--paper);
+}
+
+h1 {
+  margin: 0;
+  font-size: clamp(1.2rem, 2.6vw, 2.4rem);
+  font-weight: 700;
+  line-height: 1.15;
+  color: inherit;
+}
+
 .marquee p { margin: 2px 0 0; font: italic 1.05rem var(--font-heading); color: inherit; }
 
 .tools { display: flex; gap: 6px; }
-.tools button { padding-inline: 10px; border: 1px solid rgb(255 255 255 / 0.35); border-radius: 20px; background: rgb(24 26 66 / 0.85); color: var(--paper); }
+
+.tools button {
+  padding-inline: 10px;
+  border: 1px solid rgb(255 255 255 / 0.35);
+  border-radius: 20px;
+  background: rgb(24 26 66 / 0.85);
+  color: var(--paper);
+}
+
 .tools button:hover { background: #3a3672; }
 .tools button:focus-visible { outline-color: var(--brass); }
 .theater :global(dialog) { background: var(--paper); color: var(--ink); }
@@ -39,8 +64,23 @@ h1 { margin: 0; font-size: clamp(1.2rem, 2.6vw, 2.4rem); font-weight: 700; line-
 }
 
 @media (max-width: 860px) and (orientation: portrait), (max-width: 640px) {
-  .theater { grid-template: "marquee" auto "scene" min(72vw, 42dvh) "desk" 1fr / minmax(0, 1fr); height: auto; min-height: 100dvh; }
+  .theater {
+    grid-template: "marquee" auto "scene" min(72vw, 42dvh) "desk" 1fr / minmax(0, 1fr);
+    height: auto;
+    min-height: 100dvh;
+  }
+
   .marquee { align-items: center; padding: 8px 6px 0 14px; }
   .marquee p { display: none; }
-  .desk { align-self: stretch; align-content: start; gap: 10px; max-height: none; margin: 0; padding: 12px max(8px, 50vw - 290px) 20px; overflow: visible; border-radius: 16px 16px 0 0; }
+
+  .desk {
+    align-self: stretch;
+    align-content: start;
+    gap: 10px;
+    max-height: none;
+    margin: 0;
+    padding: 12px max(8px, 50vw - 290px) 20px;
+    overflow: visible;
+    border-radius: 16px 16px 0 0;
+  }
 }

@@ -20,7 +20,12 @@ label { display: block; }
 
 .need b { background: var(--teal); color: #fff; }
 .ending { justify-self: center; border: 2px dashed var(--edge); }
-.fits .ending { border: 2px solid var(--brass-dark); background: var(--brass); animation: pop 0.25s; }
+
+.fits .ending {
+  border: 2px solid var(--brass-dark);
+  background: var(--brass);
+  animation: pop 0.25s;
+}
 
 input {
   width: 100%;
@@ -58,13 +63,26 @@ input::placeholder { letter-spacing: 0.08em; }
 }
 
 @media (hover: hover) { .choice:hover { border-color: var(--ink); } }
-.choice[aria-pressed="true"] { border-color: var(--ink); background: var(--ink); color: var(--paper); }
+
+.choice[aria-pressed="true"] {
+  border-color: var(--ink);
+  background: var(--ink);
+  color: var(--paper);
+}
+
 .choice[aria-pressed="true"] b { background: var(--brass); }
 
 .message { min-height: 2.8em; margin: 0; line-height: 1.4; text-align: center; text-wrap: balance; }
 footer { display: flex; flex-wrap: nowrap; gap: 8px; margin: 0; padding: 0; border: 0; }
 footer button { flex: none; height: 46px; }
-footer .exhale { flex: 1; background: var(--red); color: #fff; font: 700 1.1rem var(--font-heading); }
+
+footer .exhale {
+  flex: 1;
+  background: var(--red);
+  color: #fff;
+  font: 700 1.1rem var(--font-heading);
+}
+
 footer .exhale:hover { background: #8f2824; }
 
 /* On a small screen, the whole bench has to fit with the picture. */

@@ -1,15 +1,44 @@
 h2 { outline: none; font: 700 1.5rem var(--font-heading); }
 p { margin-block: 10px; color: inherit; }
 
-figure { display: flex; align-items: center; gap: 18px; margin: 12px 0; padding: 14px 18px; border-radius: var(--radius); background: #2a1620; }
+figure {
+  display: flex;
+  align-items: center;
+  gap: 18px;
+  margin: 12px 0;
+  padding: 14px 18px;
+  border-radius: var(--radius);
+  background: #2a1620;
+}
+
 figcaption { font: 1.15rem var(--font-heading); color: var(--paper); }
 .example { display: flex; align-items: start; gap: 10px; }
-.example span { display: grid; place-items: center; width: 28px; height: 28px; border-radius: 50%; background: var(--bone); font: 700 1rem var(--font-heading); }
+
+.example span {
+  display: grid;
+  place-items: center;
+  width: 28px;
+  height: 28px;
+  border-radius: 50%;
+  background: var(--bone);
+  font: 700 1rem var(--font-heading);
+}
+
 .example span:first-child { background: var(--teal); color: #fff; }
 .example span:last-child { background: var(--brass); }
 
 .breeds { display: grid; grid-template-columns: repeat(3, 1fr); gap: 8px; margin-block: 12px; }
-.breed { display: grid; justify-items: center; gap: 2px; padding: 14px 4px; border: 1px solid var(--edge); border-radius: var(--radius); background: var(--bone); }
+
+.breed {
+  display: grid;
+  justify-items: center;
+  gap: 2px;
+  padding: 14px 4px;
+  border: 1px solid var(--edge);
+  border-radius: var(--radius);
+  background: var(--bone);
+}
+
 .breed:hover { border-color: var(--teal); }
 .breed b { font: 700 1.1rem var(--font-heading); }
 

@@ -3,7 +3,17 @@ h2 { margin: 6px 0 0; outline: none; font: 700 1.9rem var(--font-heading); color
 .epilogue { margin: 0; text-wrap: balance; }
 
 .tally { display: grid; grid-template-columns: repeat(4, 1fr); gap: 6px; margin: 0; }
-.tally div { display: flex; flex-direction: column-reverse; justify-content: start; padding: 8px 2px; border: 1px solid var(--edge); border-radius: var(--radius); background: var(--bone); }
+
+.tally div {
+  display: flex;
+  flex-direction: column-reverse;
+  justify-content: start;
+  padding: 8px 2px;
+  border: 1px solid var(--edge);
+  border-radius: var(--radius);
+  background: var(--bone);
+}
+
 dt { font-size: 0.8rem; }
 dd { margin: 0; font: 700 1.7rem var(--font-heading); }
 

@@ -1,4 +1,12 @@
-.progress { display: flex; align-items: center; justify-content: space-between; gap: 12px; padding-inline: 4px; font-size: 0.85rem; }
+.progress {
+  display: flex;
+  align-items: center;
+  justify-content: space-between;
+  gap: 12px;
+  padding-inline: 4px;
+  font-size: 0.85rem;
+}
+
 .run, .lanterns { display: flex; align-items: center; gap: 8px; }
 .lanterns { gap: 5px; }
 
@@ -12,7 +20,11 @@ i {
   transition: background 0.6s, box-shadow 0.6s;
 }
 
-i.lit { border-color: var(--red); background: #ffb62e; box-shadow: 0 0 10px 2px rgb(255 182 46 / 0.7); }
+i.lit {
+  border-color: var(--red);
+  background: #ffb62e;
+  box-shadow: 0 0 10px 2px rgb(255 182 46 / 0.7);
+}
 
 .depth { flex: none; gap: 3px; font-size: inherit; font-weight: 400; }
 progress { --accent: var(--edge); width: 100%; height: 6px; }

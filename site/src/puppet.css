@@ -17,7 +17,11 @@
 .glint { fill: #fff; }
 .shadow { fill: rgb(20 10 30 / 0.3); }
 
-.seam, .slot, .lashes, .post, .rope, .band, .rivets, .stitches, .string { fill: none; stroke: var(--outline); }
+.seam, .slot, .lashes, .post, .rope, .band, .rivets, .stitches, .string {
+  fill: none;
+  stroke: var(--outline);
+}
+
 .seam { stroke-width: 2.5; opacity: 0.35; }
 .slot, .lashes { stroke-width: 3.5; }
 .post { stroke: var(--brass-dark); stroke-width: 6; }
@@ -42,13 +46,27 @@
    group's own `translate` and `rotate`, which hold her pose. */
 
 /* She breathes all the time, and swells as her ribs go in. */
-.barrel { transform-origin: 352px 564px; scale: calc(1 + 0.03 * var(--fullness)); transition: scale 0.6s; }
-.lying .frame { transform-origin: 352px 564px; animation: breathe 2.4s ease-in-out infinite alternate; }
+.barrel {
+  transform-origin: 352px 564px;
+  scale: calc(1 + 0.03 * var(--fullness));
+  transition: scale 0.6s;
+}
+
+.lying .frame {
+  transform-origin: 352px 564px;
+  animation: breathe 2.4s ease-in-out infinite alternate;
+}
+
 @keyframes breathe { to { scale: 1.004 1.016; } }
 
 .stirring .ear { animation: flap 1.7s ease-in-out infinite alternate; }
 .stirring .tail, .pennant { animation: swish 1.3s ease-in-out infinite alternate; }
-.stirring .joint { animation: curl 1.9s ease-in-out infinite alternate; animation-composition: add; }
+
+.stirring .joint {
+  animation: curl 1.9s ease-in-out infinite alternate;
+  animation-composition: add;
+}
+
 .pennant { animation-name: flutter; animation-duration: 0.7s; }
 @keyframes flap { to { scale: 0.84 1; rotate: -3deg; } }
 @keyframes swish { to { rotate: 13deg; } }
@@ -66,7 +84,12 @@
 .walking .thigh { animation: stride 3.2s calc(2s + var(--beat) * 0.8s) linear infinite; }
 .walking .shin { animation: knee 3.2s calc(2s + var(--beat) * 0.8s) ease-in-out infinite; }
 .walking .frame { animation: bob 0.8s 2s ease-in-out infinite alternate; }
-.walking .head { animation: nod 1.6s 2s ease-in-out infinite alternate; animation-composition: add; }
+
+.walking .head {
+  animation: nod 1.6s 2s ease-in-out infinite alternate;
+  animation-composition: add;
+}
+
 @keyframes stride { 30% { rotate: 14deg; } 56% { rotate: -21deg; } 70% { rotate: -14deg; } }
 @keyframes knee { 28%, 70% { rotate: 0deg; } 48% { rotate: 42deg; } }
 @keyframes bob { to { translate: 0 6px; } }

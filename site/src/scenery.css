@@ -1,9 +1,58 @@
-.night    { --zenith: #12132f; --midway: #23235a; --horizon: #45357a; --far: #2a2660; --near: #1d1a47; --ground: #191536; --dark: 1;   --sun: 400px; }
-.twilight { --zenith: #181a45; --midway: #3a2f74; --horizon: #864a86; --far: #3d3070; --near: #282055; --ground: #221a42; --dark: 0.8; --sun: 400px; }
-.dawn     { --zenith: #27306b; --midway: #77488a; --horizon: #ee8672; --far: #6a4480; --near: #442e66; --ground: #352450; --dark: 0.4; --sun: 60px; }
-.sunrise, .sunset
-          { --zenith: #35548f; --midway: #e58c86; --horizon: #ffd68a; --far: #c07880; --near: #87516f; --ground: #5e3d58; --dark: 0;   --sun: -20px; }
-.morning  { --zenith: #2a6aa8; --midway: #86c2dd; --horizon: #fdf0c8; --far: #93bfa4; --near: #55916a; --ground: #7d6247; --dark: 0;   --sun: -330px; }
+.night {
+  --zenith: #12132f;
+  --midway: #23235a;
+  --horizon: #45357a;
+  --far: #2a2660;
+  --near: #1d1a47;
+  --ground: #191536;
+  --dark: 1;
+  --sun: 400px;
+}
+
+.twilight {
+  --zenith: #181a45;
+  --midway: #3a2f74;
+  --horizon: #864a86;
+  --far: #3d3070;
+  --near: #282055;
+  --ground: #221a42;
+  --dark: 0.8;
+  --sun: 400px;
+}
+
+.dawn {
+  --zenith: #27306b;
+  --midway: #77488a;
+  --horizon: #ee8672;
+  --far: #6a4480;
+  --near: #442e66;
+  --ground: #352450;
+  --dark: 0.4;
+  --sun: 60px;
+}
+
+.sunrise, .sunset {
+  --zenith: #35548f;
+  --midway: #e58c86;
+  --horizon: #ffd68a;
+  --far: #c07880;
+  --near: #87516f;
+  --ground: #5e3d58;
+  --dark: 0;
+  --sun: -20px;
+}
+
+.morning {
+  --zenith: #2a6aa8;
+  --midway: #86c2dd;
+  --horizon: #fdf0c8;
+  --far: #93bfa4;
+  --near: #55916a;
+  --ground: #7d6247;
+  --dark: 0;
+  --sun: -330px;
+}
+
 .woods { --far: #6fa48c; --near: #356b55; --ground: #554632; }
 .dunes { --far: #ecd7a6; --near: #d9b87a; --ground: #a9824c; }
 .shore { --ground: #a97c58; }
@@ -18,7 +67,14 @@ stop { transition: stop-color 2.5s; }
 .stars { stroke: #fff6dc; stroke-width: 4; stroke-linecap: round; }
 .stars.faint { stroke-width: 2.2; opacity: 0.7; }
 .moon { fill: #fff0c4; }
-.sun { fill: #fff1b8; stroke: rgb(255 236 170 / 0.35); stroke-width: 50; translate: 0 var(--sun); transition: translate 3s; }
+
+.sun {
+  fill: #fff1b8;
+  stroke: rgb(255 236 170 / 0.35);
+  stroke-width: 50;
+  translate: 0 var(--sun);
+  transition: translate 3s;
+}
 
 .land { animation: fade-in 1.2s; }
 .far, .near, .ground { transition: fill 2.5s; }
@@ -51,6 +107,10 @@ stop { transition: stop-color 2.5s; }
 .coat { fill: #d0413a; }
 .face { fill: #e8b992; }
 .hat { fill: #120c1c; }
-.marching .trouser { animation: step 0.45s calc(var(--place) * -0.2s) ease-in-out infinite alternate; }
+
+.marching .trouser {
+  animation: step 0.45s calc(var(--place) * -0.2s) ease-in-out infinite alternate;
+}
+
 .marching .trouser.other { animation-direction: alternate-reverse; }
 @keyframes step { from { rotate: -26deg; } to { rotate: 26deg; } }
