@@ -1,4 +1,5 @@
 import test_tabs { css, wait }
+import ./anatomy
 import ./player { breathe, breathe_well, cough, drawn_ribs, message, open_page, type_ribs }
 
 with test_tabs
@@ -9,6 +10,8 @@ test "the chest is drawn with a bead for each letter, and spells what's typed" {
   type_ribs(tab, "tab un wrong kitten")
   expect drawn_ribs(tab) == "TAB UN-- S--- KIT"
   expect tab.count(css(".current .rib.fits")) == 1
+  expect tab.texts(css(".current .bead.first")) == ["T", "U", "S", "K"]
+  expect tab.texts(css(".current .bead.last")) == ["B", "", "", "T"]
 }
 
 test "after a breath, the drawn chest has the new word and the lengths that the bench asks for" {
@@ -16,6 +19,7 @@ test "after a breath, the drawn chest has the new word and the lengths that the 
   breathe(tab, "tab undo sofa kit")
   expect tab.texts(css(".need small")) == ["3 letters", "5 letters", "5 letters", "3 letters"]
   expect drawn_ribs(tab) == "B-- O---- A---- T--"
+  expect tab.attribute(css(".hollow"), "d") == anatomy.fold_path([3, 5, 5, 3], 0.0)
 }
 
 test "the new word flies out of her trunk, and a cough scatters its letters" {
@@ -53,6 +57,8 @@ test "the gauge counts the letters that the chest holds" {
   expect tab.is_visible("Chest: 14 of 30 letters")
   breathe(tab, "tab undo sofa kit")
   expect tab.is_visible("Chest: 16 of 30 letters")
+  expect tab.attribute(css("progress"), "max") == "30"
+  expect tab.attribute(css("progress"), "value") == "16"
 }
 
 test "the sun rises as she wakes, and each breath after that takes her nearer the sea" {
@@ -67,4 +73,23 @@ test "the sun rises as she wakes, and each breath after that takes her nearer th
   }
 
   expect tab.is_visible("At the sea") and tab.count(css(".moving")) == 0
+}
+
+test "she stirs as the page says that she does" {
+  tab = open_page()
+  slumped = tab.attribute(css(".head"), "style")
+  breathe_well(tab)
+  wait(3s)
+  expect message(tab).ends_with("An ear twitches.") and tab.count(css(".stirring .ear")) == 1
+  expect tab.attribute(css(".head"), "style") == slumped
+
+  breathe_well(tab)
+  wait(3s)
+  expect message(tab).ends_with("Her trunk lifts from the ground.")
+  expect tab.attribute(css(".head"), "style") != slumped and tab.count(css(".snore")) == 3
+
+  breathe_well(tab)
+  wait(3s)
+  expect message(tab).ends_with("One eye opens a crack.") and tab.count(css(".snore")) == 0
+  expect (tab.attribute(css(".puppet"), "style") else "").contains("--eye: 0.45")
 }
