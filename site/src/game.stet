@@ -54,9 +54,8 @@ pub type Game {
   }
   // Nothing but those ribs is ever refused as used.
   claim @chest.used == @breaths.flat_map(breath => breath.ribs)
-  // Each word that she breathes out is a new one.
-  claim @chest.said.has(@chest.word)
-    and every breath in @breaths { @chest.said.has(breath.old_word) }
+  // Each word that she breathes out is a new one, and no other word is refused as old.
+  claim @chest.said == @breaths.map(breath => breath.old_word) + [@chest.word]
   claim every later, breath in @breaths {
     every earlier in 0..=later { breath.new_word != @breaths[earlier].old_word }
   }
