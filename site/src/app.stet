@@ -1,5 +1,6 @@
 import icons { Icon }
 import widgets/toasts
+import widgets/tooltips
 import ./bench { Bench }
 import ./dialogs { Help, NewGame }
 import ./finale { Finale }
@@ -34,6 +35,7 @@ view Page() {
       none => {}
     }
     <toasts.ToastList/>
+    <tooltips.Tooltips/>
   </main>
 }
 
@@ -44,14 +46,19 @@ view Marquee() {
       <p>"Grow each letter into a rib. Breathe out a new word. Wake her."</p>
     </hgroup>
     <div class="tools">
-      <button aria-label="Sound" aria-pressed={sound.is_on} on.click={sound.toggle()}>
+      <button
+        aria-label="Sound"
+        data-tip="Sound"
+        aria-pressed={sound.is_on}
+        on.click={sound.toggle()}
+      >
         <Icon name={if sound.is_on { icons.volume_2 } else { icons.volume_x }}/>
       </button>
-      <button aria-label="How to play" on.click={@popup = :help}>
+      <button aria-label="How to play" data-tip="How to play" on.click={@popup = :help}>
         <Icon name={icons.book_open}/>
         <span>"How to play"</span>
       </button>
-      <button aria-label="New game" on.click={@popup = :new_game}>
+      <button aria-label="New game" data-tip="New game" on.click={@popup = :new_game}>
         <Icon name={icons.rotate_ccw}/>
         <span>"New game"</span>
       </button>

@@ -1,4 +1,4 @@
-import test_tabs { css, open_tab }
+import test_tabs { css, open_tab, wait }
 import ./player { breathe, breathe_well, cough, endings, message, open_page, type_ribs }
 
 with test_tabs
@@ -175,4 +175,11 @@ test "nothing that's done at random makes the page panic" {
   tab = open_page()
   breathe_well(tab, times: each(0, 8))
   tab.run_random_steps(150)
+}
+
+test "a button that's only an icon has a tooltip" {
+  tab = open_page()
+  tab.hover("Sound")
+  wait(1s)
+  expect tab.texts(css("[role=tooltip]")) == ["Sound"]
 }
