@@ -65,7 +65,7 @@ h1 {
 
 @media (max-width: 860px) and (orientation: portrait), (max-width: 640px) {
   .theater {
-    grid-template: "marquee" auto "scene" min(72vw, 42dvh) "desk" 1fr / minmax(0, 1fr);
+    grid-template: "marquee" auto "scene" clamp(190px, 100dvh - 512px, min(72vw, 42dvh)) "desk" 1fr / minmax(0, 1fr);
     height: auto;
     min-height: 100dvh;
   }
