@@ -1,0 +1,105 @@
+// A saved game is only its seed and its moves, and a move that no longer fits is skipped. So if a
+// test here fails, the change would set back games that people have saved. The games in old_games/
+// stand for theirs, and shouldn't be made again to get a test to pass.
+import codec
+import json
+import sha256 { sha256 }
+import test_tabs { css }
+import ./baskets
+import ./breeds { Breed }
+import ./english
+import ./journal { Journal, Replay }
+import ./player { open_page, saved_key }
+
+const calf: Str = embed "old_games/calf.json"
+const sleepy_calf: Str = embed "old_games/sleepy_calf.json"
+const elephant: Str = embed "old_games/elephant.json"
+const mammoth: Str = embed "old_games/mammoth.json"
+
+fn replayed(saved: Str) -> Replay {
+  journal = json.try_decode<Journal>(saved) else panic("The journal can't be read.")
+  replay = journal.replay(Frozen.of(english.built_in_list()))
+  expect replay.game.breaths.size + replay.game.coughs == journal.exhales.size
+  replay
+}
+
+fn chests(replay: Replay) -> Text {
+  replay.game.breaths.map(breath => breath.shape.map(length => "{length}").join("")).join(" ")
+}
+
+test "a saved calf, who coughed just before she'd have woken, still reaches the sea" {
+  replay = replayed(calf)
+  expect replay.game.chest.said.join(" ") == "rib mar tab gas him car res lag try elm"
+  expect chests(replay) == "343 453 464 565 575 576 676 786 787"
+  expect replay.game.stage() == :arrived and replay.game.coughs == 1 and replay.strides == 2
+  expect replay.own_ribs == ["bays", "ridges"]
+}
+
+test "a saved calf, whose every run was broken, still sleeps on" {
+  replay = replayed(sleepy_calf)
+  expect replay.game.chest.said.join(" ")
+    == "mud too wee tin not ens mar cap bat hem don sew gel rag"
+  expect chests(replay) == "343 353 354 454 464 465 565 575 675 676 686 786 787"
+  expect replay.game.stage() == :overslept and replay.game.coughs == 5 and replay.strides == 0
+  expect replay.own_ribs == ["tubs"]
+}
+
+test "a saved elephant, who coughed on the road, still reaches the sea" {
+  replay = replayed(elephant)
+  expect replay.game.chest.said.join(" ") == "tusk best neep sack kiss gold sore bead sect last"
+  expect chests(replay) == "3443 3553 4554 4655 4675 5775 6776 7876 7887"
+  expect replay.game.stage() == :arrived and replay.game.coughs == 1 and replay.strides == 5
+  expect replay.own_ribs == ["kinds"]
+}
+
+test "a saved mammoth, who coughed asleep and awake, still reaches the sea" {
+  replay = replayed(mammoth)
+  expect replay.game.chest.said.join(" ")
+    == "plain plead tangy soles aster rants poker alder glens angle strap smart grass"
+  expect chests(replay) == "34543 35544 45544 45644 46644 46754 46864 66864 77864 77875 77877 78887"
+  expect replay.game.stage() == :arrived and replay.game.coughs == 2 and replay.strides == 7
+  expect replay.own_ribs == ["yams", "rams", "rims"]
+}
+
+// The tests above run as native code, and this one runs the JavaScript that players get.
+test "the page opens each saved game at its end" with test_tabs {
+  (saved, headline, tally) = each(
+    (calf, "She reaches the sea", "9 1 3 2"),
+    (sleepy_calf, "She sleeps on", "13 5 3 1"),
+    (elephant, "She reaches the sea", "9 1 3 1"),
+    (mammoth, "She reaches the sea", "12 2 3 3"),
+  )
+
+  tab = open_page()
+  tab.store(:local, saved_key, saved)
+  tab.reload()
+  expect tab.texts(css(".finale h2")) == [headline] and tab.texts(css("dd")).join(" ") == tally
+}
+
+fn fingerprint(text: Str) -> Text { codec.hex(sha256(text)[..8]) }
+
+// Every chest and basket of a game from each first word, played by the hints.
+fn deals(breed: Breed) -> Text {
+  lexicon = Frozen.of(english.built_in_list())
+  var seen = ""
+  for seed in 0..20 {
+    var game = breed.start(lexicon, seed)
+    while (copy game.answer) is some(answer) {
+      seen.add("{game.chest.word}: {baskets.deal(game).map(it => it.join(" ")).join(", ")}\n")
+      _ = game.exhale(answer.ribs)
+    }
+  }
+
+  seen
+}
+
+test "each seed is dealt the chests and baskets that it always was" {
+  set_time_limit(120s)
+  (breed, expected) = each(
+    (Breed.calf, "7b27861e6485bb04"),
+    (Breed.elephant, "49e7c1f2572d2da1"),
+    (Breed.mammoth, "545fdf7311e38acd"),
+  )
+
+  expect fingerprint(deals(breed)) == expected
+}
