@@ -37,10 +37,27 @@ pub spec fn Chest.is_good_breath(self, lexicon: Lexicon, ribs: [Text], new_word:
     }
 }
 
+// Whether these are the ribs' last letters.
+spec fn spells(ribs: [Text], word: Str) -> Bool {
+  word.size == ribs.size and every place, rib in ribs { rib.bytes.last() == word[place] }
+}
+
 // A rib that's given twice is only flawed in its later place.
 pub fn Chest.flaw(self, lexicon: Lexicon, ribs: [Text], place: Int) -> Flaw? {
   require 0 <= place < ribs.size and ribs.size == @word.size
   claim (result is none) == @is_good_rib(lexicon, ribs, place)
+
+  // The reason that's given is true of the rib.
+  claim match result {
+    some(:empty) => ribs[place] == ""
+    some(:wrong_start) => ribs[place].size > 0 and ribs[place][0] != @word[place]
+    some(:too_short) => 0 < ribs[place].size < @shape[place]
+    some(:too_long) => ribs[place].size > @shape[place]
+    some(:unknown) => not lexicon.knows(ribs[place])
+    some(:used) => @used.has(ribs[place])
+    some(:doubled) => any earlier in 0..place { ribs[earlier] == ribs[place] }
+    none => true
+  }
 
   rib = ribs[place]
   if rib.is_empty() { return :empty }
@@ -58,6 +75,22 @@ pub fn Chest.judge(self, lexicon: Lexicon, ribs: [Text]) -> Verdict {
   claim if result is :good(word) { @is_good_breath(lexicon, ribs, word) }
   claim every word: Text {
     if @is_good_breath(lexicon, ribs, word) { result == :good(word) }
+  }
+
+  // The first rib that's wrong is named, so only ribs that all fit can cost a cough.
+  claim if result is :flawed(place, flaw) {
+    0 <= place < ribs.size
+      and @flaw(lexicon, ribs, place) == flaw
+      and every earlier in 0..place { @is_good_rib(lexicon, ribs, earlier) }
+  } else {
+    every place in 0..ribs.size { @is_good_rib(lexicon, ribs, place) }
+  }
+
+  claim if result is :already_said(word) { spells(ribs, word) and @said.has(word) }
+  claim every word: Text {
+    if result is not :flawed(_, _) and spells(ribs, word) {
+      (result == :not_a_word(word)) == not lexicon.knows(word)
+    }
   }
 
   for place in 0..ribs.size {

@@ -15,10 +15,31 @@ pub type Lexicon {
       @known.has(word) and word.size == start.1 > 0 and word[0] == start.0
     }
   }
+  // Both arrangements have the same words.
+  claim every word: Text {
+    (@familiar_by_size.get(word.size) else []).has(word)
+      == (word.size > 0 and (@familiar_by_start.get((word[0], word.size)) else []).has(word))
+  }
+
+pub spec fn Lexicon.is_familiar(self, word: Str) -> Bool { @familiar(word.size).has(word) }
 
 pub fn Lexicon.new(familiar: [Text], unfamiliar: [Text] = []) -> Lexicon {
+  // It knows just the words that it was given, and offers just the familiar ones.
+  claim every word: Text {
+    result.knows(word) == (result.is_familiar(word) or unfamiliar.has(word))
+  }
+
+  claim every word: Text {
+    result.is_familiar(word) == (familiar.has(word) and word != "")
+  }
+
   var lexicon = Lexicon {}
-  for word in familiar {
+  for at, word in familiar {
+    invariant every other: Text {
+      lexicon.knows(other) == (familiar[..at].has(other) and other != "")
+        and lexicon.is_familiar(other) == lexicon.knows(other)
+    }
+
     if word.is_empty() or lexicon.knows(word) { continue }
     lexicon.known.add(word)
     lexicon.familiar_by_size.get_or_insert(word.size, []).push(word)
@@ -37,5 +58,9 @@ pub fn Lexicon.size(self) -> Int { @known.size }
 pub fn Lexicon.familiar(self, size: Int) -> [Text] { @familiar_by_size.get(size) else [] }
 
 pub fn Lexicon.familiar_starting(self, first: u8, size: Int) -> [Text] {
+  claim every word: Text {
+    result.has(word) == (@is_familiar(word) and word.size == size and word[0] == first)
+  }
+
   @familiar_by_start.get((first, size)) else []
 }
