@@ -17,9 +17,10 @@ pub fn depth(shape: [RibLength]) -> Int { shape.sum(length => Int(length)) }
 
 // A deeper chest holds more letters, and none of its ribs is shorter.
 pub fn is_deeper(shape: [RibLength], than: [RibLength]) -> Bool {
-  claim if result {
-    every i in 0..than.size { shape[i] >= than[i] } and any i in 0..than.size { shape[i] > than[i] }
-  }
+  claim result
+    == (shape.size == than.size
+      and every i in 0..than.size { shape[i] >= than[i] }
+      and any i in 0..than.size { shape[i] > than[i] })
 
   shape.size == than.size
     and depth(shape) > depth(than)
@@ -28,6 +29,14 @@ pub fn is_deeper(shape: [RibLength], than: [RibLength]) -> Bool {
 
 // A chest swells gently toward its middle, and its end ribs are never its longest.
 pub fn is_rounded(shape: [RibLength]) -> Bool {
+  // The first half never narrows, the second never widens, and there's no steep step anywhere.
+  claim result
+    == (shape.size >= 3
+      and every i in 1..(shape.size + 1) / 2 { shape[i - 1] <= shape[i] }
+      and every i in shape.size / 2 + 1..shape.size { shape[i - 1] >= shape[i] }
+      and every i in 1..shape.size { -2 <= shape[i] - shape[i - 1] <= 2 }
+      and any length in shape { length > shape[0] and length > shape[shape.size - 1] })
+
   [first, .., last] = shape else return false
   for i in 1..shape.size {
     step = Int(shape[i]) - shape[i - 1]
@@ -40,19 +49,84 @@ pub fn is_rounded(shape: [RibLength]) -> Bool {
   shape.any(length => length > first and length > last)
 }
 
-// The shapes that a chest could take on its next breath, before any words are considered.
-pub fn deeper_shapes(shape: [RibLength]) -> List<Shape> {
-  claim every deeper in result { is_deeper(deeper, shape) and is_rounded(deeper) }
+// The rule for a chest's next shape, before any words are considered.
+pub spec fn can_follow(next: [RibLength], shape: [RibLength]) -> Bool {
+  is_deeper(next, shape)
+    and is_rounded(next)
+    and every i in 0..shape.size { next[i] <= shape[i] + 2 }
+}
 
+// Every rib is as long as it can be, which is a letter less at the ends.
+pub spec fn is_deepest(shape: [RibLength]) -> Bool {
+  every i, length in shape {
+    length == if i == 0 or i == shape.size - 1 { 7 } else { 8 }
+  }
+}
+
+// The shapes that a chest could take on its next breath.
+pub fn deeper_shapes(shape: [RibLength]) -> List<Shape> {
+  claim every next in result { can_follow(next, shape) }
+  claim every next: Shape {
+    if can_follow(next, shape) { result.has(next) }
+  }
+
+  // Only the deepest chest has nothing after it, so no shape is a dead end in itself.
+  claim if is_rounded(shape) { result.is_empty() == is_deepest(shape) }
+
+  proof if is_rounded(shape) and not is_deepest(shape) { swelling_can_follow(shape) }
   growths(shape).filter(grown => is_deeper(grown, shape) and is_rounded(grown))
 }
 
+// Each rib gains a letter, unless it's as long as it can be.
+spec fn swollen(shape: [RibLength]) -> [RibLength] {
+  range_list(0, shape.size)
+    .map(i => min(shape[i] + 1, if i == 0 or i == shape.size - 1 { 7 } else { 8 }))
+}
+
+proof fn swelling_can_follow(shape: [RibLength]) {
+  require is_rounded(shape) and not is_deepest(shape)
+  claim can_follow(swollen(shape), shape)
+}
+
+spec fn is_growth(grown: [RibLength], shape: [RibLength]) -> Bool {
+  grown.size == shape.size
+    and every i in 0..shape.size { shape[i] <= grown[i] <= shape[i] + most_growth }
+}
+
 fn growths(shape: [RibLength]) -> List<Shape> {
+  claim every grown in result { is_growth(grown, shape) }
+  claim every grown: Shape {
+    if is_growth(grown, shape) { result.has(grown) }
+  }
+
   var shapes: List<Shape> = [[]]
-  for length in shape {
+  for place, length in shape {
+    invariant every grown in shapes { is_growth(grown, shape[..place]) }
+    invariant every grown: Shape {
+      if is_growth(grown, shape) { shapes.has(grown[..place]) }
+    }
+
     var longer = List<Shape>()
-    for start in shapes {
-      for grown in length..=min(length + most_growth, longest_rib) { longer.push(start + [grown]) }
+    for at, start in shapes {
+      invariant every grown: Shape {
+        if is_growth(grown, shape) and shapes[..at].has(grown[..place]) {
+          longer.has(grown[..place + 1])
+        }
+      }
+
+      spec before = longer
+      for grown in length..min(length + most_growth, longest_rib) + 1 {
+        invariant every other in before { longer.has(other) }
+        invariant every done: RibLength {
+          if length <= done < grown { longer.has(start + [done]) }
+        }
+
+        longer.push(start + [grown])
+      }
+
+      prove every grown: Shape {
+        if is_growth(grown, shape) { grown[..place + 1] == grown[..place] + [grown[place]] }
+      }
     }
 
     shapes = longer
