@@ -2,31 +2,61 @@
 import random { Rng }
 import ./chest { Chest }
 import ./lexicon { Lexicon }
-import ./shape { Shape, deeper_shapes, depth, is_deeper, is_rounded }
+import ./shape { RibLength, Shape, can_follow, deeper_shapes, depth }
 
 // One way to fill a chest.
 pub data Answer { ribs: List<Text>, word: Text }
 
 pub data Plan { chest: Chest, answer: Answer }
 
-pub spec fn Plan.is_sound(self, lexicon: Lexicon) -> Bool {
-  @chest.is_good_breath(lexicon, @answer.ribs, @answer.word)
+// Whether this is a good breath, made only of familiar words.
+pub spec fn Answer.fills(self, lexicon: Lexicon, chest: Chest) -> Bool {
+  chest.is_good_breath(lexicon, @ribs, @word)
+    and lexicon.is_familiar(@word)
+    and every rib in @ribs { lexicon.is_familiar(rib) }
+}
+
+pub spec fn can_fill(lexicon: Lexicon, chest: Chest) -> Bool {
+  any answer: Answer { answer.fills(lexicon, chest) }
+}
+
+// Whether a chest that has just breathed could take this shape next.
+pub spec fn is_option(lexicon: Lexicon, chest: Chest, next: Shape) -> Bool {
+  can_follow(next, chest.shape) and can_fill(lexicon, Chest { ..chest, shape: next })
+}
+
+pub spec fn can_deepen(lexicon: Lexicon, chest: Chest) -> Bool {
+  any next: Shape { is_option(lexicon, chest, next) }
+}
+
+// Whether no other option would come nearer to gaining `growth` letters.
+pub spec fn is_nearest(lexicon: Lexicon, chest: Chest, next: Shape, growth: Int) -> Bool {
+  every other: Shape {
+    if is_option(lexicon, chest, other) {
+      (depth(next) - depth(chest.shape) - growth).abs()
+        <= (depth(other) - depth(chest.shape) - growth).abs()
+    }
+  }
 }
 
 // Deepens a chest that has just breathed, by as near to `growth` letters as the words allow.
 // Returns none if the familiar words can't fill any of the shapes that it could take.
 pub fn deepen(lexicon: Lexicon, chest: Chest, growth: Int, edit rng: Rng) -> Plan? {
   claim if result is some(plan) {
-    plan.is_sound(lexicon)
+    plan.answer.fills(lexicon, plan.chest)
       and plan.chest == Chest { ..chest, shape: plan.chest.shape }
-      and is_deeper(plan.chest.shape, chest.shape)
-      and is_rounded(plan.chest.shape)
+      and can_follow(plan.chest.shape, chest.shape)
   }
+
+  claim if result is some(plan) { is_nearest(lexicon, chest, plan.chest.shape, growth) }
+  claim if result is none { not can_deepen(lexicon, chest) }
 
   var shapes = deeper_shapes(chest.shape)
   rng.shuffle(edit shapes)
   shapes.sort_by(shape => (depth(shape) - depth(chest.shape) - growth).abs())
-  for shape in shapes {
+  for at, shape in shapes {
+    invariant every tried in shapes[..at] { not is_option(lexicon, chest, tried) }
+
     deeper = chest.with_shape(shape)
     if fill(lexicon, deeper, edit rng) is some(answer) { return Plan { chest: deeper, answer } }
   }
@@ -37,12 +67,18 @@ pub fn deepen(lexicon: Lexicon, chest: Chest, growth: Int, edit rng: Rng) -> Pla
 // Finds an answer among the familiar words. It prefers one whose word can be breathed in turn, so
 // that a player who follows the hints isn't led to a dead end.
 pub fn fill(lexicon: Lexicon, chest: Chest, edit rng: Rng) -> Answer? {
-  claim if result is some(answer) { chest.is_good_breath(lexicon, answer.ribs, answer.word) }
+  claim if result is some(answer) { answer.fills(lexicon, chest) }
+  claim if result is none { not can_fill(lexicon, chest) }
 
   var words = spellable_words(lexicon, chest)
   var dead_end: Answer? = none
   rng.shuffle(edit words)
-  for word in words {
+  for at, word in words {
+    invariant if dead_end is some(found) { found.fills(lexicon, chest) }
+    invariant every other: Answer {
+      if dead_end is none and other.fills(lexicon, chest) { not words[..at].has(other.word) }
+    }
+
     answer = spell(lexicon, chest, word, edit rng) else continue
     if can_go_on(lexicon, (copy chest).after(answer.ribs, word)) { return answer }
     if dead_end is none { dead_end = answer }
@@ -61,23 +97,50 @@ fn can_go_on(lexicon: Lexicon, chest: Chest) -> Bool {
 // notice if two letters need the same rib.
 fn spellable_words(lexicon: Lexicon, chest: Chest) -> List<Text> {
   claim every word in result { is_new_word(lexicon, chest, word) }
+  claim every answer: Answer {
+    if answer.fills(lexicon, chest) { result.has(answer.word) }
+  }
 
   endings = List.filled_by(chest.word.size, place => unused_endings(lexicon, chest, place))
-  lexicon.familiar(chest.word.size).filter(word => {
-    not chest.said.has(word) and every place in 0..word.size { endings[place].has(word[place]) }
-  })
+  prove every answer: Answer {
+    if answer.fills(lexicon, chest) { has_endings(answer.word, endings) }
+  } by {
+    prove every place in 0..chest.word.size { is_spare(lexicon, chest, place, answer.ribs[place]) }
+  }
+
+  lexicon.familiar(chest.word.size)
+    .filter(word => not chest.said.has(word) and has_endings(word, endings))
+}
+
+fn has_endings(word: Str, endings: [Set<u8>]) -> Bool {
+  word.size == endings.size and every place in 0..word.size { endings[place].has(word[place]) }
 }
 
 spec fn is_new_word(lexicon: Lexicon, chest: Chest, word: Str) -> Bool {
-  lexicon.knows(word) and word.size == chest.word.size and not chest.said.has(word)
+  lexicon.is_familiar(word) and word.size == chest.word.size and not chest.said.has(word)
 }
 
 fn unused_endings(lexicon: Lexicon, chest: Chest, place: Int) -> Set<u8> {
+  require 0 <= place < chest.word.size
+  claim every rib: Text {
+    if is_spare(lexicon, chest, place, rib) { result.has(rib[rib.size - 1]) }
+  }
+
   Set.of(unused_ribs(lexicon, chest, place).map(rib => rib[rib.size - 1]))
 }
 
-// The familiar words that could go in one place of the chest.
+// Whether this is a familiar word that could go in one place of the chest.
+pub spec fn is_spare(lexicon: Lexicon, chest: Chest, place: Int, rib: Str) -> Bool {
+  lexicon.is_familiar(rib)
+    and rib.size == chest.shape[place]
+    and rib[0] == chest.word[place]
+    and not chest.used.has(rib)
+}
+
 pub fn unused_ribs(lexicon: Lexicon, chest: Chest, place: Int) -> List<Text> {
+  require 0 <= place < chest.word.size
+  claim every rib: Text { result.has(rib) == is_spare(lexicon, chest, place, rib) }
+
   lexicon.familiar_starting(chest.word[place], chest.shape[place])
     .filter(rib => not chest.used.has(rib))
 }
@@ -86,21 +149,85 @@ pub fn unused_ribs(lexicon: Lexicon, chest: Chest, place: Int) -> List<Text> {
 // same ones, so no pick has to be taken back.
 fn spell(lexicon: Lexicon, chest: Chest, word: Str, edit rng: Rng) -> Answer? {
   proved require is_new_word(lexicon, chest, word)
-  claim if result is some(answer) {
-    answer.word == word and chest.is_good_breath(lexicon, answer.ribs, word)
+  claim if result is some(answer) { answer.word == word and answer.fills(lexicon, chest) }
+  claim if result is none {
+    every other: Answer {
+      if other.fills(lexicon, chest) { other.word != word }
+    }
   }
 
   var ribs = List<Text>()
   for place in 0..chest.word.size {
-    invariant ribs.size == place and every done in 0..place {
-      chest.is_good_rib(lexicon, ribs, done) and ribs[done][ribs[done].size - 1] == word[done]
-    }
+    invariant ribs.size == place and is_start(lexicon, chest, word, ribs)
 
     choices = unused_ribs(lexicon, chest, place)
       .filter(rib => rib[rib.size - 1] == word[place] and not ribs.has(rib))
-    if choices.is_empty() { return none }
+    if choices.is_empty() {
+      prove every other: Answer {
+        if other.fills(lexicon, chest) { other.word != word }
+      } by {
+        if other.word == word { a_rib_is_left(lexicon, chest, word, ribs, other.ribs, 0) }
+      }
+
+      return none
+    }
+
     ribs.push(choices[rng.below(choices.size)])
   }
 
   Answer { ribs, word }
+}
+
+spec fn is_choice(lexicon: Lexicon, chest: Chest, word: Str, place: Int, rib: Str) -> Bool {
+  is_spare(lexicon, chest, place, rib) and rib[rib.size - 1] == word[place]
+}
+
+// Whether these ribs spell the start of `word`, or all of it.
+spec fn is_start(lexicon: Lexicon, chest: Chest, word: Str, ribs: [Text]) -> Bool {
+  ribs.size <= word.size and word.size == chest.word.size and every place, rib in ribs {
+    is_choice(lexicon, chest, word, place, rib)
+      and every earlier in 0..place { ribs[earlier] != rib }
+  }
+}
+
+// If there's a `whole` answer, no picks can use up the next place's choices. The proof trades each
+// pick into that answer in turn, swapping two of its ribs if it already has the pick elsewhere.
+proof fn a_rib_is_left(
+  lexicon: Lexicon,
+  chest: Chest,
+  word: Str,
+  picks: [Text],
+  whole: [Text],
+  traded: Int,
+) {
+  require is_start(lexicon, chest, word, picks) and is_start(lexicon, chest, word, whole)
+  require 0 <= traded <= picks.size < whole.size
+  require every place in 0..traded { whole[place] == picks[place] }
+  claim any rib: Text {
+    is_choice(lexicon, chest, word, picks.size, rib) and not picks.has(rib)
+  }
+
+  decreases picks.size - traded
+
+  if traded == picks.size {
+    prove is_choice(lexicon, chest, word, traded, whole[traded]) and not picks.has(whole[traded])
+  } else if whole.find(picks[traded]) is some(other) {
+    a_rib_is_left(
+      lexicon,
+      chest,
+      word,
+      picks,
+      whole.with_item_at(other, whole[traded]).with_item_at(traded, picks[traded]),
+      traded + 1,
+    )
+  } else {
+    a_rib_is_left(
+      lexicon,
+      chest,
+      word,
+      picks,
+      whole.with_item_at(traded, picks[traded]),
+      traded + 1,
+    )
+  }
 }
