@@ -2,8 +2,8 @@
 import random
 import ./chest { Chest, Verdict }
 import ./lexicon { Lexicon }
-import ./planner { Answer }
-import ./shape { Shape, deeper_shapes, is_deeper, is_rounded }
+import ./planner { Answer, can_deepen, can_fill, is_nearest }
+import ./shape { Shape, can_follow, deeper_shapes, is_deepest, is_rounded }
 
 pub const run_to_wake = 4
 
@@ -59,17 +59,25 @@ pub type Game {
   claim every later, breath in @breaths {
     every earlier in 0..=later { breath.new_word != @breaths[earlier].old_word }
   }
-  // Each breath takes in the word that the one before let out, and has a deeper chest.
+  // Each breath takes in the word that the one before let out, and has a deeper chest, in which no
+  // rib has gained more than two letters.
   claim every i in 1..@breaths.size {
     @breaths[i].old_word == @breaths[i - 1].new_word
-      and is_deeper(@breaths[i].shape, @breaths[i - 1].shape)
+      and can_follow(@breaths[i].shape, @breaths[i - 1].shape)
   }
   claim if @breaths.last() is some(last) {
-    @chest.word == last.new_word and (@answer is none or is_deeper(@chest.shape, last.shape))
+    @chest.word == last.new_word
+      and if @answer is none {
+        @chest.shape == last.shape
+      } else {
+        can_follow(@chest.shape, last.shape)
+      }
   }
   claim is_rounded(@chest.shape)
-  // The player is never shown a chest that unused words can't fill.
-  claim if @answer is some(answer) { @chest.is_good_breath(@lexicon, answer.ribs, answer.word) }
+  // The player is never shown a chest that unused, familiar words can't fill.
+  claim if @answer is some(answer) { answer.fills(@lexicon, @chest) }
+  // The game never ends while there's a next chest that they can.
+  claim if @answer is none { not @breaths.is_empty() and not can_deepen(@lexicon, @chest) }
   // She's awake after a full run, and never before there could have been one.
   claim 0 <= @run <= @breaths.size and @coughs >= 0
   claim if @run >= run_to_wake { @is_awake }
@@ -78,7 +86,12 @@ pub type Game {
 // Returns none if the list can't fill that chest.
 pub fn Game.start(lexicon: Frozen<Lexicon>, word: Str, shape: Shape, seed: Int) -> Game? {
   require word.size == shape.size and is_rounded(shape)
-  claim if result is some(game) { game.breaths.is_empty() and game.answer is not none }
+  spec first = Chest { word, shape, said: [word] }
+  claim (result is not none) == can_fill(lexicon, first)
+  claim if result is some(game) {
+    game.answer is not none
+      and identical(game, Game { lexicon, seed, chest: first, answer: game.answer })
+  }
 
   var rng = random.stream(seed, 0)
   chest = Chest { word, shape, said: [word] }
@@ -95,12 +108,27 @@ pub fn Game.exhale(edit self, ribs: [Text]) -> Verdict {
     :good(word) => @breaths.size == old @breaths.size + 1
       and @breaths[..old @breaths.size] == old @breaths
       and @breaths.last()?.ribs == ribs
+      and @breaths.last()?.old_word == old @chest.word
+      and @breaths.last()?.shape == old @chest.shape
       and @chest.word == word
       and @run == old @run + 1
       and @coughs == old @coughs
       and @is_awake == (old @is_awake or @run >= run_to_wake)
     :not_a_word(_) => identical(self, Game { ..old self, run: 0, coughs: old @coughs + 1 })
     :flawed(_, _) | :already_said(_) => identical(self, old self)
+  }
+
+  claim identical(@lexicon, old @lexicon) and @seed == old @seed
+
+  // The chest gains two letters, or one if she has coughed and still sleeps, as near as words
+  // allow.
+  claim if result is :good(_) and @answer is not none {
+    is_nearest(
+      @lexicon,
+      Chest { ..@chest, shape: old @chest.shape },
+      @chest.shape,
+      if @is_awake or @coughs == 0 { 2 } else { 1 },
+    )
   }
 
   verdict = @chest.judge(@lexicon, ribs)
@@ -133,6 +161,9 @@ fn Game.breathe(edit self, ribs: [Text], word: Str) {
 
 // From 0, when she's fast asleep, to `run_to_wake`.
 pub fn Game.wakefulness(self) -> Int {
+  claim 0 <= result <= run_to_wake and (result == run_to_wake) == @is_awake
+  claim @is_awake or result == @run
+
   if @is_awake { run_to_wake } else { @run }
 }
 
@@ -144,6 +175,10 @@ pub fn Game.stage(self) -> Stage {
   claim (result is :asleep | :walking) == (@answer is not none)
   claim if result is :walking | :arrived { @is_awake }
   claim if result is :asleep | :overslept { not @is_awake }
+  claim if result is :arrived | :overslept { is_deepest(@chest.shape) }
+  claim if result is :stranded {
+    not is_deepest(@chest.shape) and not can_deepen(@lexicon, @chest)
+  }
 
   if @answer is not none {
     return if @is_awake { :walking } else { :asleep }

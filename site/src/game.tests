@@ -88,3 +88,28 @@ test "from every first word, the answers lead to the deepest chest with her awak
     expect game.stage() == :arrived and shape.depth(game.chest.shape) == breed.deepest
   }
 }
+
+fn depths(game: Game) -> List<Int> { game.breaths.map(breath => shape.depth(breath.shape)) }
+
+test "a chest gains two letters a breath, but only one between a cough and her waking" {
+  var game = real_game(:elephant, 0)
+  for _ in 0..2 { follow_answer(edit game) }
+  cough(edit game)
+  for _ in 0..5 { follow_answer(edit game) }
+  cough(edit game)
+  while game.answer is not none { follow_answer(edit game) }
+  expect depths(game) == [14, 16, 18, 19, 20, 21, 23, 25, 27, 29, 30]
+}
+
+test "from every first word, a cough at the worst moment leaves room for a second run" {
+  set_time_limit(120s)
+  breed = each(Breed.all)
+  lexicon = Frozen.of(english.built_in_list())
+  for seed in 0..20 {
+    var game = breed.start(lexicon, seed)
+    for _ in 0..3 { follow_answer(edit game) }
+    cough(edit game)
+    while game.answer is not none { follow_answer(edit game) }
+    expect game.stage() == :arrived
+  }
+}
