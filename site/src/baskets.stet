@@ -2,7 +2,7 @@
 // what's in the list.
 import random { Rng }
 import ./game { Game }
-import ./planner
+import ./planner { is_spare }
 
 pub const basket_size = 5
 
@@ -11,6 +11,13 @@ pub fn deal(game: Game) -> List<List<Text>> {
   // Picking from the baskets is always enough for a good breath.
   claim if game.answer is some(answer) {
     result.size == answer.ribs.size and every place, rib in answer.ribs { result[place].has(rib) }
+  }
+
+  claim if game.answer is none { result.is_empty() }
+
+  // Every rib that's offered is a familiar word that fits its place, and hasn't been used.
+  claim every place, basket in result {
+    is_tidy(basket) and every rib in basket { is_spare(game.lexicon, game.chest, place, rib) }
   }
 
   answer = game.answer else return []
@@ -26,15 +33,31 @@ pub fn deal(game: Game) -> List<List<Text>> {
 
 // No two ribs of a basket end alike, since that would be the same choice twice. They're sorted by
 // their endings, so the answer's position gives nothing away.
+spec fn is_tidy(basket: [Text]) -> Bool {
+  basket.size <= 5
+    and not basket.has("")
+    and every i in 1..basket.size { ending(basket[i - 1]) < ending(basket[i]) }
+}
+
+fn ending(rib: Str) -> u8 {
+  require rib != ""
+
+  rib[rib.size - 1]
+}
+
 fn basket_around(answer: Str, take spares: List<Text>, edit rng: Rng) -> List<Text> {
-  claim result.has(answer)
+  proved require answer != "" and every spare in spares { spare != "" }
+  claim result.has(answer) and is_tidy(result)
+  claim every rib in result { rib == answer or (old spares).has(rib) }
 
   var basket: List<Text> = [answer]
   rng.shuffle(edit spares)
   for spare in spares {
+    invariant basket.all_distinct(rib => ending(rib))
+
     if basket.size == basket_size { break }
-    if basket.all(rib => rib.bytes.last() != spare.bytes.last()) { basket.push(spare) }
+    if basket.all(rib => ending(rib) != ending(spare)) { basket.push(spare) }
   }
 
-  basket.sorted_by(rib => rib[rib.size - 1])
+  basket.sorted_by(rib => ending(rib))
 }
