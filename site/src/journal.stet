@@ -3,7 +3,7 @@
 import json { Json }
 import ./baskets
 import ./breeds { Breed }
-import ./game { Game }
+import ./game { Breath, Game }
 import ./lexicon { Lexicon }
 
 // `exhales` has the ribs of each good breath and each cough.
@@ -11,11 +11,15 @@ pub data Journal { breed: Breed, seed: u32, exhales: List<List<Text>> = [], hint
 Journal is Json
 
 // `own_ribs` are those that the player thought of, and didn't find in a basket. `strides`
-// counts the good breaths since she woke.
-pub data Replay { game: Game, own_ribs: List<Text>, strides: Int }
+// counts the good breaths since she woke. `moves` counts the exhales up to the end of the game.
+pub data Replay { game: Game, own_ribs: List<Text>, strides: Int, moves: Int }
 
-// The game that comes of making these moves, one after another.
-pub spec fn played(start: Game, exhales: [List<Text>]) -> Game {
+// The game as it stood after its first few moves.
+pub spec fn Journal.game_after(self, lexicon: Frozen<Lexicon>, moves: Int) -> Game {
+  played(@breed.start(lexicon, @seed), @exhales[..moves])
+}
+
+spec fn played(start: Game, exhales: [List<Text>]) -> Game {
   ribs = exhales.last() else return start
   after_move(played(start, exhales[..exhales.size - 1]), ribs)
 }
@@ -28,14 +32,22 @@ fn after_move(take game: Game, ribs: [Text]) -> Game {
 
 // A move that the rules refuse is skipped, so that the ones made after it still count.
 pub fn Journal.replay(self, lexicon: Frozen<Lexicon>) -> Replay {
-  claim identical(result.game, played(@breed.start(lexicon, @seed), @exhales))
+  claim identical(result.game, @game_after(lexicon, @exhales.size))
+  claim 0 <= result.moves <= @exhales.size and (result.game.answer is not none or result.moves > 0)
+  claim every n in 0..result.moves { @game_after(lexicon, n).answer is not none }
+  claim every n in result.moves..=@exhales.size { identical(@game_after(lexicon, n), result.game) }
 
   var game = @breed.start(lexicon, @seed)
-  var own_ribs = List<Text>(), strides = 0
+  var own_ribs = List<Text>(), strides = 0, moves = 0
   for at, ribs in @exhales {
-    invariant identical(game, played(@breed.start(lexicon, @seed), @exhales[..at]))
+    invariant identical(game, @game_after(lexicon, at))
+    invariant 0 <= moves <= at and if game.answer is none { moves > 0 } else { moves == at }
+    invariant every n in 0..moves { @game_after(lexicon, n).answer is not none }
+    invariant every n in moves..=at { identical(@game_after(lexicon, n), game) }
 
-    if game.answer is none or ribs.size != game.chest.word.size { continue }
+    if game.answer is none { continue }
+    moves += 1
+    if ribs.size != game.chest.word.size { continue }
     dealt = baskets.deal(game)
     was_awake = game.is_awake
     if game.exhale(ribs) is not :good(_) { continue }
@@ -45,5 +57,27 @@ pub fn Journal.replay(self, lexicon: Frozen<Lexicon>) -> Replay {
     }
   }
 
-  Replay { game, own_ribs, strides }
+  Replay { game, own_ribs, strides, moves }
+}
+
+// A dead end can't be seen coming, so the breath that led to it is the one move that can be undone.
+// Any moves that were saved after it go too, or they'd now be played. Returns that breath.
+pub fn Journal.take_back(edit self, lexicon: Frozen<Lexicon>) -> Breath? {
+  spec ended = (old self).game_after(lexicon, old @exhales.size)
+  claim if ended.stage() == :stranded {
+    result is not none and result == ended.breaths.last()
+  } else {
+    result is none and identical(self, old self)
+  }
+  // The journal is just as it was before the move that stranded her, and so the game is too.
+  claim every n in 0..old @exhales.size {
+    if (old self).game_after(lexicon, n).answer is not none and (old self).game_after(lexicon, n + 1).stage() == :stranded {
+      self == Journal { ..old self, exhales: old @exhales[..n] }
+    }
+  }
+
+  Replay { game, moves, .. } = @replay(lexicon)
+  if game.stage() != :stranded { return none }
+  @exhales.truncate(moves - 1)
+  game.breaths.last()
 }

@@ -119,12 +119,12 @@ fn save_exhale() {
   @saved.change(it => it.exhales.push(copy tried))
 }
 
-// A dead end can't be seen coming, so the breath that led to it is the one move that can be undone.
+// Another tab may have saved since this one was drawn, so the newest journal decides.
 pub fn take_back() {
-  if @game.stage() != :stranded { return }
-  last = copy @game.breaths.last() else return
-  @saved.change(it => it.exhales.retain(ribs => ribs != last.ribs))
+  list = copy @lexicon
+  taken = @saved.change(it => it.take_back(list))
   clear_bench()
+  last = taken else return
   for place, rib in last.ribs { @typed[place] = rib }
   @notice = "Change a rib, so that she breathes out something other than {capitals(last.new_word)}."
 }

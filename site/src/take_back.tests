@@ -1,0 +1,106 @@
+// Few words leave her out of breath, so these calves were found by a search. Each has a chest that
+// can spell AXE, and the next would need a rib of eight letters that starts with X.
+import json
+import test_tabs { BrowserTab, css, wait }
+import ./helpers { words }
+import ./journal { Journal }
+import ./player { breathe, breathe_well, open_page, saved_key }
+
+with test_tabs
+
+// Her next good breath wakes her.
+const on_the_brink = calf(136, ["hub unto mix", "bare ordeal xylem", "embed license melon"])
+
+// So does this one's, on her second run.
+const on_a_second_run = calf(2, [
+  "nor ammo pub", "reel outdo bow", "lung overdo wand", "genie outfit drake", "glass oracle debit",
+  "short embargo trump", "trust oversee pebble",
+])
+
+const one_into_a_third_run = calf(1, [
+  "ego anew run", "owe whisk none", "ease keeper ewer", "elect recipe river", "eager retina refit",
+  "roach avocado tarot", "hefty onshore theirs", "yeoman equator superb", "yogurt echidna sequin",
+])
+
+const awake_after_a_cough = calf(3, [
+  "her aria yew", "rap alpha wart", "plus alkali trip", "swoon indigo plant",
+  "nether oddness total", "nuclei orbital total",
+])
+
+fn calf(seed: u32, exhales: [Str]) -> Journal {
+  Journal { breed: :calf, seed, exhales: exhales.map(ribs => words(ribs)), hints: 2 }
+}
+
+fn open_game(journal: Journal) -> BrowserTab {
+  tab = open_page()
+  tab.store(:local, saved_key, json.encode(journal))
+  tab
+}
+
+fn saved(tab: BrowserTab) -> Journal? {
+  json.try_decode<Journal>(try tab.stored(:local, saved_key))
+}
+
+fn chest_and_baskets(tab: BrowserTab) -> List<Text> { tab.texts(css(".need, .choice, .depth")) }
+
+test "taking a breath back restores the chest, the baskets, the run and the coughs" {
+  (journal, ribs, before, stranded, coughs) = each(
+    (on_the_brink, "dahlia equinox native", "3 of 4 in a row", "Awake", "0"),
+    (on_a_second_run, "trauma equinox empire", "3 of 4 in a row", "Awake", "1"),
+    (one_into_a_third_run, "trauma appendix native", "1 of 4 in a row", "2 of 4 in a row", "2"),
+    (awake_after_a_cough, "iguana lunchbox league", "Crossing the fields", "Awake", "1"),
+  )
+
+  tab = open_game(journal)
+  dealt = chest_and_baskets(tab)
+  expect dealt.size > 7 and tab.texts(css(".run")) == [before]
+  breathe(tab, ribs)
+  expect tab.is_visible("Out of breath") and tab.texts(css(".run")) == [stranded]
+  expect tab.texts(css("dd"))[1] == coughs
+
+  tab.click("Take that breath back")
+  expect chest_and_baskets(tab) == dealt and tab.texts(css(".run")) == [before]
+  expect saved(tab) == journal
+  expect [1, 2, 3].map(place => tab.value("Rib {place}")) == words(ribs)
+
+  // Its ribs and its word are unused again.
+  tab.click("Breathe out")
+  expect tab.is_visible("Out of breath") and tab.texts(css("dd"))[1] == coughs
+}
+
+test "taking back the breath that woke her lays her down, and the next good one wakes her" {
+  tab = open_game(on_the_brink)
+  breathe(tab, "dahlia equinox native")
+  expect tab.count(css(".puppet.lying")) == 0 and tab.count(css(".lit")) == 4
+  tab.reload()
+  tab.click("Take that breath back")
+  expect tab.count(css(".puppet.lying")) == 1 and tab.count(css(".lit")) == 3
+  breathe_well(tab)
+  expect tab.count(css(".puppet.walking")) == 1 and tab.is_visible("Walking through town")
+}
+
+// In these two, another tab has saved something that this one hasn't yet heard of.
+test "a move that was saved after she ran out of breath isn't played when that's taken back" {
+  // The first is a cough, and the second a good breath.
+  late = words(each("dahlia equinox nutmeg", "during echidna nutmeg"))
+  tab = open_game(on_the_brink)
+  dead_end = Journal {
+    ..on_the_brink,
+    exhales: on_the_brink.exhales + [words("dahlia equinox native")],
+  }
+
+  tab.store(:local, saved_key, json.encode(dead_end), is_heard: false)
+  breathe(tab, late.join(" "))
+  tab.click("Take that breath back")
+  expect tab.texts(css(".run")) == ["3 of 4 in a row"] and tab.texts(css("h2 b")) == ["DEN"]
+  expect saved(tab) == on_the_brink
+}
+
+test "taking a breath back leaves alone a game that has since taken its place" {
+  tab = open_game(on_the_brink)
+  breathe(tab, "dahlia equinox native")
+  tab.store(:local, saved_key, json.encode(on_a_second_run), is_heard: false)
+  tab.click("Take that breath back")
+  expect saved(tab) == on_a_second_run and tab.texts(css("h2 b")) == ["TEE"]
+  expect tab.value("Rib 1") == ""
+}
