@@ -43,7 +43,8 @@
 .shut-eye { opacity: calc(1 - 3 * var(--eye, 0)); transition: opacity 0.4s; }
 
 /* No keyframes here may use `transform`. In Chromium, animating that on an SVG group drops the
-   group's own `translate` and `rotate`, which hold her pose. */
+   group's own `translate` and `rotate`, which hold her pose.
+   site/test/live_puppet.py watches for that. */
 
 /* She breathes all the time, and swells as her ribs go in. */
 .barrel {
