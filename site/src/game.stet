@@ -113,7 +113,7 @@ pub fn Game.exhale(edit self, ribs: [Text]) -> Verdict {
       and @chest.word == word
       and @run == old @run + 1
       and @coughs == old @coughs
-      and @is_awake == (old @is_awake or @run >= run_to_wake)
+      and @is_awake == (old @is_awake or @run >= 4)
     :not_a_word(_) => identical(self, Game { ..old self, run: 0, coughs: old @coughs + 1 })
     :flawed(_, _) | :already_said(_) => identical(self, old self)
   }
