@@ -69,9 +69,11 @@ pub fn Journal.take_back(edit self, lexicon: Frozen<Lexicon>) -> Breath? {
   } else {
     result is none and identical(self, old self)
   }
+
   // The journal is just as it was before the move that stranded her, and so the game is too.
   claim every n in 0..old @exhales.size {
-    if (old self).game_after(lexicon, n).answer is not none and (old self).game_after(lexicon, n + 1).stage() == :stranded {
+    if (old self).game_after(lexicon, n).answer is not none
+        and (old self).game_after(lexicon, n + 1).stage() == :stranded {
       self == Journal { ..old self, exhales: old @exhales[..n] }
     }
   }

@@ -74,7 +74,6 @@ pub fn fill(lexicon: Lexicon, chest: Chest, edit rng: Rng) -> Answer? {
   var dead_end: Answer? = none
   rng.shuffle(edit words)
   for at, word in words {
-    invariant if dead_end is some(found) { found.fills(lexicon, chest) }
     invariant every other: Answer {
       if dead_end is none and other.fills(lexicon, chest) { not words[..at].has(other.word) }
     }
@@ -104,8 +103,6 @@ fn spellable_words(lexicon: Lexicon, chest: Chest) -> List<Text> {
   endings = List.filled_by(chest.word.size, place => unused_endings(lexicon, chest, place))
   prove every answer: Answer {
     if answer.fills(lexicon, chest) { has_endings(answer.word, endings) }
-  } by {
-    prove every place in 0..chest.word.size { is_spare(lexicon, chest, place, answer.ribs[place]) }
   }
 
   lexicon.familiar(chest.word.size)
@@ -210,24 +207,11 @@ proof fn a_rib_is_left(
   decreases picks.size - traded
 
   if traded == picks.size {
+    // The answer now starts with the picks, so its next rib isn't one of them.
     prove is_choice(lexicon, chest, word, traded, whole[traded]) and not picks.has(whole[traded])
-  } else if whole.find(picks[traded]) is some(other) {
-    a_rib_is_left(
-      lexicon,
-      chest,
-      word,
-      picks,
-      whole.with_item_at(other, whole[traded]).with_item_at(traded, picks[traded]),
-      traded + 1,
-    )
   } else {
-    a_rib_is_left(
-      lexicon,
-      chest,
-      word,
-      picks,
-      whole.with_item_at(traded, picks[traded]),
-      traded + 1,
-    )
+    other = whole.find(picks[traded]) else traded
+    swapped = whole.with_item_at(other, whole[traded]).with_item_at(traded, picks[traded])
+    a_rib_is_left(lexicon, chest, word, picks, swapped, traded + 1)
   }
 }

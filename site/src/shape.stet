@@ -102,9 +102,6 @@ fn growths(shape: [RibLength]) -> List<Shape> {
   var shapes: List<Shape> = [[]]
   for place, length in shape {
     invariant every grown in shapes { is_growth(grown, shape[..place]) }
-    invariant every grown: Shape {
-      if is_growth(grown, shape) { shapes.has(grown[..place]) }
-    }
 
     var longer = List<Shape>()
     for at, start in shapes {
@@ -114,18 +111,12 @@ fn growths(shape: [RibLength]) -> List<Shape> {
         }
       }
 
-      spec before = longer
       for grown in length..min(length + most_growth, longest_rib) + 1 {
-        invariant every other in before { longer.has(other) }
         invariant every done: RibLength {
           if length <= done < grown { longer.has(start + [done]) }
         }
 
         longer.push(start + [grown])
-      }
-
-      prove every grown: Shape {
-        if is_growth(grown, shape) { grown[..place + 1] == grown[..place] + [grown[place]] }
       }
     }
 
