@@ -113,3 +113,10 @@ test "from every first word, a cough at the worst moment leaves room for a secon
     expect game.stage() == :arrived
   }
 }
+
+// XEROX would need two ribs of seven letters that start with X, and the list has only XYLITOL.
+test "the answers don't lead to a word whose next chest needs one rib twice" {
+  var game = real_game(:mammoth, each(120, 4017, 10_066))
+  while game.answer is not none { follow_answer(edit game) }
+  expect game.stage() == :arrived
+}
