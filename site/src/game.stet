@@ -76,6 +76,8 @@ pub type Game {
   claim is_rounded(@chest.shape)
   // The player is never shown a chest that unused, familiar words can't fill.
   claim if @answer is some(answer) { answer.fills(@lexicon, @chest) }
+  // The hints don't leave her out of breath, if there's a word that's sure not to.
+  claim if @answer is some(answer) { answer.is_safest(@lexicon, @chest) }
   // The game never ends while there's a next chest that they can.
   claim if @answer is none { not @breaths.is_empty() and not can_deepen(@lexicon, @chest) }
   // She's awake after a full run, and never before there could have been one.

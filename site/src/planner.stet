@@ -29,6 +29,25 @@ pub spec fn can_deepen(lexicon: Lexicon, chest: Chest) -> Bool {
   any next: Shape { is_option(lexicon, chest, next) }
 }
 
+// Whether this breath would leave her short of the deepest chest, with no next one to take.
+pub spec fn Answer.is_dead_end(self, lexicon: Lexicon, chest: Chest) -> Bool {
+  any next: Shape { can_follow(next, chest.shape) }
+    and not can_deepen(lexicon, chest.after(@ribs, @word))
+}
+
+// An answer may be a dead end only if no word is sure to avoid one, whichever ribs spell it.
+pub spec fn Answer.is_safest(self, lexicon: Lexicon, chest: Chest) -> Bool {
+  not @is_dead_end(lexicon, chest) or every other: Answer {
+    if other.fills(lexicon, chest) { can_strand(lexicon, chest, other.word) }
+  }
+}
+
+spec fn can_strand(lexicon: Lexicon, chest: Chest, word: Str) -> Bool {
+  any answer: Answer {
+    answer.word == word and answer.fills(lexicon, chest) and answer.is_dead_end(lexicon, chest)
+  }
+}
+
 // Whether no other option would come nearer to gaining `growth` letters.
 pub spec fn is_nearest(lexicon: Lexicon, chest: Chest, next: Shape, growth: Int) -> Bool {
   every other: Shape {
@@ -44,6 +63,7 @@ pub spec fn is_nearest(lexicon: Lexicon, chest: Chest, next: Shape, growth: Int)
 pub fn deepen(lexicon: Lexicon, chest: Chest, growth: Int, edit rng: Rng) -> Plan? {
   claim if result is some(plan) {
     plan.answer.fills(lexicon, plan.chest)
+      and plan.answer.is_safest(lexicon, plan.chest)
       and plan.chest == Chest { ..chest, shape: plan.chest.shape }
       and can_follow(plan.chest.shape, chest.shape)
   }
@@ -68,6 +88,7 @@ pub fn deepen(lexicon: Lexicon, chest: Chest, growth: Int, edit rng: Rng) -> Pla
 // that a player who follows the hints isn't led to a dead end.
 pub fn fill(lexicon: Lexicon, chest: Chest, edit rng: Rng) -> Answer? {
   claim if result is some(answer) { answer.fills(lexicon, chest) }
+  claim if result is some(answer) { answer.is_safest(lexicon, chest) }
   claim if result is none { not can_fill(lexicon, chest) }
 
   var words = spellable_words(lexicon, chest)
