@@ -96,21 +96,43 @@ pub fn fill(lexicon: Lexicon, chest: Chest, edit rng: Rng) -> Answer? {
   rng.shuffle(edit words)
   for at, word in words {
     invariant every other: Answer {
-      if dead_end is none and other.fills(lexicon, chest) { not words[..at].has(other.word) }
+      if other.fills(lexicon, chest) and words[..at].has(other.word) {
+        dead_end is not none and can_strand(lexicon, chest, other.word)
+      }
     }
 
     answer = spell(lexicon, chest, word, edit rng) else continue
-    if can_go_on(lexicon, (copy chest).after(answer.ribs, word)) { return answer }
+    if answer.lets_her_go_on(lexicon, chest) { return answer }
     if dead_end is none { dead_end = answer }
   }
 
   dead_end
 }
 
-fn can_go_on(lexicon: Lexicon, chest: Chest) -> Bool {
+pub fn Answer.lets_her_go_on(self, lexicon: Lexicon, chest: Chest) -> Bool {
+  require @word.size == chest.word.size
+  claim result == not @is_dead_end(lexicon, chest)
+
+  next = (copy chest).after(@ribs, @word)
   shapes = deeper_shapes(chest.shape)
-  shapes.is_empty()
-    or shapes.any(shape => not spellable_words(lexicon, chest.with_shape(shape)).is_empty())
+  shapes.is_empty() or shapes.any(shape => has_answer(lexicon, next.with_shape(shape)))
+}
+
+fn has_answer(lexicon: Lexicon, chest: Chest) -> Bool {
+  claim result == can_fill(lexicon, chest)
+
+  // Any picks will do, and drawing them from the game's numbers would change what a seed is dealt.
+  var rng = random.new(0)
+  words = spellable_words(lexicon, chest)
+  for at, word in words {
+    invariant every other: Answer {
+      if other.fills(lexicon, chest) { not words[..at].has(other.word) }
+    }
+
+    if spell(lexicon, chest, word, edit rng) is not none { return true }
+  }
+
+  false
 }
 
 // The new words for whose every letter there's an unused rib. This is a quick sieve, which doesn't
