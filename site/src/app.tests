@@ -109,6 +109,13 @@ test "each hint puts in one more rib of an answer, and leaves those that are rig
   expect endings(tab) == "BEST" and message(tab).contains("That's all of them.")
 }
 
+test "a hint leaves alone ribs that already make a good breath" {
+  tab = open_page()
+  type_ribs(tab, "tab undo sofa kit")
+  tab.click("Hint")
+  expect endings(tab) == "BOAT" and message(tab).contains("That's all of them.")
+}
+
 test "a rib from an earlier breath is refused, at no cost to the run" {
   tab = open_page()
   breathe(tab, "tab undo sofa kit")
