@@ -5,6 +5,7 @@ import ./breeds { Breed }
 import ./chest { Flaw }
 import ./english
 import ./game { Breath }
+import ./hints { Hint, next_hint }
 import ./journal { Journal }
 import ./route
 import ./sound
@@ -67,18 +68,15 @@ pub fn set_rib(place: Int, text: Str) {
   if @flaws[place] is none { sound.rib(place) }
 }
 
-// Puts in the first rib of the known answer that isn't already in its place.
 pub fn hint() {
-  answer = @game.answer else return
-  for place, rib in answer.ribs {
-    if @ribs[place] == rib { continue }
-    set_rib(place, rib)
-    @notice = "A puppeteer whispers: “Try {capitals(rib)} for rib {place + 1}.”"
-    @saved.change(it => it.hints = it.hints.checked_add(1) else it.hints)
+  Hint { place, rib } = next_hint(@game, @ribs) else {
+    @notice = "A puppeteer whispers: “That's all of them. Let her breathe out.”"
     return
   }
 
-  @notice = "A puppeteer whispers: “That's all of them. Let her breathe out.”"
+  set_rib(place, rib)
+  @notice = "A puppeteer whispers: “Try {capitals(rib)} for rib {place + 1}.”"
+  @saved.change(it => it.hints = it.hints.checked_add(1) else it.hints)
 }
 
 pub fn exhale() {
