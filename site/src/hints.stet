@@ -28,6 +28,10 @@ pub fn next_hint(game: Game, ribs: [Text]) -> Hint? {
   }
 
   answer = try game.answer
+  if game.chest.judge(game.lexicon, ribs) is :good(word) {
+    if Answer { ribs, word }.lets_her_go_on(game.lexicon, game.chest) { return none }
+  }
+
   for place, rib in answer.ribs {
     if ribs[place] != rib { return Hint { place, rib } }
   }

@@ -79,6 +79,15 @@ test "taking back the breath that woke her lays her down, and the next good one 
   expect tab.count(css(".puppet.walking")) == 1 and tab.is_visible("Walking through town")
 }
 
+test "the hints lead away from a breath that was taken back, though its ribs fit" {
+  tab = open_game(on_the_brink)
+  breathe(tab, "dahlia equinox native")
+  tab.click("Take that breath back")
+  for _ in 0..3 { tab.click("Hint") }
+  tab.click("Breathe out")
+  expect tab.is_visible("Walking through town")
+}
+
 // In these two, another tab has saved something that this one hasn't yet heard of.
 test "a move that was saved after she ran out of breath isn't played when that's taken back" {
   // The first is a cough, and the second a good breath.
