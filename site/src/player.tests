@@ -4,6 +4,7 @@ import test_tabs { BrowserTab, css, open_tab }
 import ./baskets
 import ./english
 import ./game { Game }
+import ./helpers { words }
 import ./journal { Journal }
 
 pub const saved_key = "breathing-elephant"
@@ -13,6 +14,28 @@ pub fn open_page() -> BrowserTab {
   tab = open_tab("/")
   tab.store(:local, "breathing-elephant-muted", "true")
   tab
+}
+
+pub fn open_game(journal: Journal) -> BrowserTab {
+  tab = open_page()
+  tab.store(:local, saved_key, json.encode(journal))
+  tab
+}
+
+pub fn saved(tab: BrowserTab) -> Journal? {
+  json.try_decode<Journal>(try tab.stored(:local, saved_key))
+}
+
+pub fn calf(seed: u32, exhales: [Str]) -> Journal {
+  Journal { breed: :calf, seed, exhales: exhales.map(ribs => words(ribs)), hints: 2 }
+}
+
+// Her next good breath wakes her, and "dahlia equinox native" also leaves her out of breath.
+pub const on_the_brink = calf(136, ["hub unto mix", "bare ordeal xylem", "embed license melon"])
+
+pub const out_of_breath = Journal {
+  ..on_the_brink,
+  exhales: on_the_brink.exhales + [words("dahlia equinox native")],
 }
 
 pub fn message(tab: BrowserTab) -> Text { tab.texts(css("[role=status].message")).join("") }

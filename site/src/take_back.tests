@@ -4,14 +4,13 @@ import json
 import test_tabs { BrowserTab, css, wait }
 import ./helpers { words }
 import ./journal { Journal }
-import ./player { breathe, breathe_well, open_page, saved_key }
+import ./player {
+  breathe, breathe_well, calf, on_the_brink, open_game, out_of_breath, saved, saved_key,
+}
 
 with test_tabs
 
-// Her next good breath wakes her.
-const on_the_brink = calf(136, ["hub unto mix", "bare ordeal xylem", "embed license melon"])
-
-// So does this one's, on her second run.
+// Her next good breath wakes her, on her second run.
 const on_a_second_run = calf(2, [
   "nor ammo pub", "reel outdo bow", "lung overdo wand", "genie outfit drake", "glass oracle debit",
   "short embargo trump", "trust oversee pebble",
@@ -26,20 +25,6 @@ const awake_after_a_cough = calf(3, [
   "her aria yew", "rap alpha wart", "plus alkali trip", "swoon indigo plant",
   "nether oddness total", "nuclei orbital total",
 ])
-
-fn calf(seed: u32, exhales: [Str]) -> Journal {
-  Journal { breed: :calf, seed, exhales: exhales.map(ribs => words(ribs)), hints: 2 }
-}
-
-fn open_game(journal: Journal) -> BrowserTab {
-  tab = open_page()
-  tab.store(:local, saved_key, json.encode(journal))
-  tab
-}
-
-fn saved(tab: BrowserTab) -> Journal? {
-  json.try_decode<Journal>(try tab.stored(:local, saved_key))
-}
 
 fn chest_and_baskets(tab: BrowserTab) -> List<Text> { tab.texts(css(".need, .choice, .depth")) }
 
@@ -93,12 +78,7 @@ test "a move that was saved after she ran out of breath isn't played when that's
   // The first is a cough, and the second a good breath.
   late = words(each("dahlia equinox nutmeg", "during echidna nutmeg"))
   tab = open_game(on_the_brink)
-  dead_end = Journal {
-    ..on_the_brink,
-    exhales: on_the_brink.exhales + [words("dahlia equinox native")],
-  }
-
-  tab.store(:local, saved_key, json.encode(dead_end), is_heard: false)
+  tab.store(:local, saved_key, json.encode(out_of_breath), is_heard: false)
   breathe(tab, late.join(" "))
   tab.click("Take that breath back")
   expect tab.texts(css(".run")) == ["3 of 4 in a row"] and tab.texts(css("h2 b")) == ["DEN"]

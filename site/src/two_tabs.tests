@@ -3,7 +3,9 @@ import json
 import test_tabs { BrowserTab, css }
 import ./helpers { words }
 import ./journal { Journal }
-import ./player { breathe, message, open_page, saved_key }
+import ./player {
+  breathe, message, on_the_brink, open_game, open_page, out_of_breath, saved, saved_key,
+}
 
 with test_tabs
 
@@ -21,4 +23,51 @@ test "a breath for a chest that another tab has already breathed isn't said to b
   breathe(tab, "tab undo sofa kit")
   expect tab.texts(css("h2 b")) == ["BEST"]
   expect not message(tab).contains("She breathes out")
+}
+
+// Every move that's saved.
+type Move = breath | cough | hint | take_back | new_game
+
+fn make(tab: BrowserTab, move: Move) {
+  match move {
+    :breath => breathe(tab, "during echidna nutmeg")
+    :cough => breathe(tab, "dahlia equinox nutmeg")
+    :hint => tab.click("Hint")
+    :take_back => tab.click("Take that breath back")
+    :new_game => {
+      tab.click("New game")
+      tab.click("Mammoth, with 5 ribs")
+    }
+  }
+}
+
+fn progress(tab: BrowserTab) -> List<Text> { tab.texts(css("h2, .progress, .logbook summary")) }
+
+test "a move is only made in the game that the player could see" {
+  set_time_limit(120s)
+  move = each(Move.all)
+  seen = if move == :take_back { out_of_breath } else { on_the_brink }
+  newest = each(
+    Journal { ..seen, exhales: on_the_brink.exhales + [words("dahlia equinox nutmeg")] },
+    Journal { ..seen, exhales: on_the_brink.exhales + [words("during echidna nutmeg")] },
+    Journal { ..seen, seed: seen.seed + 20 },
+    elephant([]),
+  )
+
+  tab = open_game(seen)
+  save_unheard(tab, newest)
+  make(tab, move)
+  expect saved(tab) == newest and tab.count(css(".flight:not(.lingering), .cough")) == 0
+  expect tab.has_text(css(".toast"), "another tab")
+
+  shown = progress(tab)
+  tab.reload()
+  expect progress(tab) == shown
+}
+
+test "a hint in another tab doesn't stop a move in this one, and is still counted" {
+  tab = open_page()
+  save_unheard(tab, Journal { ..elephant([]), hints: 1 })
+  breathe(tab, "tab undo sofa kit")
+  expect saved(tab) == Journal { ..elephant(["tab undo sofa kit"]), hints: 1 }
 }
