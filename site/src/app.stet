@@ -10,6 +10,9 @@ import ./progress { Progress }
 import ./scene { Scene }
 import ./sound
 
+// No move is saved without the check that it's for the game that the player could see.
+claim never uses Storage.set except [play.save, sound.toggle]
+
 type Popup = help | new_game
 
 var popup: Popup? = none

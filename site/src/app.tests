@@ -85,6 +85,8 @@ test "the game goes on when it can't be saved" {
   tab.set_storage_full(true)
   breathe(tab, "tab undo sofa kit")
   expect tab.texts(css("h2 b")) == ["BOAT"]
+  breathe(tab, "bat okapi again tug")
+  expect tab.texts(css("h2 b")) == ["TING"]
 }
 
 test "Enter explains an unfinished rib, moves on from a good one, and breathes out after the last" {

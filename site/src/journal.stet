@@ -10,6 +10,11 @@ import ./lexicon { Lexicon }
 pub data Journal { breed: Breed, seed: u32, exhales: List<List<Text>> = [], hints: u32 = 0 }
 Journal is Json
 
+// Hints are only counted, and make no difference to the game.
+pub fn Journal.has_same_game(self, other: Journal) -> Bool {
+  @breed == other.breed and @seed == other.seed and @exhales == other.exhales
+}
+
 // `own_ribs` are those that the player thought of, and didn't find in a basket. `strides`
 // counts the good breaths since she woke. `moves` counts the exhales up to the end of the game.
 pub data Replay { game: Game, own_ribs: List<Text>, strides: Int, moves: Int }

@@ -1,5 +1,6 @@
 // The page's state, and the moves that change it.
 import storage
+import widgets/toasts
 import ./baskets
 import ./breeds { Breed }
 import ./chest { Flaw }
@@ -74,9 +75,9 @@ pub fn hint() {
     return
   }
 
+  if not save(it => it.hints = it.hints.checked_add(1) else it.hints) { return }
   set_rib(place, rib)
   @notice = "A puppeteer whispers: “Try {capitals(rib)} for rib {place + 1}.”"
-  @saved.change(it => it.hints = it.hints.checked_add(1) else it.hints)
 }
 
 pub fn exhale() {
@@ -84,10 +85,17 @@ pub fn exhale() {
   is_echo = @gesture is some(:exhale(_)) and @typed.is_empty()
   if @is_over or is_echo { return }
 
-  verdict = @game.chest.judge(@lexicon, @ribs)
-  outcome = wording.about_verdict(@game, @ribs, verdict)
+  (tried, was_awake) = (copy @ribs, @game.is_awake)
+  verdict = @game.chest.judge(@lexicon, tried)
+  outcome = wording.about_verdict(@game, tried, verdict)
+  if verdict is :good(_) | :not_a_word(_) {
+    // Trying the very same ribs again is still the one mistake.
+    is_saved = save(it => if it.exhales.last() != tried { it.exhales.push(copy tried) })
+    if not is_saved { return }
+  }
+
   match verdict {
-    :good(_) => breathe()
+    :good(_) => breathe(was_awake)
     :not_a_word(letters) => cough(letters)
     :flawed(_, _) | :already_said(_) => {}
   }
@@ -95,41 +103,48 @@ pub fn exhale() {
   @notice = outcome
 }
 
-fn breathe() {
-  was_awake = @game.is_awake
-  save_exhale()
+fn breathe(was_awake: Bool) {
   clear_bench()
-  breath = @game.breaths.last() else return
+  breath = @game.breaths.last() else panic("A good breath was just saved.")
   perform(:exhale(breath), 2.6s)
   sound.exhale(breath.ribs.size)
   if @game.is_awake != was_awake or @game.stage() == :arrived { sound.trumpet() }
 }
 
 fn cough(letters: Str) {
-  // Trying the very same ribs again is still the one mistake.
-  if @saved.value.exhales.last() != @ribs { save_exhale() }
   perform(:cough(letters), 1.2s)
   sound.cough()
 }
 
-fn save_exhale() {
-  tried = copy @ribs
-  @saved.change(it => it.exhales.push(copy tried))
-}
-
-// Another tab may have saved since this one was drawn, so the newest journal decides.
 pub fn take_back() {
   list = copy @lexicon
-  taken = @saved.change(it => it.take_back(list))
+  last = copy @game.breaths.last() else panic("Only a breath can leave her out of breath.")
+  if not save(it => _ = it.take_back(list)) { return }
   clear_bench()
-  last = taken else return
   for place, rib in last.ribs { @typed[place] = rib }
   @notice = "Change a rib, so that she breathes out something other than {capitals(last.new_word)}."
 }
 
 pub fn start(next_breed: Breed) {
-  @saved.set(Journal { breed: next_breed, seed: u32(Random.below(1_000_000_000)) })
-  clear_bench()
+  fresh = Journal { breed: next_breed, seed: u32(Random.below(1_000_000_000)) }
+  if save(it => it = copy fresh) { clear_bench() }
+}
+
+// A move is meant for the game that's drawn. If another tab has moved on from that, and this one
+// hadn't heard, it catches up instead, and this returns false.
+fn save(make_move: pure fn(edit Journal)) -> Bool {
+  drawn = copy @saved.value
+  is_made = @saved.change(it => {
+    if not it.has_same_game(drawn) { return false }
+    make_move(edit it)
+    true
+  })
+
+  if not is_made {
+    toasts.show("The game had moved on in another tab, so this one has caught up.")
+  }
+
+  is_made
 }
 
 action perform(next: Gesture, time: Duration) {

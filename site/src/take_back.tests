@@ -73,13 +73,11 @@ test "the hints lead away from a breath that was taken back, though its ribs fit
   expect tab.is_visible("Walking through town")
 }
 
-// In these two, another tab has saved something that this one hasn't yet heard of.
+// A second tab could save such a move in earlier versions of the page.
 test "a move that was saved after she ran out of breath isn't played when that's taken back" {
   // The first is a cough, and the second a good breath.
   late = words(each("dahlia equinox nutmeg", "during echidna nutmeg"))
-  tab = open_game(on_the_brink)
-  tab.store(:local, saved_key, json.encode(out_of_breath), is_heard: false)
-  breathe(tab, late.join(" "))
+  tab = open_game(Journal { ..out_of_breath, exhales: out_of_breath.exhales + [late] })
   tab.click("Take that breath back")
   expect tab.texts(css(".run")) == ["3 of 4 in a row"] and tab.texts(css("h2 b")) == ["DEN"]
   expect saved(tab) == on_the_brink
