@@ -1,5 +1,8 @@
+import json
 import test_tabs { BrowserTab }
-import ./player { open_page, type_ribs }
+import ./helpers { words }
+import ./journal { Journal }
+import ./player { breathe, on_the_brink, open_game, open_page, out_of_breath, saved_key, type_ribs }
 
 with test_tabs
 
@@ -17,4 +20,66 @@ test "a hint in another tab doesn't empty the bench in this one" {
   type_ribs(tab, "two urge sofa")
   other.click("Hint")
   expect ribs(tab)[1..] == ["urge", "sofa"]
+}
+
+type Filling = typed | picked | hinted | coughed | taken_back
+
+fn open_filled(filling: Filling) -> BrowserTab {
+  tab = open_game(if filling == :taken_back { out_of_breath } else { on_the_brink })
+  match filling {
+    :typed => type_ribs(tab, "dah wrong native")
+    :picked => tab.click("danger, for rib 1")
+    :hinted => tab.click("Hint")
+    :coughed => breathe(tab, "dahlia equinox nutmeg")
+    :taken_back => tab.click("Take that breath back")
+  }
+
+  tab
+}
+
+fn save_elsewhere(tab: BrowserTab, journal: Journal) {
+  tab.store(:local, saved_key, json.encode(journal))
+}
+
+type Interruption = reload | reopening | hint_elsewhere | cough_elsewhere | canceled_new_game
+
+// Returns the tab in which the player carries on.
+fn interrupt(tab: BrowserTab, interruption: Interruption) -> BrowserTab {
+  match interruption {
+    :reload => tab.reload()
+    :reopening => {
+      tab.close()
+      return open_page()
+    }
+    :hint_elsewhere => save_elsewhere(tab, Journal { ..on_the_brink, hints: 9 })
+    :cough_elsewhere => {
+      exhales = on_the_brink.exhales + [words("danger equinox nutmeg")]
+      save_elsewhere(tab, Journal { ..on_the_brink, exhales })
+    }
+    :canceled_new_game => {
+      tab.click("New game")
+      tab.click("Cancel")
+    }
+  }
+
+  tab
+}
+
+test "however ribs came to the bench, they stay for as long as the chest does" {
+  set_time_limit(120s)
+  tab = open_filled(each(Filling.all))
+  before = ribs(tab)
+  expect before[0] != "" and ribs(interrupt(tab, each(Interruption.all))) == before
+}
+
+test "ribs are never carried over to another chest" {
+  set_time_limit(120s)
+  tab = open_filled(each(Filling.all))
+  breathed = on_the_brink.exhales + [words("during echidna nutmeg")]
+  save_elsewhere(
+    tab,
+    each(Journal { ..on_the_brink, exhales: breathed }, Journal { breed: :calf, seed: 0 }),
+  )
+
+  expect ribs(tab) == ["", "", ""] and ribs(interrupt(tab, :reload)) == ["", "", ""]
 }
