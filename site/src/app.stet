@@ -11,7 +11,7 @@ import ./scene { Scene }
 import ./sound
 
 // No move is saved without the check that it's for the game that the player could see.
-claim never uses Storage.set except [play.save, sound.toggle]
+claim never uses Storage.set except [play.save, play.put_on_bench, sound.toggle]
 
 type Popup = help | new_game
 

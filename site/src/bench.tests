@@ -83,3 +83,19 @@ test "ribs are never carried over to another chest" {
 
   expect ribs(tab) == ["", "", ""] and ribs(interrupt(tab, :reload)) == ["", "", ""]
 }
+
+test "saved ribs that were damaged or edited leave a bench that works" {
+  (saved_ribs, shown) = each(
+    (`["tab"]`, "tab,,"),
+    (`["tab", "undo", "sofa", "kit", "extra"]`, "tab,undo,sofa"),
+    (`["té"]`, ",,"),
+    (`["tab`, ",,"),
+  )
+
+  tab = open_page()
+  tab.store(:local, "breathing-elephant-bench", `{"word": "tusk", "ribs": ` + saved_ribs + "}")
+  tab.reload()
+  expect ribs(tab).join(",") == shown
+  breathe(tab, "tab undo sofa kit")
+  expect tab.is_visible("1 of 4 in a row")
+}

@@ -4,6 +4,7 @@ import widgets/toasts
 import ./baskets
 import ./breeds { Breed }
 import ./chest { Flaw }
+import ./draft { Draft }
 import ./english
 import ./game { Breath }
 import ./hints { Hint, next_hint }
@@ -18,7 +19,7 @@ live lexicon = Frozen.of(english.built_in_list())
 live saved = storage.slot(
   "breathing-elephant",
   Journal { breed: :elephant, seed: 0 },
-  on.outside_change: clear_bench(),
+  on.outside_change: forget_last_move(),
 )
 
 live replay = @saved.value.replay(@lexicon)
@@ -31,10 +32,16 @@ pub live is_under_way = not @is_over and not @game.breaths.is_empty()
 pub live country = route.country(@game, @replay.strides)
 pub live dealt = baskets.deal(@game)
 
-var typed = Map<Int, Text>()
+// The journal's notice is enough if nothing can be saved, and this one would come at every key.
+live saved_draft = storage.slot(
+  "breathing-elephant-bench",
+  Draft {},
+  shows_notice: false,
+  on.outside_change: @notice = none,
+)
 
 // What's in each place of the chest so far.
-pub live ribs = List.filled_by(@game.chest.word.size, place => @typed.get(place) else "")
+pub live ribs = @saved_draft.value.ribs_for(@game)
 pub live flaws = List.filled_by(@ribs.size, place => @game.chest.flaw(@lexicon, @ribs, place))
 
 // What came of the last thing that the player did.
@@ -64,10 +71,14 @@ fn advice() -> Text {
 }
 
 pub fn set_rib(place: Int, text: Str) {
-  @typed[place] = text.lower_ascii().bytes.filter(letter => letter is 'a'..='z').utf8_lossy()
+  var changed = copy @ribs
+  changed[place] = text
+  put_on_bench(changed)
   @notice = none
   if @flaws[place] is none { sound.rib(place) }
 }
+
+fn put_on_bench(new_ribs: [Text]) { @saved_draft.set(Draft.of(@game, new_ribs)) }
 
 pub fn hint() {
   Hint { place, rib } = next_hint(@game, @ribs) else {
@@ -82,7 +93,7 @@ pub fn hint() {
 
 pub fn exhale() {
   // The second half of a double click finds an empty chest, which isn't worth a complaint.
-  is_echo = @gesture is some(:exhale(_)) and @typed.is_empty()
+  is_echo = @gesture is some(:exhale(_)) and @ribs.all(rib => rib.is_empty())
   if @is_over or is_echo { return }
 
   (tried, was_awake) = (copy @ribs, @game.is_awake)
@@ -104,7 +115,6 @@ pub fn exhale() {
 }
 
 fn breathe(was_awake: Bool) {
-  clear_bench()
   breath = @game.breaths.last() else panic("A good breath was just saved.")
   perform(:exhale(breath), 2.6s)
   sound.exhale(breath.ribs.size)
@@ -120,14 +130,14 @@ pub fn take_back() {
   list = copy @lexicon
   last = copy @game.breaths.last() else panic("Only a breath can leave her out of breath.")
   if not save(it => _ = it.take_back(list)) { return }
-  clear_bench()
-  for place, rib in last.ribs { @typed[place] = rib }
+  forget_last_move()
+  put_on_bench(last.ribs)
   @notice = "Change a rib, so that she breathes out something other than {capitals(last.new_word)}."
 }
 
 pub fn start(next_breed: Breed) {
   fresh = Journal { breed: next_breed, seed: u32(Random.below(1_000_000_000)) }
-  if save(it => it = copy fresh) { clear_bench() }
+  if save(it => it = copy fresh) { forget_last_move() }
 }
 
 // A move is meant for the game that's drawn. If another tab has moved on from that, and this one
@@ -156,8 +166,7 @@ action perform(next: Gesture, time: Duration) {
   @gesture = none
 }
 
-fn clear_bench() {
-  @typed.clear()
+fn forget_last_move() {
   @gesture = none
   @notice = none
 }
