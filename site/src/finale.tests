@@ -1,7 +1,8 @@
 import test_tabs { BrowserTab, css, role }
 import ./planner
 import ./player {
-  breathe, breathe_well, cough, drawn_ribs, message, open_page, saved_game, saved_key,
+  breathe, breathe_well, cough, drawn_ribs, message, open_game, open_page, out_of_breath,
+  saved_game, saved_key,
 }
 
 with test_tabs
@@ -62,6 +63,12 @@ test "a new game warns that it ends this one, and can be canceled" {
   expect tab.is_visible("This ends the game that you're playing.")
   tab.click("Cancel")
   expect tab.value("Rib 1") == "bat" and tab.is_visible("1 of 4 in a row")
+}
+
+test "a new game warns that it ends one whose last breath can still be taken back" {
+  tab = open_game(out_of_breath)
+  tab.click("New game")
+  expect tab.is_visible("This ends the game that you're playing.")
 }
 
 test "a new game starts clean, even in the middle of a breath" {
