@@ -1,4 +1,5 @@
 import test_tabs { BrowserTab, css, role }
+import ./game { Stage }
 import ./planner
 import ./player {
   breathe, breathe_well, cough, drawn_ribs, message, open_game, open_page, out_of_breath,
@@ -33,14 +34,17 @@ test "a whole walk ends at the sea, with a tally that can be copied" {
       + "She reaches the sea: 11 breaths, 1 cough, 2 hints, 1 rib of my own."
 }
 
-test "she sleeps on if every run is broken" {
-  tab = open_page()
+fn oversleep(tab: BrowserTab) {
   start_calf(tab, 0)
   while tab.count(css(".bench")) == 1 {
     cough(tab)
     breathe_well(tab)
   }
+}
 
+test "she sleeps on if every run is broken" {
+  tab = open_page()
+  oversleep(tab)
   expect tab.is_visible("She sleeps on") and tab.count(css(".puppet.lying")) == 1
   expect not tab.is_visible("Take that breath back")
 }
@@ -69,6 +73,42 @@ test "a new game warns that it ends one whose last breath can still be taken bac
   tab = open_game(out_of_breath)
   tab.click("New game")
   expect tab.is_visible("This ends the game that you're playing.")
+}
+
+fn open_at(stage: Stage) -> BrowserTab {
+  tab = if stage == :stranded { open_game(out_of_breath) } else { open_page() }
+  match stage {
+    :asleep => breathe_well(tab)
+    :walking => breathe_well(tab, times: 4)
+    :arrived => breathe_well(tab, times: 9)
+    :overslept => oversleep(tab)
+    :stranded => {}
+  }
+
+  expect saved_game(tab).stage() == stage
+  tab
+}
+
+fn warns(tab: BrowserTab) -> Bool {
+  tab.click("New game")
+  is_warned = tab.is_visible("This ends the game that you're playing.")
+  tab.click("Cancel")
+  is_warned
+}
+
+test "at every stage, a new game warns just if the player could carry on" {
+  set_time_limit(120s)
+  tab = open_at(each(Stage.all))
+  can_carry_on =
+    ["Breathe out", "Take that breath back"].any(it => tab.is_visible(role(:button, it)))
+  expect warns(tab) == can_carry_on
+}
+
+test "before the first breath, a new game warns just if there are ribs on the bench" {
+  tab = open_page()
+  expect not warns(tab)
+  tab.type("Rib 3", "so")
+  expect warns(tab)
 }
 
 test "a new game starts clean, even in the middle of a breath" {
