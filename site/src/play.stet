@@ -28,7 +28,6 @@ pub live breed = @saved.value.breed
 pub live hints = @saved.value.hints
 pub live own_ribs = @replay.own_ribs
 pub live is_over = @game.answer is none
-pub live is_under_way = not @is_over and not @game.breaths.is_empty()
 pub live country = route.country(@game, @replay.strides)
 pub live dealt = baskets.deal(@game)
 
@@ -43,6 +42,14 @@ live saved_draft = storage.slot(
 // What's in each place of the chest so far.
 pub live ribs = @saved_draft.value.ribs_for(@game)
 pub live flaws = List.filled_by(@ribs.size, place => @game.chest.flaw(@lexicon, @ribs, place))
+live is_bench_empty = @ribs.all(rib => rib.is_empty())
+
+// Whether a new game would throw away something that the player could carry on with.
+pub live is_under_way = match @game.stage() {
+  :asleep | :walking => not @game.breaths.is_empty() or not @is_bench_empty
+  :stranded => true
+  :arrived | :overslept => false
+}
 
 // What came of the last thing that the player did.
 var notice: Text? = none
@@ -93,7 +100,7 @@ pub fn hint() {
 
 pub fn exhale() {
   // The second half of a double click finds an empty chest, which isn't worth a complaint.
-  is_echo = @gesture is some(:exhale(_)) and @ribs.all(rib => rib.is_empty())
+  is_echo = @gesture is some(:exhale(_)) and @is_bench_empty
   if @is_over or is_echo { return }
 
   (tried, was_awake) = (copy @ribs, @game.is_awake)
