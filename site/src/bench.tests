@@ -1,5 +1,5 @@
 import json
-import test_tabs { BrowserTab }
+import test_tabs { BrowserTab, css }
 import ./helpers { words }
 import ./journal { Journal }
 import ./player { breathe, on_the_brink, open_game, open_page, out_of_breath, saved_key, type_ribs }
@@ -98,4 +98,11 @@ test "saved ribs that were damaged or edited leave a bench that works" {
   expect ribs(tab).join(",") == shown
   breathe(tab, "tab undo sofa kit")
   expect tab.is_visible("1 of 4 in a row")
+}
+
+test "a key that's held down doesn't push the message off the desk" {
+  tab = open_page()
+  tab.type("Rib 1", "t".repeat(60))
+  expect tab.has_text(css(".message"), "is too long")
+  expect not tab.overflows_horizontally(css(".desk"))
 }
