@@ -106,3 +106,18 @@ test "a key that's held down doesn't push the message off the desk" {
   expect tab.has_text(css(".message"), "is too long")
   expect not tab.overflows_horizontally(css(".desk"))
 }
+
+test "whatever is pasted, the message fits the narrowest phone, and little is saved" {
+  set_time_limit(120s)
+  tab = open_page()
+  tab.resize(320, 568)
+  for letter in ["w", "W-", "mé "] {
+    for count in [3, 12, 20, 40, 5000] {
+      tab.type("Rib 1", "t")
+      tab.paste("Rib 1", letter.repeat(count))
+      expect tab.has_text(css(".message"), "is too long")
+      expect not tab.overflows_horizontally(css(".desk, .message"))
+      expect (tab.stored(:local, "breathing-elephant-bench") else panic("It's saved.")).size < 200
+    }
+  }
+}
