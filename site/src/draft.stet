@@ -2,12 +2,17 @@
 // long as it does, and are never shown in another.
 import json { Json }
 import ./game { Game }
+import ./shape { longest_rib }
 
 // The picture draws a rib a byte at a time, so saved text that has anything else isn't read.
 pub type Letters = Text where it.bytes.all(letter => letter is 'a'..='z')
 
+// More than any rib has, so a word that's cut to this is still refused as too long.
+const most_letters = longest_rib + 4
+
 fn letters_of(text: Str) -> Letters {
-  text.lower_ascii().bytes.filter(letter => letter is 'a'..='z').utf8_lossy()
+  letters = text.lower_ascii().bytes.filter(letter => letter is 'a'..='z').utf8_lossy()
+  letters.first_bytes(most_letters)
 }
 
 // A game never breathes a word twice, so its seed and the word are enough to name a chest.
