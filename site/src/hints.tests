@@ -1,4 +1,8 @@
+import random { Rng }
 import test_tabs { BrowserTab, css }
+import ./breeds { Breed }
+import ./english
+import ./helpers { lexicon_of, words }
 import ./player { message, open_page, saved, type_ribs }
 
 fn bench(tab: BrowserTab) -> Text {
@@ -42,4 +46,88 @@ test "a hint changes only the rib that's in the way" with test_tabs {
   tab = open_page()
   type_ribs(tab, ribs)
   expect hinted(tab, 2) == [mended, mended]
+}
+
+// CAT can be breathed out as DOG or DOT, and only DOT can be breathed in turn.
+const one_way_on = "cod also tug tot dog dot den drip opera tan pan"
+
+fn cat_on(list: Str, seed: Int) -> Game {
+  Game.start(Frozen.of(lexicon_of(list)), "cat", [3, 4, 3], seed) else panic("It can't start.")
+}
+
+test "a hint gives up a rib sooner than lead to a dead end" (seed: u16) {
+  game = cat_on(one_way_on, seed)
+  expect next_hint(game, ["", "also", "tug"]) == Hint { place: 0, rib: "cod" }
+  expect next_hint(game, words("cod also tug")) == Hint { place: 2, rib: "tot" }
+}
+
+test "if every breath is a dead end, a hint still builds on the bench" (seed: u16) {
+  game = cat_on("cod also tug tot dog dot", seed)
+  for last in ["tug", "tot"] {
+    expect next_hint(game, ["cod", "", last]) == Hint { place: 1, rib: "also" }
+    expect next_hint(game, ["cod", "also", last]) is none
+  }
+}
+
+// Each place is empty, or has a rib from its basket, one that fits, a used one or a misspelling.
+fn random_bench(game: Game, edit rng: Rng) -> List<Text> {
+  var ribs = List<Text>()
+  for place, basket in baskets.deal(game) {
+    spares = planner.unused_ribs(game.lexicon, game.chest, place)
+    (picked, typed) = (basket[rng.below(basket.size)], spares[rng.below(spares.size)])
+    kinds: List<Text> = ["", picked, picked, typed, typed, game.chest.used.last() else "", "qqq"]
+    ribs.push(kinds[rng.below(kinds.size)])
+  }
+
+  ribs
+}
+
+// Goes through the familiar words, where the hints go through the baskets.
+fn fewest_changes(game: Game, ribs: [Text]) -> Int {
+  dealt = baskets.deal(game)
+  var fewest = ribs.size
+  for word in game.lexicon.familiar(ribs.size) {
+    var breath = ribs.list(), changes = 0
+    for place, rib in ribs {
+      if game.chest.flaw(game.lexicon, breath, place) is none and rib.bytes.last() == word[place] {
+        continue
+      }
+
+      breath[place] = dealt[place].first_where(it => it.bytes.last() == word[place]) else ""
+      changes += 1
+    }
+
+    if changes < fewest
+        and game.chest.judge(game.lexicon, breath) == :good(word)
+        and Answer { ribs: breath, word }.lets_her_go_on(game.lexicon, game.chest) {
+      fewest = changes
+    }
+  }
+
+  fewest
+}
+
+test "hints alone finish any bench, and change no more ribs than they have to" {
+  set_time_limit(120s)
+  (breed, seed) = (each(Breed.all), each(0..4))
+  var game = breed.start(Frozen.of(english.built_in_list()), seed), rng = random.new(seed)
+  while game.answer is not none {
+    var ribs = List<Text>()
+    for _ in 0..5 {
+      ribs = random_bench(game, edit rng)
+      fewest = fewest_changes(game, ribs)
+      var places = Set<Int>()
+      while next_hint(game, ribs) is some(hint) {
+        expect not places.has(hint.place)
+        places.add(hint.place)
+        ribs[hint.place] = hint.rib
+      }
+
+      expect places.size <= fewest and game.chest.judge(game.lexicon, ribs) is :good(_)
+    }
+
+    _ = game.exhale(ribs)
+  }
+
+  expect game.stage() == :arrived
 }
