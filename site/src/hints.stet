@@ -76,13 +76,108 @@ pub fn next_hint(game: Game, bench: [Text]) -> Hint? {
   }
 
   answer = try game.answer
+  if answer.ribs == bench { return none }
   if game.chest.judge(game.lexicon, bench) is :good(word) {
     if Answer { ribs: bench, word }.lets_her_go_on(game.lexicon, game.chest) { return none }
   }
 
-  for place, rib in answer.ribs {
+  for place, rib in best_breath(game, bench).ribs {
     if bench[place] != rib { return Hint { place, rib } }
   }
 
   none
+}
+
+fn best_breath(game: Game, bench: [Text]) -> Answer {
+  proved require game.answer is not none and bench.size == game.chest.word.size
+  claim is_best(game, bench, result)
+
+  // Looking for a dead end is slow, so the breaths are tried from the best down.
+  ranked = breaths_in_reach(game, bench)
+    .sorted_by(breath => (-kept(bench, breath.ribs), breath != game.answer))
+  prove every later, breath in ranked {
+    every earlier in 0..later {
+      kept(bench, breath.ribs) <= kept(bench, ranked[earlier].ribs)
+        and (breath != game.answer
+          or ranked[earlier] == breath
+          or kept(bench, breath.ribs) < kept(bench, ranked[earlier].ribs))
+    }
+  }
+
+  prove every breath: Answer { ranked.has(breath) == is_in_reach(game, bench, breath) }
+  for at, breath in ranked {
+    invariant every tried in ranked[..at] { tried.is_dead_end(game.lexicon, game.chest) }
+
+    if breath.lets_her_go_on(game.lexicon, game.chest) { return breath }
+  }
+
+  prove every breath: Answer {
+    if is_in_reach(game, bench, breath) { breath.is_dead_end(game.lexicon, game.chest) }
+  }
+
+  // The game's own answer is always in the baskets.
+  prove if game.answer is some(answer) { ranked.has(answer) }
+  ranked[0]
+}
+
+fn breaths_in_reach(game: Game, bench: [Text]) -> List<Answer> {
+  proved require game.answer is not none and bench.size == game.chest.word.size
+  claim every breath: Answer { result.has(breath) == is_in_reach(game, bench, breath) }
+
+  var breaths = List<Answer>()
+  tries = picks(bench, baskets.deal(game))
+  for at, ribs in tries {
+    invariant every breath: Answer {
+      breaths.has(breath) == (is_in_reach(game, bench, breath) and tries[..at].has(breath.ribs))
+    }
+
+    :good(word) = game.chest.judge(game.lexicon, ribs) else continue
+    if game.lexicon.familiar(word.size).has(word) { breaths.push(Answer { ribs, word }) }
+  }
+
+  breaths
+}
+
+// Every way to fill the places, each with the rib that it has or one from its basket.
+fn picks(bench: [Text], dealt: [List<Text>]) -> List<List<Text>> {
+  proved require bench.size == dealt.size
+  claim every ribs: List<Text> {
+    result.has(ribs) == (ribs.size == bench.size and is_picked(ribs, bench, dealt))
+  }
+
+  var starts: List<List<Text>> = [[]]
+  for place, basket in dealt {
+    invariant every start in starts { start.size == place and is_picked(start, bench, dealt) }
+    invariant every ribs: List<Text> {
+      if ribs.size == bench.size and is_picked(ribs, bench, dealt) { starts.has(ribs[..place]) }
+    }
+
+    choices = basket + [bench[place]]
+    starts = starts.flat_map(start => choices.map(rib => start + [rib]))
+  }
+
+  starts
+}
+
+// After a hint, the best breath keeps one more rib, and the hint's is among them. So no hint undoes
+// another, and there's at most one for each place.
+pub proof fn each_hint_gains(game: Game, bench: [Text], aim: Answer, place: Int, next: Answer) {
+  require game.answer is not none and 0 <= place < bench.size == game.chest.word.size
+  require is_best(game, bench, aim) and bench[place] != aim.ribs[place]
+  require is_best(game, bench.with_item_at(place, aim.ribs[place]), next)
+  claim next.ribs[place] == aim.ribs[place]
+  claim kept(bench.with_item_at(place, aim.ribs[place]), next.ribs) == kept(bench, aim.ribs) + 1
+
+  hinted = bench.with_item_at(place, aim.ribs[place])
+
+  prove is_in_reach(game, hinted, aim)
+  prove is_candidate(game, bench, next)
+  kept_after_a_change(bench, aim.ribs, place, aim.ribs[place])
+  kept_after_a_change(bench, next.ribs, place, aim.ribs[place])
+}
+
+proof fn kept_after_a_change(bench: [Text], ribs: [Text], place: Int, rib: Text) {
+  require 0 <= place < bench.size == ribs.size
+  claim kept(bench.with_item_at(place, rib), ribs)
+    == kept(bench, ribs) - Int(ribs[place] == bench[place]) + Int(ribs[place] == rib)
 }
