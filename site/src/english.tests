@@ -18,3 +18,12 @@ test "a form or a rare word is accepted, but never offered" {
   expect list.knows("ribs") and not offered.has("ribs")
   expect list.knows("roux") and not list.familiar(4).has("roux")
 }
+
+test "the real words that were reported missing are accepted, but never offered" {
+  list = built_in_list()
+  reported = "roti rotis sax gran markup herein abodes whilst reread resend preset subset therein "
+    + "thereof whereby amongst podcast"
+  for word in reported.words() {
+    expect list.knows(word) and not list.familiar(word.size).has(word)
+  }
+}

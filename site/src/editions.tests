@@ -1,0 +1,37 @@
+// Which list a game is played with, as the page shows it.
+import test_tabs { BrowserTab, css }
+import ./player { breathe, message, open_page, saved_game, saved_key }
+
+with test_tabs
+
+// This was saved before the list had ROTI, so its first move is a cough.
+const coughed_on_roti = `{"breed":"elephant","seed":0,"exhales":[["tar","undo","suet","koi"],["tab","urge","suds","kit"]],"hints":6}`
+
+fn open_saved(text: Str) -> BrowserTab {
+  tab = open_page()
+  tab.store(:local, saved_key, text)
+  tab.reload()
+  tab
+}
+
+test "a new visitor can breathe out ROTI, and it's still there after a reload" {
+  tab = open_page()
+  breathe(tab, "tar undo suet koi")
+  expect message(tab) == "She breathes out ROTI. An ear twitches."
+  for _ in 0..2 {
+    expect tab.texts(css("h2 b")) == ["ROTI"] and tab.is_visible("1 of 4 in a row")
+    expect saved_game(tab).coughs == 0
+    tab.reload()
+  }
+}
+
+test "a game that coughed on ROTI opens as it was left, and the next one has the new list" {
+  tab = open_saved(coughed_on_roti)
+  expect tab.texts(css("h2 b")) == ["BEST"] and tab.is_visible("1 of 4 in a row")
+  expect tab.texts(css(".need small")).join("").replace(" letters", "") == "3543"
+  expect saved_game(tab).coughs == 1
+
+  tab.click("New game")
+  tab.click("Elephant, with 4 ribs")
+  expect saved_game(tab).lexicon.knows("roti")
+}
