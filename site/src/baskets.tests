@@ -1,8 +1,8 @@
 import ./breeds { Breed }
-import ./english
+import ./helpers { each_list }
 
 test "every basket holds unused ribs that fit, with different endings, in order" {
-  var game = each(Breed.all).start(Frozen.of(english.built_in_list()), each(0..3))
+  var game = each(Breed.all).start(each_list(), each(0..3))
   while game.answer is not none {
     answer = copy game.answer else return
     for place, basket in deal(game) {

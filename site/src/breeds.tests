@@ -1,8 +1,8 @@
-import ./english
+import ./helpers { each_list }
 
 // `start` panics otherwise. It's proved that the seed makes no difference to that.
 test "every first word is in the list, and its chest can be filled" {
-  lexicon = Frozen.of(english.built_in_list())
+  lexicon = each_list()
   for breed in Breed.all {
     for seed, word in first_words(breed).words().list() {
       expect lexicon.knows(word) and breed.start(lexicon, seed).chest.word == word

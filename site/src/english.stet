@@ -10,8 +10,17 @@ const others: Str = embed "words/others.txt"
 // Rare words, and the forms that no rule makes, such as "geese" and "swam".
 const unfamiliar: Str = embed "words/unfamiliar.txt"
 
-pub fn built_in_list() -> Lexicon {
-  var forms = words_of([unfamiliar])
+// One word more or less can set back a saved game, so each game keeps the edition that it began
+// with. To change the list, add an edition, and leave these and their files as they are.
+pub type Edition = first
+
+pub const newest_edition = Edition.first
+
+// The rarer words that an edition has, and the first didn't.
+table added_words(edition: Edition) -> Str { :first => "" }
+
+pub fn built_in_list(edition: Edition) -> Lexicon {
+  var forms = words_of([unfamiliar, added_words(edition)])
   for word in words_of([nouns, verbs, irregular_verbs]) { forms.push(with_s(word)) }
   for verb in words_of([verbs, irregular_verbs]) { forms.push(with_ing(verb)) }
   for verb in words_of([verbs]) { forms.push(with_ed(verb)) }

@@ -1,6 +1,5 @@
 import ./breeds { Breed }
-import ./english
-import ./helpers { lexicon_of, words }
+import ./helpers { each_list, lexicon_of, words }
 
 fn game_on(list: Str, word: Str) -> Game {
   Game.start(Frozen.of(lexicon_of(list)), word, [3, 4, 3], 1) else panic("It can't start.")
@@ -28,9 +27,7 @@ fn cough(edit game: Game) {
   panic("Every choice spells a word.")
 }
 
-fn real_game(breed: Breed, seed: Int) -> Game {
-  breed.start(Frozen.of(english.built_in_list()), seed)
-}
+fn real_game(breed: Breed, seed: Int) -> Game { breed.start(each_list(), seed) }
 
 test "a game doesn't start on a chest that can't be filled" {
   expect Game.start(Frozen.of(lexicon_of("cat cod also dog")), "cat", [3, 4, 3], 1) is none
@@ -80,7 +77,7 @@ test "she oversleeps if the chest is at its deepest before any run is finished" 
 test "from every first word, the answers lead to the deepest chest with her awake" {
   set_time_limit(120s)
   breed = each(Breed.all)
-  lexicon = Frozen.of(english.built_in_list())
+  lexicon = each_list()
   for seed in 0..20 {
     var game = breed.start(lexicon, seed)
     expect lexicon.knows(game.chest.word)
@@ -104,7 +101,7 @@ test "a chest gains two letters a breath, but only one between a cough and her w
 test "from every first word, a cough at the worst moment leaves room for a second run" {
   set_time_limit(120s)
   breed = each(Breed.all)
-  lexicon = Frozen.of(english.built_in_list())
+  lexicon = each_list()
   for seed in 0..20 {
     var game = breed.start(lexicon, seed)
     for _ in 0..3 { follow_answer(edit game) }

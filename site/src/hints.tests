@@ -1,8 +1,7 @@
 import random { Rng }
 import test_tabs { BrowserTab, css }
 import ./breeds { Breed }
-import ./english
-import ./helpers { lexicon_of, words }
+import ./helpers { each_list, lexicon_of, words }
 import ./player { message, open_page, saved, type_ribs }
 
 fn bench(tab: BrowserTab) -> Text {
@@ -110,7 +109,7 @@ fn fewest_changes(game: Game, ribs: [Text]) -> Int {
 test "hints alone finish any bench, and change no more ribs than they have to" {
   set_time_limit(120s)
   (breed, seed) = (each(Breed.all), each(0..4))
-  var game = breed.start(Frozen.of(english.built_in_list()), seed), rng = random.new(seed)
+  var game = breed.start(each_list(), seed), rng = random.new(seed)
   while game.answer is not none {
     var ribs = List<Text>()
     for _ in 0..5 {

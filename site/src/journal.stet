@@ -3,16 +3,34 @@
 import json { Json }
 import ./baskets
 import ./breeds { Breed }
+import ./english { Edition, newest_edition }
 import ./game { Breath, Game }
 import ./lexicon { Lexicon }
 
-// `exhales` has the ribs of each good breath and each cough.
-pub data Journal { breed: Breed, seed: u32, exhales: List<List<Text>> = [], hints: u32 = 0 }
+// `exhales` has the ribs of each good breath and each cough. A game that names no `edition` of the
+// list was saved when there was only one.
+pub data Journal {
+  breed: Breed,
+  seed: u32,
+  exhales: List<List<Text>> = [],
+  hints: u32 = 0,
+  edition: Edition = :first,
+}
+
 Journal is Json
+
+pub fn Journal.new(breed: Breed, seed: u32) -> Journal {
+  Journal { breed, seed, edition: newest_edition }
+}
 
 // Hints are only counted, and make no difference to the game.
 pub fn Journal.has_same_game(self, other: Journal) -> Bool {
-  @breed == other.breed and @seed == other.seed and @exhales == other.exhales
+  claim result == (self == Journal { ..other, hints: @hints })
+
+  @breed == other.breed
+    and @seed == other.seed
+    and @edition == other.edition
+    and @exhales == other.exhales
 }
 
 // `own_ribs` are those that the player thought of, and didn't find in a basket. `strides`

@@ -3,7 +3,7 @@ import ./helpers { words }
 
 fn replayed(exhales: [Str]) -> Replay {
   journal = Journal { breed: :elephant, seed: 0, exhales: exhales.map(ribs => words(ribs)) }
-  journal.replay(Frozen.of(english.built_in_list()))
+  journal.replay(Frozen.of(english.built_in_list(journal.edition)))
 }
 
 test "a journal's breaths and coughs are played again" {
@@ -24,6 +24,6 @@ test "only the ribs that weren't in a basket are the player's own" {
 
 test "no journal makes the replay panic" (journal: Journal) {
   set_time_limit(120s)
-  lexicon = Frozen.of(english.built_in_list())
+  lexicon = Frozen.of(english.built_in_list(journal.edition))
   expect journal.replay(lexicon).game.breaths.size <= journal.exhales.size
 }

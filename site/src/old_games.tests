@@ -7,7 +7,7 @@ import sha256 { sha256 }
 import test_tabs { css }
 import ./baskets
 import ./breeds { Breed }
-import ./english
+import ./english { Edition }
 import ./journal { Journal, Replay }
 import ./player { open_page, saved_key }
 
@@ -18,7 +18,7 @@ const mammoth: Str = embed "old_games/mammoth.json"
 
 fn replayed(saved: Str) -> Replay {
   journal = json.try_decode<Journal>(saved) else panic("The journal can't be read.")
-  replay = journal.replay(Frozen.of(english.built_in_list()))
+  replay = journal.replay(Frozen.of(english.built_in_list(journal.edition)))
   expect replay.game.breaths.size + replay.game.coughs == journal.exhales.size
   replay
 }
@@ -79,8 +79,8 @@ test "the page opens each saved game at its end" with test_tabs {
 fn fingerprint(text: Str) -> Text { codec.hex(sha256(text)[..8]) }
 
 // Every chest and basket of a game from each first word, played by the hints.
-fn deals(breed: Breed) -> Text {
-  lexicon = Frozen.of(english.built_in_list())
+fn deals(edition: Edition, breed: Breed) -> Text {
+  lexicon = Frozen.of(english.built_in_list(edition))
   var seen = ""
   for seed in 0..20 {
     var game = breed.start(lexicon, seed)
@@ -93,13 +93,14 @@ fn deals(breed: Breed) -> Text {
   seen
 }
 
+table deals_fingerprint(edition: Edition, breed: Breed) -> Str {
+  :first | :calf     => "7b27861e6485bb04"
+  :first | :elephant => "49e7c1f2572d2da1"
+  :first | :mammoth  => "545fdf7311e38acd"
+}
+
 test "each seed is dealt the chests and baskets that it always was" {
   set_time_limit(120s)
-  (breed, expected) = each(
-    (Breed.calf, "7b27861e6485bb04"),
-    (Breed.elephant, "49e7c1f2572d2da1"),
-    (Breed.mammoth, "545fdf7311e38acd"),
-  )
-
-  expect fingerprint(deals(breed)) == expected
+  (edition, breed) = (each(Edition.all), each(Breed.all))
+  expect fingerprint(deals(edition, breed)) == deals_fingerprint(edition, breed)
 }

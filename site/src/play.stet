@@ -13,14 +13,13 @@ import ./route
 import ./sound
 import ./wording { capitals }
 
-live lexicon = Frozen.of(english.built_in_list())
-
 // Everyone's first elephant is the same one, whose first breath is an easy one.
-live saved = storage.slot(
-  "breathing-elephant",
-  Journal { breed: :elephant, seed: 0 },
-  on.outside_change: forget_last_move(),
-)
+live saved =
+  storage.slot("breathing-elephant", Journal(:elephant, 0), on.outside_change: forget_last_move())
+
+// The list is slow to build, so it follows just the edition, and not every move.
+live edition = @saved.value.edition
+live lexicon = Frozen.of(english.built_in_list(@edition))
 
 live replay = @saved.value.replay(@lexicon)
 pub live game = @replay.game
@@ -143,7 +142,7 @@ pub fn take_back() {
 }
 
 pub fn start(next_breed: Breed) {
-  fresh = Journal { breed: next_breed, seed: u32(Random.below(1_000_000_000)) }
+  fresh = Journal(next_breed, u32(Random.below(1_000_000_000)))
   if save(it => it = copy fresh) { forget_last_move() }
 }
 

@@ -65,9 +65,9 @@ pub fn drawn_ribs(tab: BrowserTab) -> Text {
 }
 
 pub fn saved_game(tab: BrowserTab) -> Game {
-  text = tab.stored(:local, saved_key) else `{"breed": "elephant", "seed": 0}`
+  text = tab.stored(:local, saved_key) else json.encode(Journal(:elephant, 0))
   journal = json.try_decode<Journal>(text) else panic("The journal can't be read.")
-  journal.replay(Frozen.of(english.built_in_list())).game
+  journal.replay(Frozen.of(english.built_in_list(journal.edition))).game
 }
 
 // Looks up an answer to each of the next chests, and picks its ribs from the baskets.

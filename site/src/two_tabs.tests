@@ -10,7 +10,7 @@ import ./player {
 with test_tabs
 
 fn elephant(exhales: [Str]) -> Journal {
-  Journal { breed: :elephant, seed: 0, exhales: exhales.map(ribs => words(ribs)) }
+  Journal { ..Journal(:elephant, 0), exhales: exhales.map(ribs => words(ribs)) }
 }
 
 fn save_unheard(tab: BrowserTab, journal: Journal) {
