@@ -35,3 +35,22 @@ test "a game that coughed on ROTI opens as it was left, and the next one has the
   tab.click("Elephant, with 4 ribs")
   expect saved_game(tab).lexicon.knows("roti")
 }
+
+test "an old game keeps its list through the moves that are made in it now" {
+  tab = open_saved(`{"breed":"elephant","seed":0,"exhales":[],"hints":0}`)
+  tab.click("Hint")
+  breathe(tab, "tar undo suet koi")
+  expect message(tab).starts_with("She coughs! ROTI")
+  tab.reload()
+  expect tab.texts(css("h2 b")) == ["TUSK"] and saved_game(tab).coughs == 1
+}
+
+test "a tab takes up the list of the game that another tab has saved" {
+  tab = open_page()
+  breathe(tab, "tar undo suet koi")
+  with_roti = tab.stored(:local, saved_key)
+  tab.store(:local, saved_key, coughed_on_roti)
+  expect tab.texts(css("h2 b")) == ["BEST"]
+  tab.store(:local, saved_key, with_roti)
+  expect tab.texts(css("h2 b")) == ["ROTI"]
+}

@@ -9,15 +9,19 @@ const others: Str = embed "words/others.txt"
 
 // Rare words, and the forms that no rule makes, such as "geese" and "swam".
 const unfamiliar: Str = embed "words/unfamiliar.txt"
+const added_in_second: Str = embed "words/second/unfamiliar.txt"
 
 // One word more or less can set back a saved game, so each game keeps the edition that it began
 // with. To change the list, add an edition, and leave these and their files as they are.
-pub type Edition = first
+pub type Edition = first | second
 
-pub const newest_edition = Edition.first
+pub const newest_edition = Edition.second
 
 // The rarer words that an edition has, and the first didn't.
-table added_words(edition: Edition) -> Str { :first => "" }
+table added_words(edition: Edition) -> Str {
+  :first  => ""
+  :second => added_in_second
+}
 
 pub fn built_in_list(edition: Edition) -> Lexicon {
   var forms = words_of([unfamiliar, added_words(edition)])

@@ -1,5 +1,5 @@
 test "every word in the files has three to eight small letters, and is listed once" {
-  words = words_of([nouns, verbs, irregular_verbs, others, unfamiliar])
+  words = words_of([nouns, verbs, irregular_verbs, others, unfamiliar, added_in_second])
   expect words.filter(word => not (3 <= word.size <= 8)) == []
   expect words.filter(word => word.bytes.any(letter => letter is not 'a'..='z')) == []
   expect Set.of(words).size == words.size

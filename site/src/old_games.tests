@@ -94,9 +94,12 @@ fn deals(edition: Edition, breed: Breed) -> Text {
 }
 
 table deals_fingerprint(edition: Edition, breed: Breed) -> Str {
-  :first | :calf     => "7b27861e6485bb04"
-  :first | :elephant => "49e7c1f2572d2da1"
-  :first | :mammoth  => "545fdf7311e38acd"
+  :first  | :calf     => "7b27861e6485bb04"
+  :first  | :elephant => "49e7c1f2572d2da1"
+  :first  | :mammoth  => "545fdf7311e38acd"
+  :second | :calf     => "7b27861e6485bb04"
+  :second | :elephant => "49e7c1f2572d2da1"
+  :second | :mammoth  => "545fdf7311e38acd"
 }
 
 test "each seed is dealt the chests and baskets that it always was" {

@@ -51,6 +51,7 @@ test "a move is only made in the game that the player could see" {
     Journal { ..seen, exhales: on_the_brink.exhales + [words("dahlia equinox nutmeg")] },
     Journal { ..seen, exhales: on_the_brink.exhales + [words("during echidna nutmeg")] },
     Journal { ..seen, seed: seen.seed + 20 },
+    Journal { ..seen, edition: :second },
     elephant([]),
   )
 
