@@ -1,6 +1,8 @@
 // Which list a game is played with, as the page shows it.
 import test_tabs { BrowserTab, css }
-import ./player { breathe, message, open_page, saved_game, saved_key }
+import ./helpers { words }
+import ./journal { Journal }
+import ./player { breathe, endings, message, open_game, open_page, saved_game, saved_key }
 
 with test_tabs
 
@@ -53,4 +55,36 @@ test "a tab takes up the list of the game that another tab has saved" {
   expect tab.texts(css("h2 b")) == ["BEST"]
   tab.store(:local, saved_key, with_roti)
   expect tab.texts(css("h2 b")) == ["ROTI"]
+}
+
+fn new_mammoth(seed: u32, first_breath: Str) -> Journal {
+  Journal { ..Journal(:mammoth, seed), exhales: [words(first_breath)] }
+}
+
+// By the first list, this chest's own answer is CHINK.
+const at_teeny = new_mammoth(402, "mat aide raise coin hey")
+
+test "in a new game, the hints don't lead to CHINK from an empty bench" {
+  tab = open_game(at_teeny)
+  for _ in 0..5 { tab.click("Hint") }
+  expect not endings(tab).has('-') and endings(tab) != "CHINK"
+}
+
+test "in a new game, a hint doesn't spell CHINK on its way to another word" {
+  tab = open_game(new_mammoth(160, "gas riot audio scum sap"))
+  for place, rib in words("tenth okapi moon puck") { tab.type("Rib {place + 2}", rib) }
+  expect endings(tab) == "-HINK"
+  for _ in 0..5 {
+    tab.click("Hint")
+    expect endings(tab) != "CHINK"
+  }
+
+  tab.click("Breathe out")
+  expect tab.is_visible("2 of 4 in a row")
+}
+
+test "CHINK is still accepted from a player who spells it" {
+  tab = open_game(at_teeny)
+  breathe(tab, "talc epoch ennui noun yak")
+  expect message(tab).starts_with("She breathes out CHINK.")
 }
