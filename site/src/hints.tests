@@ -1,6 +1,7 @@
 import random { Rng }
 import test_tabs { BrowserTab, css }
 import ./breeds { Breed }
+import ./english
 import ./helpers { each_list, lexicon_of, words }
 import ./player { message, open_page, saved, type_ribs }
 
@@ -129,4 +130,40 @@ test "hints alone finish any bench, and change no more ribs than they have to" {
   }
 
   expect game.stage() == :arrived
+}
+
+fn last_letters(ribs: [Text]) -> List<u8> { ribs.filter_map(rib => rib.bytes.last()) }
+
+// The benches that a player could leave a rib short of spelling `word`.
+fn a_rib_short_of(game: Game, word: Str) -> List<List<Text>> {
+  ribs = List.filled_by(word.size, place => {
+    spares = planner.unused_ribs(game.lexicon, game.chest, place)
+    spares.first_where(rib => rib.bytes.last() == word[place]) else ""
+  })
+
+  List.filled_by(word.size, gap => List.filled_by(word.size, at => if at == gap {
+    ""
+  } else {
+    copy ribs[at]
+  }))
+}
+
+test "a new game never offers CHINK, and no hint spells it, however near the bench is" {
+  set_time_limit(120s)
+  lexicon = Frozen.of(english.built_in_list(english.newest_edition))
+  expect lexicon.knows("chink") and not lexicon.familiar(5).has("chink")
+  for seed in 0..40 {
+    var game = Breed.mammoth.start(lexicon, seed)
+    while game.breaths.size < 3 {
+      for near in a_rib_short_of(game, "chink") {
+        var ribs = copy near
+        while next_hint(game, ribs) is some(hint) {
+          ribs[hint.place] = hint.rib
+          expect hint.rib != "chink" and last_letters(ribs) != "chink".bytes
+        }
+      }
+
+      _ = game.exhale(copy game.answer?.ribs else panic("The game is over."))
+    }
+  }
 }
