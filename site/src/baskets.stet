@@ -20,6 +20,10 @@ pub fn deal(game: Game) -> List<List<Text>> {
     is_tidy(basket) and every rib in basket { is_spare(game.lexicon, game.chest, place, rib) }
   }
 
+  claim every basket in result {
+    every rib in basket { not game.lexicon.shunned.has(rib) }
+  }
+
   answer = game.answer else return []
   var rng = random.stream(game.seed, -1 - game.breaths.size)
   var baskets = List<List<Text>>()

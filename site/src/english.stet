@@ -23,13 +23,20 @@ table added_words(edition: Edition) -> Str {
   :second => added_in_second
 }
 
+// These are accepted from the player, but the game never offers them or leads to them.
+table shunned_words(edition: Edition) -> Str {
+  :first  => ""
+  :second => "chink"
+}
+
 pub fn built_in_list(edition: Edition) -> Lexicon {
   var forms = words_of([unfamiliar, added_words(edition)])
   for word in words_of([nouns, verbs, irregular_verbs]) { forms.push(with_s(word)) }
   for verb in words_of([verbs, irregular_verbs]) { forms.push(with_ing(verb)) }
   for verb in words_of([verbs]) { forms.push(with_ed(verb)) }
 
-  Lexicon(words_of([nouns, verbs, irregular_verbs, others]), unfamiliar: forms)
+  familiar = words_of([nouns, verbs, irregular_verbs, others])
+  Lexicon(familiar, unfamiliar: forms, shunned: words_of([shunned_words(edition)]))
 }
 
 fn words_of(files: [Str]) -> List<Text> {

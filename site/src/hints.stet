@@ -51,11 +51,27 @@ fn kept(bench: [Text], ribs: [Text]) -> Int {
   List.filled_by(ribs.size, place => ribs[place] == bench[place]).count(is_kept => is_kept)
 }
 
-spec fn Hint.is_first_change(self, bench: [Text], ribs: [Text]) -> Bool {
+// Whether this hint would leave the ribs' last letters spelling `word`.
+fn Hint.spells(self, bench: [Text], word: Str) -> Bool {
+  word.size == bench.size and every place, rib in bench {
+    word[place] == if place == @place { @rib.bytes.last() } else { rib.bytes.last() }
+  }
+}
+
+fn Hint.spells_shunned(self, game: Game, bench: [Text]) -> Bool {
+  game.lexicon.shunned.any(word => @spells(bench, word))
+}
+
+// Whether this is the first of these ribs that isn't on the bench, apart from any that would
+// spell a shunned word.
+spec fn Hint.is_first_change(self, game: Game, bench: [Text], ribs: [Text]) -> Bool {
   0 <= @place < bench.size
     and @rib == ribs[@place]
     and @rib != bench[@place]
-    and every earlier in 0..@place { bench[earlier] == ribs[earlier] }
+    and every earlier in 0..@place {
+      bench[earlier] == ribs[earlier]
+        or Hint { place: earlier, rib: ribs[earlier] }.spells_shunned(game, bench)
+    }
 }
 
 pub fn next_hint(game: Game, bench: [Text]) -> Hint? {
@@ -71,8 +87,14 @@ pub fn next_hint(game: Game, bench: [Text]) -> Hint? {
   // It's the first rib that differs, of a breath that keeps as many of the player's as any could.
   claim if result is some(hint) {
     any breath: Answer {
-      is_best(game, bench, breath) and hint.is_first_change(bench, breath.ribs)
+      is_best(game, bench, breath) and hint.is_first_change(game, bench, breath.ribs)
     }
+  }
+
+  // It never offers a shunned word. Nor does it spell one, unless the list shuns several.
+  claim if result is some(hint) {
+    not game.lexicon.shunned.has(hint.rib)
+      and (not hint.spells_shunned(game, bench) or game.lexicon.shunned.size > 1)
   }
 
   answer = try game.answer
@@ -81,11 +103,50 @@ pub fn next_hint(game: Game, bench: [Text]) -> Hint? {
     if Answer { ribs: bench, word }.lets_her_go_on(game.lexicon, game.chest) { return none }
   }
 
-  for place, rib in best_breath(game, bench).ribs {
-    if bench[place] != rib { return Hint { place, rib } }
+  aim = best_breath(game, bench)
+  prove every place, rib in aim.ribs { rib == bench[place] or game.lexicon.is_familiar(rib) }
+  first_change(game, bench, aim)
+}
+
+fn first_change(game: Game, bench: [Text], aim: Answer) -> Hint? {
+  proved require bench.size == game.chest.word.size
+  proved require game.chest.is_good_breath(game.lexicon, aim.ribs, aim.word)
+    and not game.lexicon.shunned.has(aim.word)
+  claim (result is none) == (aim.ribs == bench)
+  claim if result is some(hint) { hint.is_first_change(game, bench, aim.ribs) }
+  claim if result is some(hint) {
+    not hint.spells_shunned(game, bench) or game.lexicon.shunned.size > 1
   }
 
-  none
+  var last_resort: Hint? = none
+  for place, rib in aim.ribs {
+    invariant (last_resort is none)
+      == every earlier in 0..place { bench[earlier] == aim.ribs[earlier] }
+    invariant if last_resort is some(hint) { hint.is_first_change(game, bench, aim.ribs) }
+    invariant every earlier in 0..place {
+      bench[earlier] == aim.ribs[earlier]
+        or Hint { place: earlier, rib: aim.ribs[earlier] }.spells_shunned(game, bench)
+    }
+
+    if bench[place] == rib { continue }
+    hint = Hint { place, rib }
+    if not hint.spells_shunned(game, bench) { return hint }
+    if last_resort is none { last_resort = hint }
+  }
+
+  // A shunned word differs from the aim in some place, and the rib for that place can't spell it.
+  proof if last_resort is some(hint) and game.lexicon.shunned is [word] {
+    prove hint.spells(bench, word)
+    prove every place in 0..bench.size { word[place] == aim.word[place] } by {
+      prove if bench[place] != aim.ribs[place] {
+        Hint { place, rib: aim.ribs[place] }.spells(bench, word)
+      }
+    }
+
+    prove word == aim.word
+  }
+
+  last_resort
 }
 
 fn best_breath(game: Game, bench: [Text]) -> Answer {

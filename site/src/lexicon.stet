@@ -1,9 +1,10 @@
 // A list of words, arranged for the questions that the game asks of it.
 
 // The game accepts any word that's known, but offers only familiar ones, so that no puzzle depends
-// on a word that few people have met.
+// on a word that few people have met. It also keeps away from those that it shuns, such as a slur.
 pub type Lexicon {
   known: Set<Text> = Set(),
+  pub readonly shunned: List<Text> = [],
   familiar_by_size: Map<Int, List<Text>> = Map(),
   familiar_by_start: Map<(u8, Int), List<Text>> = Map(),
 }
@@ -15,6 +16,7 @@ pub type Lexicon {
       @known.has(word) and word.size == start.1 > 0 and word[0] == start.0
     }
   }
+  claim every word in @shunned { not (@familiar_by_size.get(word.size) else []).has(word) }
   // Both arrangements have the same words.
   claim every word: Text {
     (@familiar_by_size.get(word.size) else []).has(word)
@@ -23,30 +25,34 @@ pub type Lexicon {
 
 pub spec fn Lexicon.is_familiar(self, word: Str) -> Bool { @familiar(word.size).has(word) }
 
-pub fn Lexicon.new(familiar: [Text], unfamiliar: [Text] = []) -> Lexicon {
-  // It knows just the words that it was given, and offers just the familiar ones.
+pub fn Lexicon.new(familiar: [Text], unfamiliar: [Text] = [], shunned: [Text] = []) -> Lexicon {
+  // It knows just the words that it was given, and offers just the familiar ones that aren't
+  // shunned.
   claim every word: Text {
-    result.knows(word) == (result.is_familiar(word) or unfamiliar.has(word))
+    result.knows(word) == (result.is_familiar(word) or unfamiliar.has(word) or shunned.has(word))
   }
 
   claim every word: Text {
-    result.is_familiar(word) == (familiar.has(word) and word != "")
+    result.is_familiar(word) == (familiar.has(word) and word != "" and not shunned.has(word))
   }
 
-  var lexicon = Lexicon {}
+  claim result.shunned == shunned
+
+  var lexicon = Lexicon { shunned }
   for at, word in familiar {
     invariant every other: Text {
-      lexicon.knows(other) == (familiar[..at].has(other) and other != "")
+      lexicon.knows(other) == (familiar[..at].has(other) and other != "" and not shunned.has(other))
         and lexicon.is_familiar(other) == lexicon.knows(other)
     }
 
-    if word.is_empty() or lexicon.knows(word) { continue }
+    if word.is_empty() or lexicon.knows(word) or shunned.has(word) { continue }
     lexicon.known.add(word)
     lexicon.familiar_by_size.get_or_insert(word.size, []).push(word)
     lexicon.familiar_by_start.get_or_insert((word[0], word.size), []).push(word)
   }
 
   for word in unfamiliar { lexicon.known.add(word) }
+  for word in shunned { lexicon.known.add(word) }
 
   lexicon
 }

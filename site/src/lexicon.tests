@@ -14,7 +14,7 @@ table known_words(edition: Edition) -> (Int, Str) {
 
 table familiar_words(edition: Edition) -> (Int, Str) {
   :first  => (10_131, "9f17f3c5bccaa150")
-  :second => (10_131, "9f17f3c5bccaa150")
+  :second => (10_130, "cb8189bf836e2017")
 }
 
 test "each edition of the list is the one that games were saved with" {

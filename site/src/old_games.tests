@@ -97,9 +97,9 @@ table deals_fingerprint(edition: Edition, breed: Breed) -> Str {
   :first  | :calf     => "7b27861e6485bb04"
   :first  | :elephant => "49e7c1f2572d2da1"
   :first  | :mammoth  => "545fdf7311e38acd"
-  :second | :calf     => "7b27861e6485bb04"
-  :second | :elephant => "49e7c1f2572d2da1"
-  :second | :mammoth  => "545fdf7311e38acd"
+  :second | :calf     => "574487af57618c61"
+  :second | :elephant => "dd00be61d8f6841d"
+  :second | :mammoth  => "b950ba7674247c3b"
 }
 
 test "each seed is dealt the chests and baskets that it always was" {
