@@ -1,20 +1,15 @@
 // Which list a game is played with, as the page shows it.
-import test_tabs { BrowserTab, css }
+import test_tabs { css }
 import ./helpers { words }
 import ./journal { Journal }
-import ./player { breathe, endings, message, open_game, open_page, saved_game, saved_key }
+import ./player {
+  breathe, endings, message, open_game, open_page, open_saved, saved_game, saved_key,
+}
 
 with test_tabs
 
 // This was saved before the list had ROTI, so its first move is a cough.
 const coughed_on_roti = `{"breed":"elephant","seed":0,"exhales":[["tar","undo","suet","koi"],["tab","urge","suds","kit"]],"hints":6}`
-
-fn open_saved(text: Str) -> BrowserTab {
-  tab = open_page()
-  tab.store(:local, saved_key, text)
-  tab.reload()
-  tab
-}
 
 test "a new visitor can breathe out ROTI, and it's still there after a reload" {
   tab = open_page()

@@ -22,6 +22,13 @@ pub fn open_game(journal: Journal) -> BrowserTab {
   tab
 }
 
+pub fn open_saved(text: Str) -> BrowserTab {
+  tab = open_page()
+  tab.store(:local, saved_key, text)
+  tab.reload()
+  tab
+}
+
 pub fn saved(tab: BrowserTab) -> Journal? {
   json.try_decode<Journal>(try tab.stored(:local, saved_key))
 }
