@@ -1,10 +1,15 @@
 // What the page says of a saved game that it can't wholly restore.
+import json
 import test_tabs { BrowserTab, css }
-import ./player { breathe, open_saved }
+import ./journal { Journal }
+import ./player {
+  breathe, breathe_well, cough, open_game, open_page, open_saved, out_of_breath, saved_key,
+}
 
 with test_tabs
 
 const elephant: Str = embed "old_games/elephant.json"
+const sleepy_calf: Str = embed "old_games/sleepy_calf.json"
 
 const partly_lost = "Part of this game couldn't be restored."
 
@@ -23,5 +28,58 @@ test "a save that can't be read at all isn't lost without a word" {
   expect tab.texts(css("h2 b")) == ["TUSK"]
   expect notices(tab) == ["Your saved game couldn't be restored."]
   breathe(tab, "tab undo sofa kit")
+  expect notices(tab) == []
+}
+
+fn journal_of(text: Str) -> Journal {
+  json.try_decode<Journal>(text) else panic("It can't be read.")
+}
+
+type Damage = misspelled | rib_lost | rib_added | emptied | after_the_end
+
+fn damaged(take journal: Journal, at: Int, damage: Damage) -> Journal {
+  match damage {
+    :misspelled => journal.exhales[at][1] = journal.exhales[at][1][..1] + "qqq"
+    :rib_lost => _ = journal.exhales[at].pop()
+    :rib_added => journal.exhales[at].push("tab")
+    :emptied => journal.exhales[at].clear()
+    :after_the_end => journal.exhales.push(copy journal.exhales[at])
+  }
+
+  journal
+}
+
+test "whichever move no longer fits, and for whatever reason, the page says so" {
+  set_time_limit(120s)
+  (tab, whole) = (open_page(), journal_of(each(elephant, sleepy_calf)))
+  damage = each(Damage.all)
+  for at in 0..whole.exhales.size {
+    tab.store(:local, saved_key, json.encode(damaged(whole, at, damage)))
+    expect notices(tab) == [partly_lost]
+  }
+
+  tab.store(:local, saved_key, json.encode(whole))
+  expect notices(tab) == []
+}
+
+test "a save that's whole gets no notice, wherever it was left" {
+  set_time_limit(120s)
+  (tab, whole) = (open_page(), each(journal_of(elephant), journal_of(sleepy_calf), out_of_breath))
+  expect notices(tab) == []
+  for moves in 0..=whole.exhales.size {
+    tab.store(:local, saved_key, json.encode(Journal { ..whole, exhales: whole.exhales[..moves] }))
+    expect notices(tab) == []
+  }
+}
+
+test "nothing that a player does makes a save look damaged" {
+  tab = open_game(out_of_breath)
+  tab.click("Take that breath back")
+  cough(tab)
+  tab.click("Breathe out")
+  breathe(tab, "dah wrong native")
+  tab.click("Hint")
+  breathe_well(tab)
+  tab.reload()
   expect notices(tab) == []
 }
