@@ -47,6 +47,23 @@ h1 {
 
 .theater > :global(.scene) { grid-area: scene; width: 100%; height: 100%; overflow: visible; }
 
+.damage {
+  grid-area: scene;
+  z-index: 1;
+  place-self: start center;
+  display: flex;
+  align-items: center;
+  margin: 4px 8px;
+  padding-inline-start: 14px;
+  border: 1px solid var(--brass-dark);
+  border-radius: 16px;
+  background: var(--brass-pale);
+  color: var(--ink);
+  font-size: 0.92rem;
+}
+
+.damage button { display: grid; flex: none; place-items: center; width: 36px; height: 28px; }
+
 .desk {
   grid-area: desk;
   z-index: 1;

@@ -21,6 +21,7 @@ view Page() {
   <main class="light theater">
     <Marquee/>
     <Scene/>
+    if play.damage is some(text) { <Damage key={play.game.seed} text={text}/> }
     <div class="desk">
       <Progress/>
       if play.is_over {
@@ -67,4 +68,16 @@ view Marquee() {
       </button>
     </div>
   </header>
+}
+
+// It lies over the sky, so that it takes no room from the bench.
+view Damage(text: Str) {
+  var is_dismissed = false
+
+  if not @is_dismissed {
+    <div class="damage" role="alert">
+      {text}
+      <button class="plain" aria-label="Dismiss" on.click={@is_dismissed = true}><Icon name={icons.x}/></button>
+    </div>
+  }
 }

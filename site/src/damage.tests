@@ -83,3 +83,15 @@ test "nothing that a player does makes a save look damaged" {
   tab.reload()
   expect notices(tab) == []
 }
+
+test "the notice can be dismissed until the game is next opened, and a new game has none" {
+  tab = open_saved(elephant.replace(`"tab"`, `"tqb"`))
+  tab.click("Dismiss")
+  breathe(tab, "tab undo sofa kit")
+  expect notices(tab) == []
+  tab.reload()
+  expect notices(tab) == [partly_lost]
+  tab.click("New game")
+  tab.click("Calf, with 3 ribs")
+  expect notices(tab) == []
+}

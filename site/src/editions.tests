@@ -26,7 +26,7 @@ test "a game that coughed on ROTI opens as it was left, and the next one has the
   tab = open_saved(coughed_on_roti)
   expect tab.texts(css("h2 b")) == ["BEST"] and tab.is_visible("1 of 4 in a row")
   expect tab.texts(css(".need small")).join("").replace(" letters", "") == "3543"
-  expect saved_game(tab).coughs == 1
+  expect saved_game(tab).coughs == 1 and tab.count(css(".damage")) == 0
 
   tab.click("New game")
   tab.click("Elephant, with 4 ribs")

@@ -34,8 +34,9 @@ pub fn Journal.has_same_game(self, other: Journal) -> Bool {
 }
 
 // `own_ribs` are those that the player thought of, and didn't find in a basket. `strides`
-// counts the good breaths since she woke. `moves` counts the exhales up to the end of the game.
-pub data Replay { game: Game, own_ribs: List<Text>, strides: Int, moves: Int }
+// counts the good breaths since she woke. `moves` counts the exhales up to the end of the game, and
+// `is_whole` is false if any exhale had to be skipped.
+pub data Replay { game: Game, own_ribs: List<Text>, strides: Int, moves: Int, is_whole: Bool }
 
 // The game as it stood after its first few moves.
 pub spec fn Journal.game_after(self, lexicon: Frozen<Lexicon>, moves: Int) -> Game {
@@ -53,12 +54,18 @@ fn after_move(take game: Game, ribs: [Text]) -> Game {
   game
 }
 
+// Whether these ribs are a good breath or a cough, which are the only moves that the page saves.
+spec fn fits(game: Game, ribs: [Text]) -> Bool {
+  game.answer is not none and ribs.size == game.chest.word.size and game.chest.judge(game.lexicon, ribs) is :good(_) | :not_a_word(_)
+}
+
 // A move that the rules refuse is skipped, so that the ones made after it still count.
 pub fn Journal.replay(self, lexicon: Frozen<Lexicon>) -> Replay {
   claim identical(result.game, @game_after(lexicon, @exhales.size))
   claim 0 <= result.moves <= @exhales.size and (result.game.answer is not none or result.moves > 0)
   claim every n in 0..result.moves { @game_after(lexicon, n).answer is not none }
   claim every n in result.moves..=@exhales.size { identical(@game_after(lexicon, n), result.game) }
+  claim result.is_whole == every n, ribs in @exhales { fits(@game_after(lexicon, n), ribs) }
 
   var game = @breed.start(lexicon, @seed)
   var own_ribs = List<Text>(), strides = 0, moves = 0
@@ -67,6 +74,8 @@ pub fn Journal.replay(self, lexicon: Frozen<Lexicon>) -> Replay {
     invariant 0 <= moves <= at and if game.answer is none { moves > 0 } else { moves == at }
     invariant every n in 0..moves { @game_after(lexicon, n).answer is not none }
     invariant every n in moves..=at { identical(@game_after(lexicon, n), game) }
+    invariant game.breaths.size + game.coughs <= at
+    invariant (game.breaths.size + game.coughs == at) == every n in 0..at { fits(@game_after(lexicon, n), @exhales[n]) }
 
     if game.answer is none { continue }
     moves += 1
@@ -80,7 +89,8 @@ pub fn Journal.replay(self, lexicon: Frozen<Lexicon>) -> Replay {
     }
   }
 
-  Replay { game, own_ribs, strides, moves }
+  is_whole = game.breaths.size + game.coughs == @exhales.size
+  Replay { game, own_ribs, strides, moves, is_whole }
 }
 
 // A dead end can't be seen coming, so the breath that led to it is the one move that can be undone.

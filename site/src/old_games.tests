@@ -74,6 +74,7 @@ test "the page opens each saved game at its end" with test_tabs {
   tab.store(:local, saved_key, saved)
   tab.reload()
   expect tab.texts(css(".finale h2")) == [headline] and tab.texts(css("dd")).join(" ") == tally
+  expect tab.count(css(".damage")) == 0
 }
 
 fn fingerprint(text: Str) -> Text { codec.hex(sha256(text)[..8]) }

@@ -30,6 +30,15 @@ pub live is_over = @game.answer is none
 pub live country = route.country(@game, @replay.strides)
 pub live dealt = baskets.deal(@game)
 
+// What the player is told, if their saved game isn't all there.
+pub live damage: Text? = if @saved.is_unreadable {
+  "Your saved game couldn't be restored."
+} else if not @replay.is_whole {
+  "Part of this game couldn't be restored."
+} else {
+  none
+}
+
 // The journal's notice is enough if nothing can be saved, and this one would come at every key.
 live saved_draft = storage.slot(
   "breathing-elephant-bench",
