@@ -1,8 +1,9 @@
 // What the page says once no run could wake her.
 import json
 import test_tabs { BrowserTab, css }
+import ./breeds { Breed }
 import ./journal { Journal }
-import ./player { breathe, message, open_game }
+import ./player { breathe, breathe_well, cough, message, open_game }
 
 with test_tabs
 
@@ -36,4 +37,45 @@ test "the sleepy calf is promised a run only while there's room for one" {
   expect gauges(tab) == ["Too late to wake her", "Chest: 22 of 22 letters"]
   breathe(tab, "glitter euphoria lemming")
   expect tab.texts(css("h2")) == ["She sleeps on"] and gauges(tab)[0] == "Too late to wake her"
+}
+
+// One for the chest on the bench, and one for each letter that the gauge has yet to gain.
+fn most_breaths_left(tab: BrowserTab) -> Int {
+  [letters, deepest] = gauges(tab)[1].words().list().filter_map(word => word.to_int())
+    else panic("It has two figures.")
+  Int(tab.is_visible("Breathe out")) + deepest - letters
+}
+
+fn expect_gauge(tab: BrowserTab, run: Int) -> Bool {
+  is_too_late = run + most_breaths_left(tab) < 4
+  expect gauges(tab)[0] == if is_too_late { "Too late to wake her" } else { "{run} of 4 in a row" }
+  is_too_late
+}
+
+test "however her runs are broken, the page says that it's too late just when it is" {
+  set_time_limit(120s)
+  tab = open_game(Journal(each(Breed.all), 1))
+  longest_run = each(1..=3)
+  var run = 0, was_too_late = false
+  while tab.is_visible("Breathe out") {
+    if run == longest_run {
+      cough(tab)
+      run = 0
+      ending = if expect_gauge(tab, run) {
+        "Too late to wake her."
+      } else {
+        "The run starts again."
+      }
+
+      expect message(tab).ends_with("isn't a word that she knows. {ending}")
+    }
+
+    breathe_well(tab)
+    run += 1
+    is_too_late = expect_gauge(tab, run)
+    expect is_too_late or not was_too_late
+    was_too_late = is_too_late
+  }
+
+  expect tab.is_visible("She sleeps on") and was_too_late
 }
