@@ -9,3 +9,8 @@ test "every first word is in the list, and its chest can be filled" {
     }
   }
 }
+
+test "the gauge of each puppet ends where its chest has no room left" {
+  breed = each(Breed.all)
+  expect shape.depth(breed.first_shape) + shape.room_left(breed.first_shape) == breed.deepest
+}

@@ -3,7 +3,7 @@ import random
 import ./chest { Chest, Verdict }
 import ./lexicon { Lexicon }
 import ./planner { Answer, can_deepen, can_fill, is_nearest }
-import ./shape { Shape, can_follow, deeper_shapes, is_deepest, is_rounded }
+import ./shape { Shape, can_follow, deeper_shapes, is_deepest, is_rounded, room_left }
 
 pub const run_to_wake = 4
 
@@ -133,6 +133,10 @@ pub fn Game.exhale(edit self, ribs: [Text]) -> Verdict {
     )
   }
 
+  // Once it's too late, no move wakes her. Nor would taking back the breath that ended the game.
+  claim if old @is_too_late() { @is_too_late() and not @is_awake }
+  claim if @answer is none and @is_too_late() { old @is_too_late() }
+
   verdict = @chest.judge(@lexicon, ribs)
   if verdict is :good(word) { @breathe(ribs, word) }
   if verdict is :not_a_word(_) {
@@ -156,6 +160,7 @@ fn Game.breathe(edit self, ribs: [Text], word: Str) {
   @chest = @chest.after(ribs, word)
   @answer = none
   if planner.deepen(@lexicon, @chest, growth, edit rng) is some(plan) {
+    prove room_left(plan.chest.shape) < room_left(@chest.shape)
     @chest = plan.chest
     @answer = plan.answer
   }
@@ -167,6 +172,13 @@ pub fn Game.wakefulness(self) -> Int {
   claim @is_awake or result == @run
 
   if @is_awake { run_to_wake } else { @run }
+}
+
+// The most breaths left are one for this chest, unless the game has ended with it, and one for each
+// letter that it has yet to gain.
+pub fn Game.is_too_late(self) -> Bool {
+  most_breaths_left = Int(@answer is not none) + room_left(@chest.shape)
+  not @is_awake and @run + most_breaths_left < run_to_wake
 }
 
 // A game ends when no deeper chest can be filled. If that's because the chest is at its deepest,

@@ -111,9 +111,8 @@ pub fn exhale() {
   is_echo = @gesture is some(:exhale(_)) and @is_bench_empty
   if @is_over or is_echo { return }
 
-  (tried, was_awake) = (copy @ribs, @game.is_awake)
+  (tried, before) = (copy @ribs, copy @game)
   verdict = @game.chest.judge(@lexicon, tried)
-  outcome = wording.about_verdict(@game, tried, verdict)
   if verdict is :good(_) | :not_a_word(_) {
     // Trying the very same ribs again is still the one mistake.
     is_saved = save(it => if it.exhales.last() != tried { it.exhales.push(copy tried) })
@@ -121,12 +120,12 @@ pub fn exhale() {
   }
 
   match verdict {
-    :good(_) => breathe(was_awake)
+    :good(_) => breathe(before.is_awake)
     :not_a_word(letters) => cough(letters)
     :flawed(_, _) | :already_said(_) => {}
   }
 
-  @notice = outcome
+  @notice = wording.about_verdict(before, @game, tried, verdict)
 }
 
 fn breathe(was_awake: Bool) {

@@ -2,6 +2,7 @@
 import ./game { run_to_wake }
 import ./play
 import ./shape { depth }
+import ./wording { too_late }
 
 pub view Progress() {
   live lit = play.game.wakefulness()
@@ -19,6 +20,8 @@ pub view Progress() {
           "Awake"
         } else if play.game.is_awake {
           {play.country.caption}
+        } else if play.game.is_too_late() {
+          {too_late}
         } else {
           "{@lit} of {run_to_wake} in a row"
         }

@@ -63,6 +63,13 @@ pub spec fn is_deepest(shape: [RibLength]) -> Bool {
   }
 }
 
+// How many letters a chest has yet to gain, before it's at its deepest.
+pub fn room_left(shape: [RibLength]) -> Int {
+  claim if is_rounded(shape) { result >= 0 and (result == 0) == is_deepest(shape) }
+
+  longest_rib * shape.size - 2 - depth(shape)
+}
+
 // The shapes that a chest could take on its next breath.
 pub fn deeper_shapes(shape: [RibLength]) -> List<Shape> {
   claim every next in result { can_follow(next, shape) }

@@ -43,7 +43,7 @@ test "the sleepy calf is promised a run only while there's room for one" {
 fn most_breaths_left(tab: BrowserTab) -> Int {
   [letters, deepest] = gauges(tab)[1].words().list().filter_map(word => word.to_int())
     else panic("It has two figures.")
-  Int(tab.is_visible("Breathe out")) + deepest - letters
+  Int(tab.is_visible(css(".bench"))) + deepest - letters
 }
 
 fn expect_gauge(tab: BrowserTab, run: Int) -> Bool {
@@ -57,7 +57,7 @@ test "however her runs are broken, the page says that it's too late just when it
   tab = open_game(Journal(each(Breed.all), 1))
   longest_run = each(1..=3)
   var run = 0, was_too_late = false
-  while tab.is_visible("Breathe out") {
+  while tab.is_visible(css(".bench")) {
     if run == longest_run {
       cough(tab)
       run = 0

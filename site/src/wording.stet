@@ -2,6 +2,8 @@
 import ./chest { Chest, Flaw, Verdict }
 import ./game { Game, run_to_wake }
 
+pub const too_late = "Too late to wake her"
+
 pub fn capitals(word: Str) -> Text { word.upper_ascii() }
 
 pub fn letter_at(word: Str, place: Int) -> Text { capitals(word[place..place + 1]) }
@@ -19,14 +21,15 @@ pub fn about_flaw(chest: Chest, rib: Str, place: Int, flaw: Flaw) -> Text {
   }
 }
 
-// `before` is the game as it was when she was asked to breathe out these ribs.
-pub fn about_verdict(before: Game, ribs: [Text], verdict: Verdict) -> Text {
+// `before` is the game as it was when she was asked to breathe out these ribs, and `after` is
+// what they left.
+pub fn about_verdict(before: Game, after: Game, ribs: [Text], verdict: Verdict) -> Text {
   match verdict {
     :good(word) => "She breathes out {capitals(word)}. {stirring(before)}"
     :flawed(place, flaw) => about_flaw(before.chest, ribs[place], place, flaw)
     :already_said(word) => "She has already breathed {capitals(word)}. It has to be a new word."
     :not_a_word(letters) =>
-      "She coughs! {capitals(letters)} isn't a word that she knows. {cost_of_cough(before)}"
+      "She coughs! {capitals(letters)} isn't a word that she knows. {cost_of_cough(before, after)}"
   }
 }
 
@@ -40,7 +43,8 @@ fn stirring(before: Game) -> Str {
   }
 }
 
-fn cost_of_cough(before: Game) -> Str {
+fn cost_of_cough(before: Game, after: Game) -> Text {
+  if after.is_too_late() { return "{too_late}." }
   if before.run > 0 and not before.is_awake { "The run starts again." } else { "Change a rib." }
 }
 
