@@ -1,6 +1,11 @@
 // What's in view without scrolling. These tests need layout, so they run in Chromium.
-import test_tabs { BoundingBox }
-import ./player { open_page }
+import json
+import test_tabs { BoundingBox, BrowserTab, css }
+import ./breeds { Breed }
+import ./english
+import ./journal { Journal }
+import ./shape
+import ./player { breathe_well, cough, open_game, open_page, saved_key }
 
 with test_tabs
 
@@ -17,4 +22,65 @@ test "Breathe out is on the screen of a small phone, whichever way it's held" {
   tab.resize(width, height)
   window = BoundingBox { x: 0.0, y: 0.0, width: F64(width), height: F64(height) }
   expect is_inside(tab.bounding_box("Breathe out"), window)
+}
+
+// A new game, played by its answers up to its last chest.
+fn at_her_deepest(breed: Breed) -> Journal {
+  var journal = Journal(breed, 0)
+  var game = breed.start(Frozen.of(english.built_in_list(journal.edition)), journal.seed)
+  while shape.room_left(game.chest.shape) > 0 {
+    ribs = copy game.answer?.ribs else panic("She's out of breath.")
+    _ = game.exhale(ribs)
+    journal.exhales.push(ribs)
+  }
+
+  journal
+}
+
+const bench = ".progress, .need, .bench input, .choice, .ending, .message, .bench footer button"
+
+// Nothing has been scrolled, and she and all of `parts` can be seen.
+fn expect_in_view(tab: BrowserTab, width: Int, height: Int, parts: Str) {
+  window = BoundingBox { x: 0.0, y: 0.0, width: F64(width), height: F64(height) }
+  (scene, desk) = (tab.bounding_box(css(".scene")), tab.bounding_box(css(".desk")))
+  expect tab.bounding_box(css("main")).y == 0.0
+    and is_inside(tab.bounding_box(css(".progress")), desk)
+  expect is_inside(scene, window) and scene.height >= 150.0 and not scene.overlaps(desk)
+  expect tab.bounding_boxes(css(parts))
+      .filter(part => not (is_inside(part, window) and is_inside(part, desk)))
+    == []
+  expect not tab.overflows_horizontally(css("html, .desk, .progress, .places"))
+}
+
+test "on a small phone, each puppet's first and last breaths need no scrolling" {
+  set_time_limit(120s)
+  (width, height) = each((360, 640), (844, 390))
+  tab = open_page()
+  tab.resize(width, height)
+  for breed in Breed.all {
+    tab.store(:local, saved_key, json.encode(Journal(breed, 0)))
+    expect_in_view(tab, width, height, bench)
+    breathe_well(tab)
+    expect_in_view(tab, width, height, bench)
+
+    tab.store(:local, saved_key, json.encode(at_her_deepest(breed)))
+    cough(tab)
+    expect_in_view(tab, width, height, bench)
+    breathe_well(tab)
+    expect_in_view(tab, width, height, ".finale")
+  }
+}
+
+test "the widest bench stays in view as the window grows, with a notice showing too" {
+  set_time_limit(120s)
+  deepest = at_her_deepest(:mammoth)
+  tab = open_game(Journal { ..deepest, exhales: [["tqb"]] + deepest.exhales })
+  cough(tab)
+  (width, least_height) = each((360, 640), (412, 640), (667, 375), (844, 390), (1280, 390))
+  for height in least_height..=900 by 13 {
+    tab.resize(width, height)
+    expect_in_view(tab, width, height, bench)
+    expect is_inside(tab.bounding_box(css(".damage")), tab.bounding_box(css(".scene")))
+    expect tab.bounding_boxes(css(".choice")).all(choice => choice.height >= 24.0)
+  }
 }
