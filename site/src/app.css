@@ -80,9 +80,18 @@ h1 {
   box-shadow: 0 0 0 3px var(--brass-dark), 0 18px 50px rgb(10 5 30 / 0.45);
 }
 
+@media (min-width: 641px) and (max-height: 560px) {
+  .desk { gap: 4px; max-height: calc(100% - 12px); margin: 6px 10px 6px 8px; padding: 5px 8px; }
+}
+
+/* The picture gets the height that's left by the rest, which is the marquee and the bench. */
+.theater { --rest: 650px; }
+@media (max-width: 640px), (max-height: 800px) { .theater { --rest: 532px; } }
+@media (max-width: 860px) and (max-height: 710px) { .theater { --rest: 468px; } }
+
 @media (max-width: 860px) and (orientation: portrait), (max-width: 640px) {
   .theater {
-    grid-template: "marquee" auto "scene" clamp(190px, 100dvh - 512px, min(72vw, 42dvh)) "desk" 1fr / minmax(0, 1fr);
+    grid-template: "marquee" auto "scene" clamp(150px, 100dvh - var(--rest), min(72vw, 42dvh)) "desk" 1fr / minmax(0, 1fr);
     height: auto;
     min-height: 100dvh;
   }

@@ -77,7 +77,9 @@ view Damage(text: Str) {
   if not @is_dismissed {
     <div class="damage" role="alert">
       {text}
-      <button class="plain" aria-label="Dismiss" on.click={@is_dismissed = true}><Icon name={icons.x}/></button>
+      <button class="plain" aria-label="Dismiss" on.click={@is_dismissed = true}>
+        <Icon name={icons.x}/>
+      </button>
     </div>
   }
 }

@@ -86,7 +86,7 @@ footer .exhale {
 footer .exhale:hover { background: #8f2824; }
 
 /* On a small screen, the whole bench has to fit with the picture. */
-@media (max-width: 640px), (max-height: 690px) {
+@media (max-width: 640px), (max-height: 690px), (max-width: 860px) and (max-height: 800px) {
   .bench { gap: 6px; }
   h2 { position: absolute; clip-path: inset(50%); }
   .places, .place { gap: 5px; }
@@ -95,4 +95,22 @@ footer .exhale:hover { background: #8f2824; }
   .basket { gap: 3px; }
   .choice { height: 34px; }
   .message { display: grid; place-content: center; font-size: 0.92rem; }
+}
+
+/* On a phone that's short, or on its side, the baskets give up what height they must. */
+@media (max-width: 860px) and (max-height: 710px), (max-height: 560px) {
+  .bench { gap: 4px; }
+  .place { gap: 3px; }
+  .need b, .ending { width: 26px; height: 26px; font-size: 1rem; }
+  .need small { line-height: 1.2; }
+  .basket { gap: 2px; }
+  .choice { height: clamp(24px, (100dvh - 246px) / 5, 31px); }
+  .message { min-height: 2.5em; line-height: 1.25; }
+  input { height: 32px; min-height: 0; padding-block: 0; }
+  footer button { height: 40px; min-height: 0; }
+}
+
+@media (min-width: 641px) and (max-height: 560px) {
+  .need { display: flex; align-items: center; justify-content: center; gap: 3px; }
+  .need b { flex: none; width: 22px; height: 22px; }
 }

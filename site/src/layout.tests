@@ -1,13 +1,15 @@
 // What's in view without scrolling. These tests need layout, so they run in Chromium.
 import json
-import test_tabs { BoundingBox, BrowserTab, css }
+import test_tabs { BoundingBox, BrowserTab, css, open_blank_tab }
 import ./breeds { Breed }
 import ./english
 import ./journal { Journal }
 import ./shape
-import ./player { breathe_well, cough, open_game, open_page, saved_key }
+import ./player { breathe_well, cough, open_page, saved_key }
 
 with test_tabs
+
+const sleepy_calf: Str = embed "old_games/sleepy_calf.json"
 
 fn is_inside(inner: BoundingBox, outer: BoundingBox) -> Bool {
   inner.x >= outer.x
@@ -37,6 +39,15 @@ fn at_her_deepest(breed: Breed) -> Journal {
   journal
 }
 
+// A touch screen gets larger controls than a mouse does.
+fn open_phone() -> BrowserTab {
+  tab = open_blank_tab()
+  tab.add_touch_screen()
+  tab.store(:local, "breathing-elephant-muted", "true")
+  tab.visit("/")
+  tab
+}
+
 const bench = ".progress, .need, .bench input, .choice, .ending, .message, .bench footer button"
 
 // Nothing has been scrolled, and she and all of `parts` can be seen.
@@ -55,7 +66,7 @@ fn expect_in_view(tab: BrowserTab, width: Int, height: Int, parts: Str) {
 test "on a small phone, each puppet's first and last breaths need no scrolling" {
   set_time_limit(120s)
   (width, height) = each((360, 640), (844, 390))
-  tab = open_page()
+  tab = if each(true, false) { open_phone() } else { open_page() }
   tab.resize(width, height)
   for breed in Breed.all {
     tab.store(:local, saved_key, json.encode(Journal(breed, 0)))
@@ -74,13 +85,29 @@ test "on a small phone, each puppet's first and last breaths need no scrolling" 
 test "the widest bench stays in view as the window grows, with a notice showing too" {
   set_time_limit(120s)
   deepest = at_her_deepest(:mammoth)
-  tab = open_game(Journal { ..deepest, exhales: [["tqb"]] + deepest.exhales })
+  tab = open_phone()
+  tab.store(:local, saved_key, json.encode(Journal {
+    ..deepest,
+    exhales: [["tqb"]] + deepest.exhales,
+  }))
+
   cough(tab)
   (width, least_height) = each((360, 640), (412, 640), (667, 375), (844, 390), (1280, 390))
-  for height in least_height..=900 by 13 {
+  for height in least_height..=1030 by 23 {
     tab.resize(width, height)
     expect_in_view(tab, width, height, bench)
     expect is_inside(tab.bounding_box(css(".damage")), tab.bounding_box(css(".scene")))
     expect tab.bounding_boxes(css(".choice")).all(choice => choice.height >= 24.0)
   }
+}
+
+test "the bench stays in view when it's too late to wake her" {
+  (width, height) = each((360, 640), (844, 390))
+  whole = json.try_decode<Journal>(sleepy_calf) else panic("The journal can't be read.")
+  tab = open_phone()
+  tab.resize(width, height)
+  tab.store(:local, saved_key, json.encode(Journal { ..whole, exhales: whole.exhales[..15] }))
+  cough(tab)
+  expect tab.is_visible("Too late to wake her")
+  expect_in_view(tab, width, height, bench)
 }

@@ -8,6 +8,7 @@
 }
 
 .run, .lanterns { display: flex; align-items: center; gap: 8px; }
+.run { line-height: 1.1; }
 .lanterns { gap: 5px; }
 
 i {
