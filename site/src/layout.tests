@@ -5,7 +5,7 @@ import ./breeds { Breed }
 import ./english
 import ./journal { Journal }
 import ./shape
-import ./player { breathe_well, cough, open_page, saved_key }
+import ./player { breathe_well, cough, open_game, open_page, saved_key }
 
 with test_tabs
 
@@ -110,4 +110,12 @@ test "the bench stays in view when it's too late to wake her" {
   cough(tab)
   expect tab.is_visible("Too late to wake her")
   expect_in_view(tab, width, height, bench)
+}
+
+test "the walking mammoth's tail and all of her puppeteers are inside the picture" {
+  tab = open_game(at_her_deepest(:mammoth))
+  tab.resize(1280, 800)
+  expect tab.count(css(".mammoth.walking")) == 1
+  scene = tab.bounding_box(css(".scene"))
+  expect tab.bounding_boxes(css(".puppeteer, .tail")).filter(it => not is_inside(it, scene)) == []
 }
