@@ -22,7 +22,7 @@ pub view Scene() {
 
   <svg
     class="scene"
-    viewBox="40 -20 930 800"
+    viewBox="10 -20 980 800"
     preserveAspectRatio="xMidYMax meet"
     role="img"
     aria-label="An elephant puppet, {@doing}, with {@chest.word.size} ribs"
