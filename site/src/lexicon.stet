@@ -38,21 +38,21 @@ pub fn Lexicon.new(familiar: [Text], unfamiliar: [Text] = [], shunned: [Text] = 
 
   claim result.shunned == shunned
 
-  var lexicon = Lexicon { shunned }
+  // A word that's already known is passed over, so a shunned one never becomes familiar.
+  var lexicon = Lexicon { known: Set.of(shunned), shunned }
   for at, word in familiar {
     invariant every other: Text {
-      lexicon.knows(other) == (familiar[..at].has(other) and other != "" and not shunned.has(other))
-        and lexicon.is_familiar(other) == lexicon.knows(other)
+      lexicon.knows(other) == ((familiar[..at].has(other) and other != "") or shunned.has(other))
+        and lexicon.is_familiar(other) == (lexicon.knows(other) and not shunned.has(other))
     }
 
-    if word.is_empty() or lexicon.knows(word) or shunned.has(word) { continue }
+    if word.is_empty() or lexicon.knows(word) { continue }
     lexicon.known.add(word)
     lexicon.familiar_by_size.get_or_insert(word.size, []).push(word)
     lexicon.familiar_by_start.get_or_insert((word[0], word.size), []).push(word)
   }
 
   for word in unfamiliar { lexicon.known.add(word) }
-  for word in shunned { lexicon.known.add(word) }
 
   lexicon
 }
