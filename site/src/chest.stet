@@ -38,7 +38,7 @@ pub spec fn Chest.is_good_breath(self, lexicon: Lexicon, ribs: [Text], new_word:
 }
 
 // Whether these are the ribs' last letters.
-spec fn spells(ribs: [Text], word: Str) -> Bool {
+pub spec fn spells(ribs: [Text], word: Str) -> Bool {
   word.size == ribs.size and every place, rib in ribs { rib.bytes.last() == word[place] }
 }
 

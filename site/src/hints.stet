@@ -1,5 +1,6 @@
 // What a puppeteer whispers to a player who's stuck.
 import ./baskets
+import ./chest
 import ./game { Game }
 import ./planner { Answer }
 
@@ -53,6 +54,10 @@ fn kept(bench: [Text], ribs: [Text]) -> Int {
 
 // Whether this hint would leave the ribs' last letters spelling `word`.
 fn Hint.spells(self, bench: [Text], word: Str) -> Bool {
+  claim if 0 <= @place < bench.size {
+    result == chest.spells(bench.with_item_at(@place, @rib), word)
+  }
+
   word.size == bench.size and every place, rib in bench {
     word[place] == if place == @place { @rib.bytes.last() } else { rib.bytes.last() }
   }

@@ -56,7 +56,9 @@ fn after_move(take game: Game, ribs: [Text]) -> Game {
 
 // Whether these ribs are a good breath or a cough, which are the only moves that the page saves.
 spec fn fits(game: Game, ribs: [Text]) -> Bool {
-  game.answer is not none and ribs.size == game.chest.word.size and game.chest.judge(game.lexicon, ribs) is :good(_) | :not_a_word(_)
+  game.answer is not none
+    and ribs.size == game.chest.word.size
+    and game.chest.judge(game.lexicon, ribs) is :good(_) | :not_a_word(_)
 }
 
 // A move that the rules refuse is skipped, so that the ones made after it still count.
@@ -75,7 +77,8 @@ pub fn Journal.replay(self, lexicon: Frozen<Lexicon>) -> Replay {
     invariant every n in 0..moves { @game_after(lexicon, n).answer is not none }
     invariant every n in moves..=at { identical(@game_after(lexicon, n), game) }
     invariant game.breaths.size + game.coughs <= at
-    invariant (game.breaths.size + game.coughs == at) == every n in 0..at { fits(@game_after(lexicon, n), @exhales[n]) }
+    invariant (game.breaths.size + game.coughs == at)
+      == every n in 0..at { fits(@game_after(lexicon, n), @exhales[n]) }
 
     if game.answer is none { continue }
     moves += 1
