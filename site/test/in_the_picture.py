@@ -31,8 +31,8 @@ STRAYS = """async margin => {
     }
     for (const shape of shapes) {
       const box = shape.getBoundingClientRect();
-      const room = [box.left - edge.left, edge.right - box.right, box.top - edge.top, edge.bottom - box.bottom];
-      if (Math.min(...room) < gap) {
+      const across = Math.min(box.left - edge.left, edge.right - box.right);
+      if (Math.min(across, box.top - edge.top, edge.bottom - box.bottom) < gap) {
         strays.add(shape.closest(".barrel, .tail, .leg, .head, .puppeteer").getAttribute("class"));
       }
     }
@@ -57,4 +57,5 @@ with chromium.open_tab(os.environ["SITE"]) as tab:
             window = {"width": width, "height": height, "deviceScaleFactor": 1, "mobile": False}
             tab.call("Emulation.setDeviceMetricsOverride", **window)
             if strays := tab.run(STRAYS, MARGIN):
-                sys.exit(f"At {width}x{height}, after {moves} moves, these reach the edge: {strays}")
+                when = f"At {width}x{height}, after {moves} moves"
+                sys.exit(f"{when}, these reach the edge: {strays}")
