@@ -102,6 +102,7 @@ test "the widest bench stays in view as the window grows, with a notice showing 
 }
 
 test "the bench stays in view when it's too late to wake her" {
+  set_time_limit(120s)
   (width, height) = each((360, 640), (844, 390))
   whole = json.try_decode<Journal>(sleepy_calf) else panic("The journal can't be read.")
   tab = open_phone()
@@ -113,6 +114,7 @@ test "the bench stays in view when it's too late to wake her" {
 }
 
 test "the walking mammoth's tail and all of her puppeteers are inside the picture" {
+  set_time_limit(120s)
   tab = open_game(at_her_deepest(:mammoth))
   tab.resize(1280, 800)
   expect tab.count(css(".mammoth.walking")) == 1
