@@ -6,15 +6,18 @@ import ./breeds { Breed }
 import ./english { Edition, newest_edition }
 import ./game { Breath, Game }
 import ./lexicon { Lexicon }
+import ./score { HintedPlace, Scorecard }
 
 // `exhales` has the ribs of each good breath and each cough. A game that names no `edition` of the
-// list was saved when there was only one.
+// list was saved when there was only one. `hinted` has the place of each hint, apart from any that
+// were given before places were kept.
 pub data Journal {
   breed: Breed,
   seed: u32,
   exhales: List<List<Text>> = [],
   hints: u32 = 0,
   edition: Edition = :first,
+  hinted: List<HintedPlace> = [],
 }
 
 Journal is Json
@@ -23,14 +26,27 @@ pub fn Journal.new(breed: Breed, seed: u32) -> Journal {
   Journal { breed, seed, edition: newest_edition }
 }
 
-// Hints are only counted, and make no difference to the game.
+// Hints only cost points, and make no difference to the game.
 pub fn Journal.has_same_game(self, other: Journal) -> Bool {
-  claim result == (self == Journal { ..other, hints: @hints })
+  claim result == (self == Journal { ..other, hints: @hints, hinted: @hinted })
 
   @breed == other.breed
     and @seed == other.seed
     and @edition == other.edition
     and @exhales == other.exhales
+}
+
+pub fn Journal.add_hint(edit self, hinted: HintedPlace) {
+  claim @hinted == old @hinted + [hinted] and @has_same_game(old self)
+
+  @hints = @hints.checked_add(1) else @hints
+  @hinted.push(hinted)
+}
+
+// There's none if some hint's place is unknown.
+pub fn Journal.scorecard(self, replay: Replay) -> Scorecard? {
+  if @hinted.size < @hints { return none }
+  Scorecard(replay.game, replay.own_ribs, @hinted)
 }
 
 // `own_ribs` are those that the player thought of, and didn't find in a basket. `strides`

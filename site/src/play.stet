@@ -10,6 +10,7 @@ import ./game { Breath }
 import ./hints { Hint, next_hint }
 import ./journal { Journal }
 import ./route
+import ./score { HintedPlace }
 import ./sound
 import ./wording { capitals }
 
@@ -101,7 +102,8 @@ pub fn hint() {
     return
   }
 
-  if not save(it => it.hints = it.hints.checked_add(1) else it.hints) { return }
+  hinted = HintedPlace { word: @game.chest.word, place }
+  if not save(it => it.add_hint(hinted)) { return }
   set_rib(place, rib)
   @notice = "A puppeteer whispers: “Try {capitals(rib)} for rib {place + 1}.”"
 }

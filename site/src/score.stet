@@ -1,0 +1,59 @@
+// What a game's ribs were worth, and the score that they make.
+import json { Json }
+import ./game { Game }
+
+pub const cough_cost = 5
+
+// A place that a hint has filled. A game never breathes a word twice, so that names its chest.
+pub data HintedPlace { word: Text, place: Int }
+HintedPlace is Json
+
+// `points` are for each of a rib's letters.
+pub table Worth | points: Int {
+  gilded        | 100
+  basket        | 50
+  hinted        | 0
+}
+
+// A rib of a good breath.
+pub data Mark { rib: Text, worth: Worth }
+
+// `rows` has a row for each good breath.
+pub data Scorecard { rows: List<List<Mark>>, coughs: Size }
+
+// `own_ribs` are those that weren't in their baskets.
+pub fn Scorecard.new(game: Game, own_ribs: [Text], hinted: [HintedPlace]) -> Scorecard {
+  claim result.coughs == game.coughs and result.rows.size == game.breaths.size
+  claim every at, breath in game.breaths {
+    result.rows[at].size == breath.ribs.size and every place, mark in result.rows[at] {
+      is_hinted = hinted.has(HintedPlace { word: breath.old_word, place })
+      mark.rib == breath.ribs[place]
+        and mark.worth.points
+          == if is_hinted { 0 } else if own_ribs.has(mark.rib) { 100 } else { 50 }
+    }
+  }
+
+  rows = game.breaths.map(breath => List.filled_by(breath.ribs.size, place => {
+    rib = breath.ribs[place]
+    is_hinted = hinted.has(HintedPlace { word: breath.old_word, place })
+    Mark { rib, worth: worth_of(is_hinted, own_ribs.has(rib)) }
+  }))
+
+  Scorecard { rows, coughs: game.coughs }
+}
+
+table worth_of(is_hinted: Bool, is_own: Bool) -> Worth {
+  true  | _     => :hinted
+  false | true  => :gilded
+  false | false => :basket
+}
+
+pub fn Scorecard.score(self) -> Int {
+  claim 0 <= result <= 100
+
+  marks = @rows.flat_map(row => row)
+  letters = marks.sum(mark => mark.rib.size)
+  if letters == 0 { return 0 }
+  points = marks.sum(mark => mark.rib.size * mark.worth.points)
+  max(0, points / letters - cough_cost * @coughs)
+}
