@@ -18,6 +18,7 @@
   --brass: #f6c453;
   --brass-pale: #fbe7b2;
   --brass-dark: #a8741c;
+  --hinted: #e9e6e2;
 }
 
 body { margin: 0; background: var(--paper); color: var(--ink); }

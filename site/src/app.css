@@ -10,9 +10,9 @@
 .marquee {
   grid-area: marquee;
   z-index: 1;
-  display: flex;
-  gap: 12px;
-  justify-content: space-between;
+  display: grid;
+  grid-template-columns: minmax(0, 1fr) auto;
+  gap: 8px 12px;
   align-items: start;
   padding: 20px 8px 0 28px;
   color: var(--paper);
@@ -85,9 +85,9 @@ h1 {
 }
 
 /* The picture gets the height that's left by the rest, which is the marquee and the bench. */
-.theater { --rest: 650px; }
-@media (max-width: 640px), (max-height: 800px) { .theater { --rest: 532px; } }
-@media (max-width: 860px) and (max-height: 710px) { .theater { --rest: 468px; } }
+.theater { --rest: 672px; }
+@media (max-width: 640px), (max-height: 800px) { .theater { --rest: 554px; } }
+@media (max-width: 860px) and (max-height: 710px) { .theater { --rest: 490px; } }
 
 @media (max-width: 860px) and (orientation: portrait), (max-width: 640px) {
   .theater {
@@ -96,7 +96,7 @@ h1 {
     min-height: 100dvh;
   }
 
-  .marquee { align-items: center; padding: 8px 6px 0 14px; }
+  .marquee { align-items: center; gap: 2px 8px; padding: 4px 6px 0 14px; }
   .marquee p { display: none; }
 
   .desk {

@@ -6,6 +6,7 @@ import ./dialogs { Help, NewGame }
 import ./finale { Finale }
 import ./logbook { Logbook }
 import ./play
+import ./playbill { Playbill }
 import ./progress { Progress }
 import ./scene { Scene }
 import ./sound
@@ -67,6 +68,7 @@ view Marquee() {
         <span>"New game"</span>
       </button>
     </div>
+    <Playbill/>
   </header>
 }
 

@@ -4,7 +4,7 @@ h2 b { margin-inline-start: 0.2em; letter-spacing: 0.12em; color: var(--teal); }
 
 .places { display: grid; grid-auto-flow: column; grid-auto-columns: minmax(0, 1fr); gap: 8px; }
 .place { display: grid; grid-template-rows: auto 1fr auto; gap: 8px; container-type: inline-size; }
-label { display: block; }
+label { position: relative; display: block; }
 
 .need { display: grid; justify-items: center; gap: 2px; margin-bottom: 6px; }
 .need small { font-size: 0.75rem; white-space: nowrap; }
@@ -38,6 +38,22 @@ input {
 
 input::placeholder { letter-spacing: 0.08em; }
 .fits input { border-color: var(--teal); }
+.hinted input { border-style: dashed; background: var(--hinted); }
+
+/* It's pinned to the field's corner, so that it takes no room. */
+.bulb {
+  position: absolute;
+  inset: auto -3px -5px auto;
+  display: grid;
+  place-items: center;
+  width: 17px;
+  height: 17px;
+  border-radius: 50%;
+  background: var(--ink);
+  color: var(--brass);
+}
+
+.bulb :global(svg) { width: 12px; height: 12px; }
 
 .basket { display: grid; align-content: start; gap: 4px; }
 

@@ -36,14 +36,16 @@ view Place(place: Int, basket: [Text]) {
   live length = play.game.chest.shape[place]
   live rib = play.ribs[place]
   live fits = play.flaws[place] is none
+  live is_hinted = play.is_hinted(place)
+  live hinted_note = if @is_hinted { ". Hinted, so it scores 0" } else { "" }
 
-  <div class="place" class.fits={@fits}>
+  <div class="place" class.fits={@fits} class.hinted={@is_hinted}>
     <label>
       <span class="need"><b>{@first}</b> <small>"{@length} letters"</small></span>
       <input
         id="rib-{place}"
         aria-label="Rib {place + 1}"
-        aria-description="{@length} letters, starting with {@first}"
+        aria-description="{@length} letters, starting with {@first}{@hinted_note}"
         aria-invalid={play.is_mistake(play.flaws[place])}
         placeholder={@first + "·".repeat(@length - 1)}
         autocomplete="off"
@@ -53,6 +55,11 @@ view Place(place: Int, basket: [Text]) {
         on.input={play.set_rib(place, value)}
         on.keydown.enter.prevent={enter(place)}
       />
+      if @is_hinted {
+        <span class="bulb" role="img" aria-label="Hinted" data-tip="Hinted, so it scores 0">
+          <Icon name={icons.lightbulb}/>
+        </span>
+      }
     </label>
     <div class="basket" role="group" aria-label="Basket for rib {place + 1}">
       for choice in basket {

@@ -62,6 +62,16 @@ test "whichever move no longer fits, and for whatever reason, the page says so" 
   expect notices(tab) == []
 }
 
+test "a hint for a place that the game never had is damage too" {
+  tab = open_page()
+  tab.click("Hint")
+  whole = tab.stored(:local, saved_key) else panic("It's saved.")
+  expect notices(tab) == []
+  (from, to) = each((`"tusk"`, `"tqsk"`), (`"place":0`, `"place":4`), (`"place":0`, `"place":-1`))
+  tab.store(:local, saved_key, whole.replace(from, to))
+  expect notices(tab) == [partly_lost]
+}
+
 test "a save that's whole gets no notice, wherever it was left" {
   set_time_limit(120s)
   (tab, whole) = (open_page(), each(journal_of(elephant), journal_of(sleepy_calf), out_of_breath))

@@ -2,6 +2,7 @@ import widgets/dialog { Dialog }
 import ./breeds { Breed }
 import ./game { run_to_wake }
 import ./play
+import ./score { Worth, cough_cost }
 
 pub view Help(on.close) {
   <Dialog aria-label="How to play" on.close={on.close()}>
@@ -31,6 +32,10 @@ pub view Help(on.close) {
     <p>
       <b>"Wake her. "</b>
       "After {run_to_wake} good breaths in a row, she sets off for the sea. Until then, letters that spell no word make her cough, and start the run again."
+    </p>
+    <p>
+      <b>"Score. "</b>
+      "Each letter of a good breath is worth {Worth.gilded.points} in a gilded rib, which is one that wasn't in its basket, and {Worth.basket.points} in a basket's. A place that a hint has filled is marked with a bulb, and is worth {Worth.hinted.points} whatever ends up there. Your score is the average of all those letters, rounded down, less {cough_cost} for each cough."
     </p>
     <footer><button class="primary" on.click={on.close()}>"Got it"</button></footer>
   </Dialog>

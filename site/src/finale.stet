@@ -10,6 +10,7 @@ pub view Finale(on.restart) {
   <section class="finale">
     <h2 tabindex="-1" autofocus>{wording.headline(play.game)}</h2>
     <p class="epilogue">{wording.epilogue(play.game)}</p>
+    if play.points is some(points) { <p class="score">{wording.score_line(points)}</p> }
     <dl class="tally">
       <div><dt>"Breaths"</dt><dd>{play.game.breaths.size}</dd></div>
       <div><dt>"Coughs"</dt><dd>{play.game.coughs}</dd></div>
@@ -33,7 +34,8 @@ pub view Finale(on.restart) {
 action copy_story() {
   skip if running
 
-  if await Clipboard.write(wording.story(play.game, play.hints, play.own_ribs.size)) {
+  story = wording.story(play.game, play.hints, play.own_ribs.size, play.points)
+  if await Clipboard.write(story) {
     toasts.show("Copied.", kind: :success)
   } else {
     toasts.show("This browser wouldn't copy it.", kind: :error)

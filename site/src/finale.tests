@@ -26,12 +26,16 @@ test "a whole walk ends at the sea, with a tally that can be copied" {
   expect tab.texts(css("dd")) == ["11", "1", "2", "1"]
   expect tab.is_visible("Chest: 30 of 30 letters")
 
+  // Of those 236 letters, SOFA's and KIT's were hinted. The average is 48, less 5 for the cough.
+  expect tab.texts(css(".finale .score")) == ["Score: 43 of 100"]
+
   tab.click("Copy the result")
   chain = tab.texts(css("summary"))[0]
   expect chain.starts_with("TUSK → BOAT → ") and chain.split_text("→").list().size == 12
   expect tab.copied()
     == "🐘 The Breathing Elephant\n{chain}\n"
-      + "She reaches the sea: 11 breaths, 1 cough, 2 hints, 1 rib of my own."
+      + "She reaches the sea: 11 breaths, 1 cough, 2 hints, 1 rib of my own.\n"
+      + "Score: 43 of 100"
 }
 
 fn oversleep(tab: BrowserTab) {
@@ -55,7 +59,7 @@ test "the logbook lists each breath's ribs, and gilds those that weren't in a ba
   breathe(tab, "bat okapi again tug")
   tab.click("TUSK → BOAT → TING")
   expect tab.texts(css(".logbook li"))
-    == ["TUSK tab undo sofa kit BOAT", "BOAT bat okapi again tug TING"]
+    == ["TUSK tab 50 undo 50 sofa 100 kit 50 BOAT", "BOAT bat 50 okapi 50 again 100 tug 50 TING"]
   expect tab.texts(css(".logbook li .own")) == ["sofa", "again"]
 }
 

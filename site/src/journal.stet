@@ -43,6 +43,11 @@ pub fn Journal.add_hint(edit self, hinted: HintedPlace) {
   @hinted.push(hinted)
 }
 
+// A hint that's been damaged would otherwise just stop costing anything.
+pub fn Journal.do_hints_fit(self, game: Game) -> Bool {
+  @hinted.all(hint => game.chest.said.has(hint.word) and 0 <= hint.place < hint.word.size)
+}
+
 // There's none if some hint's place is unknown.
 pub fn Journal.scorecard(self, replay: Replay) -> Scorecard? {
   if @hinted.size < @hints { return none }

@@ -60,7 +60,8 @@ fn expect_in_view(tab: BrowserTab, width: Int, height: Int, parts: Str) {
   expect tab.bounding_boxes(css(parts))
       .filter(part => not (is_inside(part, window) and is_inside(part, desk)))
     == []
-  expect not tab.overflows_horizontally(css("html, .desk, .progress, .places"))
+  expect not tab.overflows_horizontally(css("html, .marquee, .desk, .progress, .places"))
+  expect is_inside(tab.bounding_box(css(".score")), window)
 }
 
 test "on a small phone, each puppet's first and last breaths need no scrolling" {
@@ -107,7 +108,12 @@ test "the bench stays in view when it's too late to wake her" {
   whole = json.try_decode<Journal>(sleepy_calf) else panic("The journal can't be read.")
   tab = open_phone()
   tab.resize(width, height)
-  tab.store(:local, saved_key, json.encode(Journal { ..whole, exhales: whole.exhales[..15] }))
+  tab.store(:local, saved_key, json.encode(Journal {
+    ..whole,
+    hints: 0,
+    exhales: whole.exhales[..15],
+  }))
+
   cough(tab)
   expect tab.is_visible("Too late to wake her")
   expect_in_view(tab, width, height, bench)

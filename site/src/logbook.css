@@ -20,5 +20,8 @@ li {
 b { font-size: 0.85rem; text-align: end; color: #85560c; }
 b.old { text-align: start; color: var(--teal); }
 .ribs { display: flex; flex-wrap: wrap; justify-content: center; gap: 0 0.55em; }
+.entry { display: grid; justify-items: center; line-height: 1.25; }
+.worth { font: 0.7rem/1.3 var(--font-sans); }
+.hinted { padding-inline: 0.5em; border-radius: 0.6em; background: var(--hinted); }
 .own { padding-inline: 0.25em; border-radius: 0.3em; background: var(--brass); }
 summary::after { flex: none; }

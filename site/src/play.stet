@@ -27,6 +27,8 @@ pub live game = @replay.game
 pub live breed = @saved.value.breed
 pub live hints = @saved.value.hints
 pub live own_ribs = @replay.own_ribs
+pub live scorecard = @saved.value.scorecard(@replay)
+pub live points = @scorecard?.score()
 pub live is_over = @game.answer is none
 pub live country = route.country(@game, @replay.strides)
 pub live dealt = baskets.deal(@game)
@@ -34,7 +36,7 @@ pub live dealt = baskets.deal(@game)
 // What the player is told, if their saved game isn't all there.
 pub live damage: Text? = if @saved.is_unreadable {
   "Your saved game couldn't be restored."
-} else if not @replay.is_whole {
+} else if not @replay.is_whole or not @saved.value.do_hints_fit(@game) {
   "Part of this game couldn't be restored."
 } else {
   none
@@ -69,6 +71,10 @@ pub var gesture: Gesture? = none
 pub var gestures_made = 0
 
 pub live message = @notice else first_mistake() else advice()
+
+pub fn is_hinted(place: Int) -> Bool {
+  @saved.value.hinted.has(HintedPlace { word: @game.chest.word, place })
+}
 
 // A rib that's only unfinished isn't a mistake yet.
 pub fn is_mistake(flaw: Flaw?) -> Bool { flaw is some(it) and it is not :empty | :too_short }

@@ -47,6 +47,17 @@ pub const out_of_breath = Journal {
 
 pub fn message(tab: BrowserTab) -> Text { tab.texts(css("[role=status].message")).join("") }
 
+// It's none unless the page shows just one score.
+pub fn score(tab: BrowserTab) -> Int? {
+  [line] = tab.texts(css(".score")) else return none
+  (try (try line.strip_prefix("Score: ")).strip_suffix(" of 100")).to_int()
+}
+
+// The places that the bench marks as hinted, counting from 1.
+pub fn marked(tab: BrowserTab) -> List<Int> {
+  [1, 2, 3, 4, 5].filter(place => tab.count(css(".place:nth-child({place}) .bulb")) == 1)
+}
+
 // The last letters that the bench shows, with a dash for each that's missing.
 pub fn endings(tab: BrowserTab) -> Text {
   tab.texts(css(".ending")).map(letter => if letter == "" { "-" } else { letter }).join("")

@@ -71,8 +71,12 @@ pub fn epilogue(game: Game) -> Text {
   }
 }
 
+pub fn out_of_100(points: Int) -> Text { "{points} of 100" }
+
+pub fn score_line(points: Int) -> Text { "Score: {out_of_100(points)}" }
+
 // The game, told for pasting to a friend.
-pub fn story(game: Game, hints: Int, own_ribs: Int) -> Text {
+pub fn story(game: Game, hints: Int, own_ribs: Int, points: Int?) -> Text {
   counts = [
     game.breaths.size.with_noun("breath", "breaths"),
     game.coughs.with_noun("cough", "coughs"),
@@ -80,5 +84,6 @@ pub fn story(game: Game, hints: Int, own_ribs: Int) -> Text {
     own_ribs.with_noun("rib", "ribs") + " of my own",
   ]
 
-  "🐘 The Breathing Elephant\n{chain(game)}\n{headline(game)}: {counts.join(", ")}."
+  told = "🐘 The Breathing Elephant\n{chain(game)}\n{headline(game)}: {counts.join(", ")}."
+  if points is some(it) { "{told}\n{score_line(it)}" } else { told }
 }
