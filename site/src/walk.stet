@@ -1,0 +1,66 @@
+// What's saved of one date's walk. Its puppet, its seed and its list come from the date, so no save
+// can make it a different game from everyone else's.
+import crc
+import json { Json }
+import time { Date }
+import ./daily { Standing, journal_on }
+import ./journal { Journal }
+import ./lexicon { Lexicon }
+import ./score { HintedPlace, Scorecard }
+
+// A year of walks would be slow to replay, so each has a note of its `standing`. The `seal` is a
+// checksum, which shows whether that note still goes with these moves.
+pub data Walk {
+  first_opened: Date,
+  exhales: List<List<Text>>,
+  hinted: List<HintedPlace>,
+  standing: Standing,
+  seal: u32,
+}
+
+Walk is Json { is_saved = true }
+
+// A walk that's opened today for the first time.
+pub fn Walk.new(date: Date, today: Date) -> Walk {
+  claim result.journal(date) == journal_on(date) and result.first_opened == today
+
+  Walk { first_opened: today, exhales: [], hinted: [], standing: :under_way, seal: 0 }.sealed(date)
+}
+
+pub fn Walk.journal(self, date: Date) -> Journal {
+  Journal { ..journal_on(date), exhales: @exhales, hints: u32(@hinted.size), hinted: @hinted }
+}
+
+// The walk with this journal's moves in place of its own.
+pub fn Walk.with_moves(self, date: Date, journal: Journal, lexicon: Frozen<Lexicon>) -> Walk {
+  claim result.exhales == journal.exhales and result.hinted == journal.hinted
+  claim result.first_opened == @first_opened
+  claim result.noted_standing(date) == result.replayed_standing(date, lexicon)
+
+  moved = Walk { ..self, exhales: journal.exhales, hinted: journal.hinted }
+  Walk { ..moved, standing: moved.replayed_standing(date, lexicon) }.sealed(date)
+}
+
+// It's none if the save has been damaged since the note was made.
+pub fn Walk.noted_standing(self, date: Date) -> Standing? {
+  if @seal == checksum(date, @exhales, @hinted, @standing) { @standing } else { none }
+}
+
+pub fn Walk.replayed_standing(self, date: Date, lexicon: Frozen<Lexicon>) -> Standing {
+  replay = @journal(date).replay(lexicon)
+  points = Scorecard(replay.game, replay.own_ribs, @hinted).score()
+  match replay.game.stage() {
+    :arrived => :arrived(points)
+    :overslept => :overslept(points)
+    :asleep | :walking | :stranded => :under_way
+  }
+}
+
+fn Walk.sealed(take self, date: Date) -> Walk {
+  Walk { ..self, seal: checksum(date, @exhales, @hinted, @standing) }
+}
+
+// Changing this would unseal every saved walk, and they'd all be replayed whenever they're listed.
+fn checksum(date: Date, exhales: [List<Text>], hinted: [HintedPlace], standing: Standing) -> u32 {
+  crc.crc32(0, "{date}{json.encode(exhales)}{json.encode(hinted)}{json.encode(standing)}")
+}

@@ -1,0 +1,63 @@
+import ./daily { january }
+import ./english
+import ./helpers { words }
+
+// The ticket's walk for 2027-01-11. TEND is from a hint, and EXCEED EMPANADA LEAGUE is a cough.
+pub const fog_moves: List<Text> = [
+  "fly orca gap", "yawl azure pot", "lamp errata tend", "pecan albino defer",
+  "noise offline retell", "exceed empanada league", "eighth exposure linear",
+  "hillock ensemble railing",
+]
+
+pub fn list_of_walks() -> Frozen<Lexicon> { Frozen.of(english.built_in_list(:second)) }
+
+pub fn fog_walk(moves: Int) -> Walk {
+  date = january(11)
+  var journal = Journal { ..journal_on(date), exhales: fog_moves[..moves].map(ribs => words(ribs)) }
+  if moves > 2 { journal.add_hint(HintedPlace { word: "let", place: 2 }) }
+  Walk(date, date).with_moves(date, journal, list_of_walks())
+}
+
+// A walk that was opened on its date and played by the game's own answers, which score 50.
+pub fn answered(date: Date, lexicon: Frozen<Lexicon>) -> Walk {
+  var journal = journal_on(date)
+  var game = journal.breed.start(lexicon, journal.seed)
+  while (copy game.answer) is some(answer) {
+    _ = game.exhale(answer.ribs)
+    journal.exhales.push(answer.ribs)
+  }
+
+  Walk(date, date).with_moves(date, journal, lexicon)
+}
+
+test "a walk is under way from when it's opened, and then has its score" {
+  date = january(11)
+  expect Walk(date, date).noted_standing(date) == :under_way
+  expect fog_walk(7).noted_standing(date) == :under_way
+  expect fog_walk(8).noted_standing(date) == :arrived(55)
+}
+
+// This stands for the walks that people have saved, and shouldn't be made again to get a pass.
+const saved_fog: Str = embed "old_games/walk.json"
+
+fn read(text: Str) -> Walk { json.try_decode<Walk>(text) else panic("It can't be read.") }
+
+test "a saved walk still has its seal, and its moves still give what its note says" {
+  walk = read(saved_fog)
+  expect walk.noted_standing(january(11)) == :arrived(55)
+  expect walk.replayed_standing(january(11), list_of_walks()) == :arrived(55)
+}
+
+test "the note isn't trusted once it or the moves are damaged, or on another date" {
+  (from, to) = each(("orca", "orqa"), (": 55", ": 95"), (`"let"`, `"lot"`))
+  expect read(saved_fog.replace(from, to)).noted_standing(january(11)) is none
+  expect read(saved_fog).noted_standing(january(12)) is none
+}
+
+test "every walk of the first year reaches the sea by its answers" {
+  set_time_limit(120s)
+  (lexicon, month) = (list_of_walks(), each(1..=12))
+  for date in january(1).through(Date { year: 2027, month: 12, day: 31 }) {
+    if date.month == month { expect answered(date, lexicon).standing == :arrived(50) }
+  }
+}
