@@ -10,11 +10,12 @@ import ./playbill { Playbill }
 import ./progress { Progress }
 import ./scene { Scene }
 import ./sound
+import ./walks { Walks }
 
 // No move is saved without the check that it's for the game that the player could see.
-claim never uses Storage.set except [play.save, play.put_on_bench, sound.toggle]
+claim never uses Storage.set except [play.save, play.put_on_bench, play.show, sound.toggle]
 
-type Popup = help | new_game
+type Popup = help | walks | new_game
 
 var popup: Popup? = none
 
@@ -22,7 +23,7 @@ view Page() {
   <main class="light theater">
     <Marquee/>
     <Scene/>
-    if play.damage is some(text) { <Damage key={play.game.seed} text={text}/> }
+    if play.damage is some(text) { <Damage key={(play.date, play.game.seed)} text={text}/> }
     <div class="desk">
       <Progress/>
       if play.is_over {
@@ -36,6 +37,7 @@ view Page() {
     </div>
     match @popup {
       some(:help) => <Help on.close={@popup = none}/>
+      some(:walks) => <Walks on.close={@popup = none}/>
       some(:new_game) => <NewGame on.close={@popup = none}/>
       none => {}
     }
@@ -62,6 +64,10 @@ view Marquee() {
       <button aria-label="How to play" data-tip="How to play" on.click={@popup = :help}>
         <Icon name={icons.book_open}/>
         <span>"How to play"</span>
+      </button>
+      <button aria-label="Daily walk" data-tip="Daily walk" on.click={@popup = :walks}>
+        <Icon name={icons.calendar_days}/>
+        <span>"Daily walk"</span>
       </button>
       <button aria-label="New game" data-tip="New game" on.click={@popup = :new_game}>
         <Icon name={icons.rotate_ccw}/>

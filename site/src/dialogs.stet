@@ -44,8 +44,12 @@ pub view Help(on.close) {
 pub view NewGame(on.close) {
   <Dialog aria-label="New game" on.close={on.close()}>
     <h2>"Who will you wake?"</h2>
-    if play.is_under_way {
-      <p>"This ends the game that you're playing."</p>
+    if play.is_free_game_under_way {
+      if play.date is none {
+        <p>"This ends the game that you're playing."</p>
+      } else {
+        <p>"This ends the free game that you were playing."</p>
+      }
     }
     <div class="breeds">
       for breed in Breed.all {

@@ -36,6 +36,16 @@ pub fn Journal.has_same_game(self, other: Journal) -> Bool {
     and @exhales == other.exhales
 }
 
+// Makes the move, unless this is no longer the game that the player saw.
+pub fn Journal.move_on_from(edit self, seen: Journal, make_move: pure fn(edit Journal)) -> Bool {
+  claim result == (old self).has_same_game(seen)
+  claim result or identical(self, old self)
+
+  if not @has_same_game(seen) { return false }
+  make_move(edit self)
+  true
+}
+
 pub fn Journal.add_hint(edit self, hinted: HintedPlace) {
   claim @hinted == old @hinted + [hinted] and @has_same_game(old self)
 

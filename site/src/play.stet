@@ -1,65 +1,60 @@
 // The page's state, and the moves that change it.
-import storage
 import widgets/toasts
 import ./baskets
 import ./breeds { Breed }
 import ./chest { Flaw }
+import ./daily { WalkDate }
 import ./draft { Draft }
-import ./english
 import ./game { Breath }
 import ./hints { Hint, next_hint }
 import ./journal { Journal }
 import ./route
+import ./saves { list_of, saved_games }
 import ./score { HintedPlace }
 import ./sound
 import ./wording { capitals }
 
-// Everyone's first elephant is the same one, whose first breath is an easy one.
-live saved =
-  storage.slot("breathing-elephant", Journal(:elephant, 0), on.outside_change: forget_last_move())
+live games = saved_games(on.game_change: forget_last_move(), on.bench_change: @notice = none)
 
-// The list is slow to build, so it follows just the edition, and not every move.
-live edition = @saved.value.edition
-live lexicon = Frozen.of(english.built_in_list(@edition))
+// The date of the walk that's showing, or none for the free game.
+pub live date = @games.date
 
-live replay = @saved.value.replay(@lexicon)
+live lexicon = list_of(@games.journal.edition)
+live replay = @games.journal.replay(@lexicon)
 pub live game = @replay.game
-pub live breed = @saved.value.breed
-pub live hints = @saved.value.hints
+pub live breed = @games.journal.breed
+pub live hints = @games.journal.hints
 pub live own_ribs = @replay.own_ribs
-pub live scorecard = @saved.value.scorecard(@replay)
+pub live scorecard = @games.journal.scorecard(@replay)
 pub live points = @scorecard?.score()
 pub live is_over = @game.answer is none
 pub live country = route.country(@game, @replay.strides)
 pub live dealt = baskets.deal(@game)
 
 // What the player is told, if their saved game isn't all there.
-pub live damage: Text? = if @saved.is_unreadable {
+pub live damage: Text? = if @games.is_unreadable {
   "Your saved game couldn't be restored."
-} else if not @replay.is_whole or not @saved.value.do_hints_fit(@game) {
+} else if not @replay.is_whole or not @games.journal.do_hints_fit(@game) {
   "Part of this game couldn't be restored."
 } else {
   none
 }
 
-// The journal's notice is enough if nothing can be saved, and this one would come at every key.
-live saved_draft = storage.slot(
-  "breathing-elephant-bench",
-  Draft {},
-  shows_notice: false,
-  on.outside_change: @notice = none,
-)
-
 // What's in each place of the chest so far.
-pub live ribs = @saved_draft.value.ribs_for(@game)
+pub live ribs = @games.draft_of(@date).ribs_for(@game)
 pub live flaws = List.filled_by(@ribs.size, place => @game.chest.flaw(@lexicon, @ribs, place))
 live is_bench_empty = @ribs.all(rib => rib.is_empty())
 
 // Whether a new game would throw away something that the player could carry on with.
-pub live is_under_way = match @game.stage() {
-  :asleep | :walking => not @game.breaths.is_empty() or not @is_bench_empty
-  :stranded => true
-  :arrived | :overslept => false
+pub live is_free_game_under_way = {
+  journal = @games.journal_of(none)
+  free = if @date is none { @game } else { journal.replay(list_of(journal.edition)).game }
+  match free.stage() {
+    :asleep | :walking =>
+      not free.breaths.is_empty() or @games.draft_of(none).ribs_for(free).any(rib => rib != "")
+    :stranded => true
+    :arrived | :overslept => false
+  }
 }
 
 // What came of the last thing that the player did.
@@ -73,7 +68,7 @@ pub var gestures_made = 0
 pub live message = @notice else first_mistake() else advice()
 
 pub fn is_hinted(place: Int) -> Bool {
-  @saved.value.hinted.has(HintedPlace { word: @game.chest.word, place })
+  @games.journal.hinted.has(HintedPlace { word: @game.chest.word, place })
 }
 
 // A rib that's only unfinished isn't a mistake yet.
@@ -100,7 +95,7 @@ pub fn set_rib(place: Int, text: Str) {
   if @flaws[place] is none { sound.rib(place) }
 }
 
-fn put_on_bench(new_ribs: [Text]) { @saved_draft.set(Draft.of(@game, new_ribs)) }
+fn put_on_bench(new_ribs: [Text]) { @games.set_draft(Draft.of(@game, new_ribs)) }
 
 pub fn hint() {
   Hint { place, rib } = next_hint(@game, @ribs) else {
@@ -109,7 +104,7 @@ pub fn hint() {
   }
 
   hinted = HintedPlace { word: @game.chest.word, place }
-  if not save(it => it.add_hint(hinted)) { return }
+  if not save(@date, it => it.add_hint(hinted)) { return }
   set_rib(place, rib)
   @notice = "A puppeteer whispers: “Try {capitals(rib)} for rib {place + 1}.”"
 }
@@ -123,7 +118,7 @@ pub fn exhale() {
   verdict = @game.chest.judge(@lexicon, tried)
   if verdict is :good(_) | :not_a_word(_) {
     // Trying the very same ribs again is still the one mistake.
-    is_saved = save(it => if it.exhales.last() != tried { it.exhales.push(copy tried) })
+    is_saved = save(@date, it => if it.exhales.last() != tried { it.exhales.push(copy tried) })
     if not is_saved { return }
   }
 
@@ -151,7 +146,7 @@ fn cough(letters: Str) {
 pub fn take_back() {
   list = copy @lexicon
   last = copy @game.breaths.last() else panic("Only a breath can leave her out of breath.")
-  if not save(it => _ = it.take_back(list)) { return }
+  if not save(@date, it => _ = it.take_back(list)) { return }
   forget_last_move()
   put_on_bench(last.ribs)
   @notice = "Change a rib, so that she breathes out something other than {capitals(last.new_word)}."
@@ -159,19 +154,18 @@ pub fn take_back() {
 
 pub fn start(next_breed: Breed) {
   fresh = Journal(next_breed, u32(Random.below(1_000_000_000)))
-  if save(it => it = copy fresh) { forget_last_move() }
+  if save(none, it => it = copy fresh) { show(none) }
 }
 
-// A move is meant for the game that's drawn. If another tab has moved on from that, and this one
-// hadn't heard, it catches up instead, and this returns false.
-fn save(make_move: pure fn(edit Journal)) -> Bool {
-  drawn = copy @saved.value
-  is_made = @saved.change(it => {
-    if not it.has_same_game(drawn) { return false }
-    make_move(edit it)
-    true
-  })
+// Shows the walk for a date, or the free game, as it was left.
+pub fn show(walk: WalkDate?) {
+  @games.show(walk)
+  forget_last_move()
+}
 
+// Returns false if the move wasn't made, because this tab had fallen behind.
+fn save(walk: WalkDate?, make_move: pure fn(edit Journal)) -> Bool {
+  is_made = @games.change(walk, make_move)
   if not is_made {
     toasts.show("The game had moved on in another tab, so this one has caught up.")
   }

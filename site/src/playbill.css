@@ -19,6 +19,9 @@
 }
 
 .playbill > .score { color: var(--brass); font-weight: 700; }
+.playbill > button { height: auto; min-height: 0; text-decoration: underline; }
+.playbill > button:hover { background: #3a3672; }
+.playbill > button:focus-visible { outline-color: var(--brass); }
 
 @media (max-width: 1000px), (max-height: 520px) {
   .playbill { column-gap: 4px; }

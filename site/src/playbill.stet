@@ -1,4 +1,4 @@
-// The line under the title, which says how the game is going.
+// The line under the title, which says which game this is, and how it's going.
 import ./play
 import ./wording
 
@@ -7,6 +7,10 @@ pub view Playbill() {
     // Once the game is over, the finale has it.
     if not play.is_over and play.points is some(points) {
       <b class="score">{wording.score_line(points)}</b>
+    }
+    if play.date is some(date) {
+      <span class="date">"Walk of {date}"</span>
+      <button class="plain" on.click={play.show(none)}>"Free game"</button>
     }
   </div>
 }

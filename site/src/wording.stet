@@ -71,6 +71,16 @@ pub fn epilogue(game: Game) -> Text {
   }
 }
 
+pub table weekday(number: Int) -> Str {
+  1    => "Monday"
+  2    => "Tuesday"
+  3    => "Wednesday"
+  4    => "Thursday"
+  5    => "Friday"
+  6    => "Saturday"
+  else => "Sunday"
+}
+
 pub fn out_of_100(points: Int) -> Text { "{points} of 100" }
 
 pub fn score_line(points: Int) -> Text { "Score: {out_of_100(points)}" }

@@ -1,0 +1,48 @@
+// Saved texts that each have a key of their own, so that damage to one costs no other. A slot can't
+// do that, since its key is fixed. Nor can `storage.records`, which doesn't read a record again
+// before it saves, and so could erase what another tab had just done.
+import storage
+
+pub helper shelf(prefix: Str, on.outside_change) {
+  // What the browser held when this tab last looked.
+  var stored = read_all(prefix)
+
+  // The same, but with any changes that the browser refused, which last until the tab is closed.
+  pub var texts = @stored
+
+  live other_tabs = storage.watch(prefix, on.outside_change: read_again())
+
+  pub fn read_again() {
+    newest = read_all(prefix)
+    if newest == @stored { return }
+    for name in newest.keys() + @stored.keys() {
+      if newest.get(name) == @stored.get(name) { continue }
+      if newest.get(name) is some(text) {
+        @texts[name] = text
+      } else {
+        _ = @texts.swap_remove(name)
+      }
+    }
+
+    @stored = newest
+    on.outside_change()
+  }
+
+  // Returns false if the browser refused it.
+  pub fn set(name: Str, text: Str) -> Bool {
+    @texts[name] = text
+    is_saved = Storage.set(:local, "{prefix}{name}", text)
+    if is_saved { @stored[name] = text }
+    is_saved
+  }
+}
+
+fn read_all(prefix: Str) -> Map<Text, Text> {
+  var texts = Map<Text, Text>()
+  for key in Storage.keys(:local) {
+    name = key.strip_prefix(prefix) else continue
+    if Storage.get(:local, key) is some(text) { texts[name] = text }
+  }
+
+  texts
+}
