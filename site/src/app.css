@@ -43,7 +43,8 @@ h1 {
 .theater :global(dialog) { background: var(--paper); color: var(--ink); }
 
 @media (max-height: 520px) { .marquee p { display: none; } }
-@media (max-width: 1300px) { .tools span { display: none; } }
+@media (max-width: 1300px) { .tools span:not(.lasting) { display: none; } }
+@media (max-width: 1000px) { .tools span { display: none; } }
 
 .theater > :global(.scene) { grid-area: scene; width: 100%; height: 100%; overflow: visible; }
 

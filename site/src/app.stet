@@ -67,7 +67,7 @@ view Marquee() {
       </button>
       <button aria-label="Daily walk" data-tip="Daily walk" on.click={@popup = :walks}>
         <Icon name={icons.calendar_days}/>
-        <span>"Daily walk"</span>
+        <span class="lasting">"Daily walk"</span>
       </button>
       <button aria-label="New game" data-tip="New game" on.click={@popup = :new_game}>
         <Icon name={icons.rotate_ccw}/>

@@ -37,6 +37,10 @@ pub view Help(on.close) {
       <b>"Score. "</b>
       "Each letter of a good breath is worth {Worth.gilded.points} in a gilded rib, which is one that wasn't in its basket, and {Worth.basket.points} in a basket's. A place that a hint has filled is marked with a bulb, and is worth {Worth.hinted.points} whatever ends up there. Your score is the average of all those letters, rounded down, less {cough_cost} for each cough."
     </p>
+    <p>
+      <b>"Daily walk. "</b>
+      "Each date has one game, the same for everyone, which can't be restarted. To add it to your streak, open it on its own date, and reach the sea."
+    </p>
     <footer><button class="primary" on.click={on.close()}>"Got it"</button></footer>
   </Dialog>
 }

@@ -25,5 +25,5 @@
 
 @media (max-width: 1000px), (max-height: 520px) {
   .playbill { column-gap: 4px; }
-  .playbill > * { padding-inline: 7px; font-size: 0.8rem; line-height: 24px; }
+  .playbill > * { padding-inline: 6px; font-size: 0.8rem; line-height: 24px; }
 }

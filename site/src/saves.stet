@@ -5,7 +5,7 @@ import locale
 import storage
 import time { Date }
 import widgets/toasts
-import ./daily { WalkDate, journal_on }
+import ./daily { Outing, WalkDate, journal_on }
 import ./draft { Draft }
 import ./english { Edition }
 import ./journal { Journal }
@@ -58,6 +58,16 @@ pub helper saved_games(on.game_change, on.bench_change) {
   pub live is_unreadable = match @date {
     some(date) => @walks.texts.has("{date}") and walk_on(date) is none
     none => @free_game.is_unreadable
+  }
+
+  // Every walk that has been opened, and can be read. Only a damaged one has to be replayed.
+  pub live outings = @walks.texts.keys().filter_map(name => outing_on(try WalkDate.of(try Date.parse(name))))
+
+  fn outing_on(date: Date) -> Outing? {
+    walk = try walk_on(date)
+    standing = walk.noted_standing(date)
+      else walk.replayed_standing(date, list_of(journal_on(date).edition))
+    Outing { date, is_on_time: walk.first_opened == date, standing }
   }
 
   fn walk_on(date: Date) -> Walk? { json.try_decode<Walk>(try @walks.texts.get("{date}")) }

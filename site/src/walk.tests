@@ -1,5 +1,7 @@
+import ./baskets
 import ./daily { january }
 import ./english
+import ./game { Game }
 import ./helpers { words }
 
 // The ticket's walk for 2027-01-11. TEND is from a hint, and EXCEED EMPANADA LEAGUE is a cough.
@@ -28,6 +30,33 @@ pub fn answered(date: Date, lexicon: Frozen<Lexicon>) -> Walk {
   }
 
   Walk(date, date).with_moves(date, journal, lexicon)
+}
+
+// Every way to fill the chest from its baskets.
+fn basket_picks(game: Game) -> List<List<Text>> {
+  var picks: List<List<Text>> = [[]]
+  for basket in baskets.deal(game) {
+    picks = picks.flat_map(start => basket.map(rib => start + [rib]))
+  }
+
+  picks
+}
+
+// A walk that has a cough before every breath.
+pub fn overslept(date: Date) -> Walk {
+  (lexicon, start) = (list_of_walks(), journal_on(date))
+  var game = start.breed.start(lexicon, start.seed), exhales = List<List<Text>>()
+  while (copy game.answer) is some(answer) {
+    cough = basket_picks(game)
+        .first_where(ribs => game.chest.judge(lexicon, ribs) is :not_a_word(_))
+      else panic("Every pick spells a word.")
+    for ribs in [cough, answer.ribs] {
+      _ = game.exhale(ribs)
+      exhales.push(ribs)
+    }
+  }
+
+  Walk(date, date).with_moves(date, Journal { ..start, exhales }, lexicon)
 }
 
 test "a walk is under way from when it's opened, and then has its score" {

@@ -48,6 +48,14 @@ pub fn finish_by_hints(tab: BrowserTab) {
   }
 }
 
+// The streak and the best, and then how each of the last seven dates stands.
+pub fn listed(tab: BrowserTab) -> List<Text> {
+  tab.click("Daily walk")
+  lines = tab.texts(css(".record dd, .standing"))
+  tab.click("Close")
+  lines
+}
+
 // Every key and its text.
 pub fn all_saved(tab: BrowserTab) -> List<(Text, Text?)> {
   tab.stored_keys(:local).map(key => (copy key, tab.stored(:local, key)))

@@ -1,6 +1,6 @@
 // The dialog in which a daily walk is picked.
 import widgets/dialog { Dialog }
-import ./daily { journal_on, last_seven }
+import ./daily { best, journal_on, last_seven, streak }
 import ./play
 import ./saves
 import ./wording
@@ -21,8 +21,12 @@ pub view Walks(on.close) {
     if last_seven(@today).is_empty() {
       <p>"The first walk is on {daily.first_date}."</p>
     } else {
-      <p>"Each date has one game, the same for everyone. It can't be restarted."</p>
+      <p>"One game a day, the same for all."</p>
     }
+    <dl class="record">
+      <div><dt>"Streak"</dt><dd>{streak(play.outings, @today)}</dd></div>
+      <div><dt>"Best"</dt><dd>if best(play.outings) is some(points) { {points} } else { "None yet" }</dd></div>
+    </dl>
     <ul class="dates">
       for date in last_seven(@today) key date {
         <li>
@@ -40,6 +44,9 @@ pub view Walks(on.close) {
               </b>
               " "
               <small>"{date}, {journal_on(date).breed.name}"</small>
+            </span>
+            <span class="standing">
+              {wording.standing(play.outings.first_where(it => it.date == date)?.standing)}
             </span>
           </button>
         </li>

@@ -1,5 +1,6 @@
 // What the page says about each turn of the game.
 import ./chest { Chest, Flaw, Verdict }
+import ./daily { Standing }
 import ./game { Game, run_to_wake }
 
 pub const too_late = "Too late to wake her"
@@ -82,6 +83,16 @@ pub table weekday(number: Int) -> Str {
 }
 
 pub fn out_of_100(points: Int) -> Text { "{points} of 100" }
+
+// A walk has no standing until it has been opened.
+pub fn standing(of_walk: Standing?) -> Text {
+  match of_walk {
+    none => "Not begun"
+    some(:under_way) => "Under way"
+    some(:arrived(points)) => "Ended at the sea: {out_of_100(points)}"
+    some(:overslept(points)) => "Ended asleep: {out_of_100(points)}"
+  }
+}
 
 pub fn score_line(points: Int) -> Text { "Score: {out_of_100(points)}" }
 
