@@ -48,13 +48,19 @@ h1 {
 
 .theater > :global(.scene) { grid-area: scene; width: 100%; height: 100%; overflow: visible; }
 
-.damage {
+.notices {
   grid-area: scene;
   z-index: 1;
   place-self: start center;
+  display: grid;
+  justify-items: center;
+  gap: 4px;
+  margin: 4px 8px;
+}
+
+.notice {
   display: flex;
   align-items: center;
-  margin: 4px 8px;
   padding-inline-start: 14px;
   border: 1px solid var(--brass-dark);
   border-radius: 16px;
@@ -63,7 +69,7 @@ h1 {
   font-size: 0.92rem;
 }
 
-.damage button { display: grid; flex: none; place-items: center; width: 36px; height: 28px; }
+.notice button { display: grid; flex: none; place-items: center; width: 36px; height: 28px; }
 
 .desk {
   grid-area: desk;

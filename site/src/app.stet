@@ -4,6 +4,7 @@ import widgets/tooltips
 import ./bench { Bench }
 import ./dialogs { Help, NewGame }
 import ./finale { Finale }
+import ./links
 import ./logbook { Logbook }
 import ./play
 import ./playbill { Playbill }
@@ -23,7 +24,12 @@ view Page() {
   <main class="light theater">
     <Marquee/>
     <Scene/>
-    if play.damage is some(text) { <Damage key={(play.date, play.game.seed)} text={text}/> }
+    <div class="notices">
+      if links.refusal is some(text) { <Notice class="refusal" text={text}/> }
+      if play.damage is some(text) {
+        <Notice class="damage" key={(play.date, play.game.seed)} text={text}/>
+      }
+    </div>
     <div class="desk">
       <Progress/>
       if play.is_over {
@@ -79,11 +85,11 @@ view Marquee() {
 }
 
 // It lies over the sky, so that it takes no room from the bench.
-view Damage(text: Str) {
+view Notice(text: Str, ...div) {
   var is_dismissed = false
 
   if not @is_dismissed {
-    <div class="damage" role="alert">
+    <div class="notice" role="alert" ...>
       {text}
       <button class="plain" aria-label="Dismiss" on.click={@is_dismissed = true}>
         <Icon name={icons.x}/>

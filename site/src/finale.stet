@@ -1,6 +1,7 @@
 // What takes the bench's place once no deeper chest can be filled.
 import icons { Icon }
 import widgets/toasts
+import ./links
 import ./play
 import ./wording
 
@@ -31,11 +32,16 @@ pub view Finale(on.restart) {
   </section>
 }
 
+fn story() -> Text {
+  date = play.date else return wording.story(play.game, play.hints, play.own_ribs.size, play.points)
+  card = play.scorecard else panic("Every walk has a score.")
+  wording.walk_story(date, wording.headline(play.game), card, links.link_to(date))
+}
+
 action copy_story() {
   skip if running
 
-  story = wording.story(play.game, play.hints, play.own_ribs.size, play.points)
-  if await Clipboard.write(story) {
+  if await Clipboard.write(story()) {
     toasts.show("Copied.", kind: :success)
   } else {
     toasts.show("This browser wouldn't copy it.", kind: :error)

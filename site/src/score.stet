@@ -9,10 +9,10 @@ pub data HintedPlace { word: Text, place: Int }
 HintedPlace is Json
 
 // `points` are for each of a rib's letters.
-pub table Worth | points: Int {
-  gilded        | 100
-  basket        | 50
-  hinted        | 0
+pub table Worth | points: Int | square: Str {
+  gilded        | 100         | "🟨"
+  basket        | 50          | "🟦"
+  hinted        | 0           | "⬜"
 }
 
 // A rib of a good breath.

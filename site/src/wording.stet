@@ -1,7 +1,9 @@
 // What the page says about each turn of the game.
+import time { Date }
 import ./chest { Chest, Flaw, Verdict }
 import ./daily { Standing }
 import ./game { Game, run_to_wake }
+import ./score { Scorecard }
 
 pub const too_late = "Too late to wake her"
 
@@ -107,4 +109,11 @@ pub fn story(game: Game, hints: Int, own_ribs: Int, points: Int?) -> Text {
 
   told = "🐘 The Breathing Elephant\n{chain(game)}\n{headline(game)}: {counts.join(", ")}."
   if points is some(it) { "{told}\n{score_line(it)}" } else { told }
+}
+
+// A walk, told without any of its words, since the friend may have yet to play it.
+pub fn walk_story(date: Date, ending: Str, card: Scorecard, link: Str) -> Text {
+  heading = ["🐘 The Breathing Elephant, {date}", "{ending}: {out_of_100(card.score())}"]
+  rows = card.rows.map(row => row.map(mark => mark.worth.square).join(""))
+  (heading + rows + [link]).join("\n")
 }
