@@ -43,7 +43,7 @@ input::placeholder { letter-spacing: 0.08em; }
 /* It's pinned to the field's corner, so that it takes no room. */
 .bulb {
   position: absolute;
-  inset: auto -3px -5px auto;
+  inset: auto 0 -6px auto;
   display: grid;
   place-items: center;
   width: 17px;

@@ -2,10 +2,13 @@
 import json
 import test_tabs { BoundingBox, BrowserTab, css, open_blank_tab }
 import ./breeds { Breed }
+import ./daily { january }
 import ./english
 import ./journal { Journal }
 import ./shape
 import ./player { breathe_well, cough, open_game, open_page, saved_key }
+import ./walk { Walk, answered, list_of_walks }
+import ./walker { save_walk }
 
 with test_tabs
 
@@ -62,6 +65,9 @@ fn expect_in_view(tab: BrowserTab, width: Int, height: Int, parts: Str) {
     == []
   expect not tab.overflows_horizontally(css("html, .marquee, .desk, .progress, .places"))
   expect is_inside(tab.bounding_box(css(".score")), window)
+  expect tab.bounding_boxes(css("h1, .tools button, .playbill, .playbill > *"))
+      .filter(part => not is_inside(part, window) or part.overlaps(scene) or part.overlaps(desk))
+    == []
 }
 
 test "on a small phone, each puppet's first and last breaths need no scrolling" {
@@ -81,6 +87,21 @@ test "on a small phone, each puppet's first and last breaths need no scrolling" 
     breathe_well(tab)
     expect_in_view(tab, width, height, ".finale")
   }
+}
+
+test "on a small phone, a mammoth's walk at her deepest shows its date and its score too" {
+  set_time_limit(120s)
+  (width, height) = each((360, 640), (844, 390))
+  tab = if each(true, false) { open_phone() } else { open_page() }
+  tab.resize(width, height)
+  whole = answered(january(9), list_of_walks())
+  save_walk(tab, january(9), Walk { ..whole, exhales: whole.exhales[..whole.exhales.size - 1] })
+  tab.visit("/?day=2027-01-09")
+  for _ in 0..5 { tab.click("Hint") }
+  expect tab.is_visible("Chest: 38 of 38 letters") and tab.count(css(".playbill > *")) == 3
+  expect_in_view(tab, width, height, bench + ", .bulb")
+  tab.click("Breathe out")
+  expect_in_view(tab, width, height, ".finale")
 }
 
 test "the widest bench stays in view as the window grows, with a notice showing too" {
