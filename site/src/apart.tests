@@ -1,7 +1,8 @@
 // Nothing that happens to one game costs another, and nothing erases a hint or a cough.
 import json
 import random
-import test_tabs { BrowserTab, css }
+import test_tabs { BrowserTab, css, wait }
+import time { Date }
 import ./baskets
 import ./daily { january }
 import ./helpers { words }
@@ -46,6 +47,27 @@ test "a damaged walk gets the usual notice, counts for what's left of it, and co
   open_walk(tab, 11)
   make_fog_move(tab, 0)
   expect score(tab) == 65
+}
+
+test "in a year of walks, damage to one leaves the others and the free game as they were" {
+  set_time_limit(120s)
+  (tab, lexicon) = (open_page(), list_of_walks())
+  breathe(tab, "tab undo sofa kit")
+  for date in january(1).through(Date { year: 2027, month: 12, day: 31 }) {
+    save_walk(tab, date, answered(date, lexicon), is_heard: false)
+  }
+
+  wait(24h * 354)
+  tab.reload()
+  expect listed(tab) == ["365", "50"] + List.filled(7, Text("Ended at the sea: 50 of 100"))
+
+  tab.store(:local, "breathing-elephant-walk/2027-12-01", "[")
+  tab.reload()
+  expect word(tab) == "BOAT" and notices(tab) == [] and listed(tab)[..2] == ["30", "50"]
+  for day in ["2027-01-01", "2027-11-30", "2027-12-02"] {
+    tab.visit("/?day={day}")
+    expect tab.is_visible("She reaches the sea") and score(tab) == 50 and notices(tab) == []
+  }
 }
 
 test "a score that's been changed in the save is worked out again" {
