@@ -71,13 +71,19 @@ pub fn streak(outings: [Outing], today: Date) -> Int {
   claim every day in last - result + 1..=last { is_kept_up(outings, day) }
 
   var days = Set<Int>()
-  for outing in outings {
+  for at, outing in outings {
+    invariant every day: Int { days.has(day) == is_kept_up(outings[..at], day) }
+
     if outing.is_on_time and outing.standing is :arrived(_) { days.add(outing.date.day_number()) }
   }
 
   end = if days.has(today.day_number()) { today.day_number() } else { today.day_number() - 1 }
   var length = 0
-  while days.has(end - length) { length += 1 }
+  while days.has(end - length) {
+    invariant length >= 0 and every day in end - length + 1..=end { days.has(day) }
+
+    length += 1
+  }
 
   length
 }

@@ -48,6 +48,7 @@ pub fn Journal.move_on_from(edit self, seen: Journal, make_move: pure fn(edit Jo
 
 pub fn Journal.add_hint(edit self, hinted: HintedPlace) {
   claim @hinted == old @hinted + [hinted] and @has_same_game(old self)
+  claim if old @hinted.size >= old @hints { @hinted.size >= @hints }
 
   @hints = @hints.checked_add(1) else @hints
   @hinted.push(hinted)
@@ -60,6 +61,8 @@ pub fn Journal.do_hints_fit(self, game: Game) -> Bool {
 
 // There's none if some hint's place is unknown.
 pub fn Journal.scorecard(self, replay: Replay) -> Scorecard? {
+  claim (result is none) == (@hinted.size < @hints)
+
   if @hinted.size < @hints { return none }
   Scorecard(replay.game, replay.own_ribs, @hinted)
 }
@@ -137,6 +140,10 @@ pub fn Journal.take_back(edit self, lexicon: Frozen<Lexicon>) -> Breath? {
     result is none and identical(self, old self)
   }
 
+  // It never erases a hint or a cough.
+  claim @hints == old @hints and @hinted == old @hinted
+  claim @game_after(lexicon, @exhales.size).coughs == ended.coughs
+
   // The journal is just as it was before the move that stranded her, and so the game is too.
   claim every n in 0..old @exhales.size {
     if (old self).game_after(lexicon, n).answer is not none
@@ -147,6 +154,14 @@ pub fn Journal.take_back(edit self, lexicon: Frozen<Lexicon>) -> Breath? {
 
   Replay { game, moves, .. } = @replay(lexicon)
   if game.stage() != :stranded { return none }
+  spec whole = self
+  prove identical(
+    whole.game_after(lexicon, moves),
+    after_move(whole.game_after(lexicon, moves - 1), @exhales[moves - 1]),
+  )
+  prove whole.game_after(lexicon, moves - 1).coughs == game.coughs
   @exhales.truncate(moves - 1)
+  prove @exhales[..moves - 1] == whole.exhales[..moves - 1]
+  prove identical(@game_after(lexicon, moves - 1), whole.game_after(lexicon, moves - 1))
   game.breaths.last()
 }

@@ -61,12 +61,13 @@ pub helper saved_games(on.game_change, on.bench_change) {
   }
 
   // Every walk that has been opened, and can be read. Only a damaged one has to be replayed.
-  pub live outings = @walks.texts.keys().filter_map(name => outing_on(try WalkDate.of(try Date.parse(name))))
+  pub live outings =
+    @walks.texts.keys().filter_map(name => outing_on(try WalkDate.of(try Date.parse(name))))
 
   fn outing_on(date: Date) -> Outing? {
     walk = try walk_on(date)
-    standing = walk.noted_standing(date)
-      else walk.replayed_standing(date, list_of(journal_on(date).edition))
+    standing =
+      walk.noted_standing(date) else walk.replayed_standing(date, list_of(journal_on(date).edition))
     Outing { date, is_on_time: walk.first_opened == date, standing }
   }
 

@@ -49,11 +49,50 @@ table worth_of(is_hinted: Bool, is_own: Bool) -> Worth {
 }
 
 pub fn Scorecard.score(self) -> Int {
+  claim result == score_of(@rows.flat_map(row => row), @coughs) and 0 <= result <= 100
+
+  score_of(@rows.flat_map(row => row), @coughs)
+}
+
+spec fn letters_in(marks: [Mark]) -> Int { marks.sum(mark => mark.rib.size) }
+
+spec fn points_in(marks: [Mark]) -> Int { marks.sum(mark => mark.rib.size * mark.worth.points) }
+
+// The average over every letter, rounded down, less 5 for each cough.
+fn score_of(marks: [Mark], coughs: Size) -> Int {
+  claim result
+    == if letters_in(marks) == 0 {
+      0
+    } else {
+      max(0, points_in(marks) / letters_in(marks) - 5 * coughs)
+    }
+
   claim 0 <= result <= 100
 
-  marks = @rows.flat_map(row => row)
-  letters = marks.sum(mark => mark.rib.size)
-  if letters == 0 { return 0 }
-  points = marks.sum(mark => mark.rib.size * mark.worth.points)
-  max(0, points / letters - cough_cost * @coughs)
+  // Hints alone earn nothing.
+  claim if marks.all(mark => mark.worth == :hinted) { result == 0 }
+
+  var letters = 0, points = 0
+  for at, mark in marks {
+    invariant letters == letters_in(marks[..at]) and points == points_in(marks[..at])
+    invariant 0 <= points <= 100 * letters
+    invariant if marks.all(it => it.worth == :hinted) { points == 0 }
+
+    letters += mark.rib.size
+    points += mark.rib.size * mark.worth.points
+  }
+
+  if letters == 0 { 0 } else { max(0, points / letters - cough_cost * coughs) }
+}
+
+// With the same ribs, nobody gains by having one more of their places hinted, or by coughing.
+pub proof fn help_never_pays(marks: List<Mark>, at: Int, coughs: Size, more_coughs: Size) {
+  require 0 <= at < marks.size and more_coughs >= coughs
+
+  spec hinted = marks.with_item_at(at, Mark { ..marks[at], worth: :hinted })
+  claim score_of(hinted, coughs) <= score_of(marks, coughs)
+  claim score_of(marks, more_coughs) <= score_of(marks, coughs)
+
+  prove letters_in(hinted) == letters_in(marks)
+  prove points_in(hinted) <= points_in(marks)
 }

@@ -47,6 +47,10 @@ pub fn Walk.noted_standing(self, date: Date) -> Standing? {
 }
 
 pub fn Walk.replayed_standing(self, date: Date, lexicon: Frozen<Lexicon>) -> Standing {
+  spec ended = @journal(date).game_after(lexicon, @exhales.size)
+  claim (result is :arrived(_)) == (ended.stage() == :arrived)
+  claim (result is :overslept(_)) == (ended.stage() == :overslept)
+
   replay = @journal(date).replay(lexicon)
   points = Scorecard(replay.game, replay.own_ribs, @hinted).score()
   match replay.game.stage() {

@@ -25,7 +25,12 @@ pub view Walks(on.close) {
     }
     <dl class="record">
       <div><dt>"Streak"</dt><dd>{streak(play.outings, @today)}</dd></div>
-      <div><dt>"Best"</dt><dd>if best(play.outings) is some(points) { {points} } else { "None yet" }</dd></div>
+      <div>
+        <dt>"Best"</dt>
+        <dd>
+          if best(play.outings) is some(points) { {points} } else { "None yet" }
+        </dd>
+      </div>
     </dl>
     <ul class="dates">
       for date in last_seven(@today) key date {
