@@ -79,11 +79,7 @@ pub fn streak(outings: [Outing], today: Date) -> Int {
 
   end = if days.has(today.day_number()) { today.day_number() } else { today.day_number() - 1 }
   var length = 0
-  while days.has(end - length) {
-    invariant length >= 0 and every day in end - length + 1..=end { days.has(day) }
-
-    length += 1
-  }
+  while days.has(end - length) { length += 1 }
 
   length
 }

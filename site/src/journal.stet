@@ -154,6 +154,8 @@ pub fn Journal.take_back(edit self, lexicon: Frozen<Lexicon>) -> Breath? {
 
   Replay { game, moves, .. } = @replay(lexicon)
   if game.stage() != :stranded { return none }
+
+  // The move that stranded her was a good breath, so the coughs are all in the moves that are kept.
   spec whole = self
   prove identical(
     whole.game_after(lexicon, moves),

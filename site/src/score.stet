@@ -73,11 +73,7 @@ fn score_of(marks: [Mark], coughs: Size) -> Int {
   claim if marks.all(mark => mark.worth == :hinted) { result == 0 }
 
   var letters = 0, points = 0
-  for at, mark in marks {
-    invariant letters == letters_in(marks[..at]) and points == points_in(marks[..at])
-    invariant 0 <= points <= 100 * letters
-    invariant if marks.all(it => it.worth == :hinted) { points == 0 }
-
+  for mark in marks {
     letters += mark.rib.size
     points += mark.rib.size * mark.worth.points
   }
@@ -92,7 +88,4 @@ pub proof fn help_never_pays(marks: List<Mark>, at: Int, coughs: Size, more_coug
   spec hinted = marks.with_item_at(at, Mark { ..marks[at], worth: :hinted })
   claim score_of(hinted, coughs) <= score_of(marks, coughs)
   claim score_of(marks, more_coughs) <= score_of(marks, coughs)
-
-  prove letters_in(hinted) == letters_in(marks)
-  prove points_in(hinted) <= points_in(marks)
 }
