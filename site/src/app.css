@@ -67,6 +67,7 @@ h1 {
   background: var(--brass-pale);
   color: var(--ink);
   font-size: 0.92rem;
+  text-wrap: balance;
 }
 
 .notice button { display: grid; flex: none; place-items: center; width: 36px; height: 28px; }

@@ -37,7 +37,7 @@ def compact(value):
 
 
 def stand_in(date):
-    """The largest kind of walk, sealed as in walk.stet. Its moves would fail if it were replayed."""
+    """The largest kind of walk, sealed as in walk.stet. A replay would break the streak."""
     exhales = json.loads((OLD_GAMES / "mammoth.json").read_text())["exhales"]
     hinted = [{"word": "plain", "place": place} for _ in exhales for place in range(5)]
     moves = {"exhales": exhales, "hinted": hinted, "standing": {"arrived": 0}}
