@@ -20,3 +20,9 @@ pub fn Breed.start(self, lexicon: Frozen<Lexicon>, seed: Int) -> Game {
   Game.start(lexicon, words[seed.floor_mod(words.size)], @first_shape, seed)
     else panic("The list can't fill the first chest.")
 }
+
+// Starts at a word of the player's choosing, unless it can't be played with this puppet.
+pub fn Breed.start_at(self, lexicon: Frozen<Lexicon>, word: Str, seed: Int) -> Game? {
+  if word.size != @first_shape.size or not lexicon.knows(word) { return none }
+  Game.start(lexicon, word, @first_shape, seed)
+}

@@ -72,6 +72,15 @@ test "a hint for a place that the game never had is damage too" {
   expect notices(tab) == [partly_lost]
 }
 
+test "a saved word that couldn't have started its game is damage, and she can still be played" {
+  word = each("", "cqt", "CAT", "cats", "fox", "né")
+  tab = open_game(Journal { ..Journal(:calf, 0), own_word: word })
+  expect tab.texts(css("h2 b")) == ["AIR"] and notices(tab) == [partly_lost]
+  breathe_well(tab)
+  tab.reload()
+  expect tab.is_visible("1 of 4 in a row") and notices(tab) == [partly_lost]
+}
+
 test "a save that's whole gets no notice, wherever it was left" {
   set_time_limit(120s)
   (tab, whole) = (open_page(), each(journal_of(elephant), journal_of(sleepy_calf), out_of_breath))

@@ -10,7 +10,7 @@ import ./score { HintedPlace, Scorecard }
 
 // `exhales` has the ribs of each good breath and each cough. A game that names no `edition` of the
 // list was saved when there was only one. `hinted` has the place of each hint, apart from any that
-// were given before places were kept.
+// were given before places were kept. The seed picks the first word, unless there's an `own_word`.
 pub data Journal {
   breed: Breed,
   seed: u32,
@@ -18,6 +18,7 @@ pub data Journal {
   hints: u32 = 0,
   edition: Edition = :first,
   hinted: List<HintedPlace> = [],
+  own_word: Text? = none,
 }
 
 Journal is Json
@@ -33,6 +34,7 @@ pub fn Journal.has_same_game(self, other: Journal) -> Bool {
   @breed == other.breed
     and @seed == other.seed
     and @edition == other.edition
+    and @own_word == other.own_word
     and @exhales == other.exhales
 }
 
@@ -69,12 +71,18 @@ pub fn Journal.scorecard(self, replay: Replay) -> Scorecard? {
 
 // `own_ribs` are those that the player thought of, and didn't find in a basket. `strides`
 // counts the good breaths since she woke. `moves` counts the exhales up to the end of the game, and
-// `is_whole` is false if any exhale had to be skipped.
+// `is_whole` is false if the player's own word or any exhale had to be skipped.
 pub data Replay { game: Game, own_ribs: List<Text>, strides: Int, moves: Int, is_whole: Bool }
+
+// The game before any move. A saved word that can't start it gives way to the seed's.
+pub fn Journal.first_game(self, lexicon: Frozen<Lexicon>) -> Game {
+  if @own_word is some(word) and @breed.start_at(lexicon, word, @seed) is some(game) { return game }
+  @breed.start(lexicon, @seed)
+}
 
 // The game as it stood after its first few moves.
 pub spec fn Journal.game_after(self, lexicon: Frozen<Lexicon>, moves: Int) -> Game {
-  played(@breed.start(lexicon, @seed), @exhales[..moves])
+  played(@first_game(lexicon), @exhales[..moves])
 }
 
 spec fn played(start: Game, exhales: [List<Text>]) -> Game {
@@ -101,9 +109,12 @@ pub fn Journal.replay(self, lexicon: Frozen<Lexicon>) -> Replay {
   claim 0 <= result.moves <= @exhales.size and (result.game.answer is not none or result.moves > 0)
   claim every n in 0..result.moves { @game_after(lexicon, n).answer is not none }
   claim every n in result.moves..=@exhales.size { identical(@game_after(lexicon, n), result.game) }
-  claim result.is_whole == every n, ribs in @exhales { fits(@game_after(lexicon, n), ribs) }
+  claim result.is_whole
+    == ((@own_word is none or @own_word == @first_game(lexicon).chest.word)
+      and every n, ribs in @exhales { fits(@game_after(lexicon, n), ribs) })
 
-  var game = @breed.start(lexicon, @seed)
+  var game = @first_game(lexicon)
+  is_word_kept = @own_word is none or @own_word == game.chest.word
   var own_ribs = List<Text>(), strides = 0, moves = 0
   for at, ribs in @exhales {
     invariant identical(game, @game_after(lexicon, at))
@@ -126,7 +137,7 @@ pub fn Journal.replay(self, lexicon: Frozen<Lexicon>) -> Replay {
     }
   }
 
-  is_whole = game.breaths.size + game.coughs == @exhales.size
+  is_whole = is_word_kept and game.breaths.size + game.coughs == @exhales.size
   Replay { game, own_ribs, strides, moves, is_whole }
 }
 

@@ -22,6 +22,17 @@ test "only the ribs that weren't in a basket are the player's own" {
   expect replayed(["tab undo sofa kit"]).own_ribs == ["sofa"]
 }
 
+test "a journal with the player's own word begins there, whatever its seed" {
+  journal = Journal {
+    ..Journal(:calf, each(0, 7, 999_999_999)),
+    own_word: "cat",
+    exhales: [words("cod also tug")],
+  }
+
+  replay = journal.replay(Frozen.of(english.built_in_list(journal.edition)))
+  expect replay.game.chest.said == ["cat", "dog"] and replay.is_whole
+}
+
 test "no journal makes the replay panic" (journal: Journal) {
   set_time_limit(120s)
   lexicon = Frozen.of(english.built_in_list(journal.edition))

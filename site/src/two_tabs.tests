@@ -52,6 +52,7 @@ test "a move is only made in the game that the player could see" {
     Journal { ..seen, exhales: on_the_brink.exhales + [words("during echidna nutmeg")] },
     Journal { ..seen, seed: seen.seed + 20 },
     Journal { ..seen, edition: :second },
+    Journal { ..seen, own_word: "cat" },
     elephant([]),
   )
 
