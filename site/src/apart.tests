@@ -7,7 +7,7 @@ import ./baskets
 import ./daily { january }
 import ./helpers { words }
 import ./journal { Journal }
-import ./player { breathe, marked, open_page, saved, saved_key, score, type_ribs }
+import ./player { breathe, marked, open_page, saved, saved_key, score, start_at, type_ribs }
 import ./score as scores
 import ./walk { Walk, answered, fog_walk, list_of_walks }
 import ./walker {
@@ -94,7 +94,7 @@ test "damage to the free game, a bench or the choice of game costs no walk" {
   expect word(tab) == "LET" and score(tab) == 72
 }
 
-type Move = breath | cough | hint | new_game
+type Move = breath | cough | hint | new_game | own_word
 
 fn make_at_fog(tab: BrowserTab, move: Move) {
   match move {
@@ -104,6 +104,7 @@ fn make_at_fog(tab: BrowserTab, move: Move) {
       tab.click("New game")
       tab.click("Calf, with 3 ribs")
     }
+    :own_word => start_at(tab, "cat")
   }
 }
 

@@ -51,3 +51,16 @@ figcaption { font: 1.15rem var(--font-heading); color: var(--paper); }
   border-radius: 6px;
   background: linear-gradient(var(--teal) 12px, var(--edge) 0 calc(100% - 12px), var(--brass) 0);
 }
+
+.own-word {
+  display: grid;
+  grid-template-columns: minmax(0, 1fr) auto;
+  align-items: end;
+  gap: 4px 8px;
+  max-width: none;
+}
+
+.own-word input { width: 100%; background: #fff; }
+
+/* It keeps its room while it's empty, so that Start doesn't move from under a finger. */
+.reason { grid-column: 1 / -1; min-height: 2lh; color: var(--red); font-size: 0.92rem; line-height: 1.25; }

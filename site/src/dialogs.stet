@@ -1,8 +1,10 @@
 import widgets/dialog { Dialog }
 import ./breeds { Breed }
 import ./game { run_to_wake }
+import ./own_word { Refusal }
 import ./play
 import ./score { Worth, cough_cost }
+import ./wording
 
 pub view Help(on.close) {
   <Dialog aria-label="How to play" on.close={on.close()}>
@@ -75,6 +77,42 @@ pub view NewGame(on.close) {
         </button>
       }
     </div>
+    <OwnWord on.start={on.close()}/>
     <footer><button on.click={on.close()}>"Cancel"</button></footer>
   </Dialog>
+}
+
+// The field has no autofocus, since that would raise a phone's keyboard.
+view OwnWord(on.start) {
+  var typed = ""
+  var refusal: Refusal? = none
+
+  fn start() {
+    play.start_at(@typed) catch reason {
+      @refusal = reason
+      return
+    }
+
+    on.start()
+  }
+
+  <form class="own-word" on.submit={start()}>
+    <label>
+      "Your own word"
+      <input
+        aria-describedby="own-word-refusal"
+        aria-invalid={@refusal is not none}
+        autocomplete="off"
+        autocapitalize="none"
+        spellcheck="false"
+        enterkeyhint="go"
+        value={edit @typed}
+        on.input={@refusal = none}
+      />
+    </label>
+    <button class="primary">"Start"</button>
+    <div id="own-word-refusal" class="reason" role="alert">
+      if @refusal is some(reason) { {wording.about_refusal(reason)} }
+    </div>
+  </form>
 }

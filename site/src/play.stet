@@ -5,9 +5,11 @@ import ./breeds { Breed }
 import ./chest { Flaw }
 import ./daily { WalkDate }
 import ./draft { Draft }
+import ./english { newest_edition }
 import ./game { Breath }
 import ./hints { Hint, next_hint }
 import ./journal { Journal }
+import ./own_word
 import ./route
 import ./saves { list_of, saved_games }
 import ./score { HintedPlace }
@@ -153,8 +155,16 @@ pub fn take_back() {
   @notice = "Change a rib, so that she breathes out something other than {capitals(last.new_word)}."
 }
 
-pub fn start(next_breed: Breed) {
-  fresh = Journal(next_breed, u32(Random.below(1_000_000_000)))
+pub fn start(next_breed: Breed) { replace_free_game(Journal(next_breed, new_seed())) }
+
+// Fails with the reason, if the word is turned down.
+pub fn start_at(typed: Str) {
+  replace_free_game(own_word.journal_for(typed, list_of(newest_edition), new_seed()))
+}
+
+fn new_seed() -> u32 { u32(Random.below(1_000_000_000)) }
+
+fn replace_free_game(fresh: Journal) {
   if save(none, it => it = copy fresh) { show(none) }
 }
 

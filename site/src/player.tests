@@ -63,6 +63,12 @@ pub fn endings(tab: BrowserTab) -> Text {
   tab.texts(css(".ending")).map(letter => if letter == "" { "-" } else { letter }).join("")
 }
 
+pub fn start_at(tab: BrowserTab, word: Str) {
+  tab.click("New game")
+  tab.type("Your own word", word)
+  tab.click("Start")
+}
+
 pub fn type_ribs(tab: BrowserTab, ribs: Str) {
   for place, rib in ribs.words().list() { tab.type("Rib {place + 1}", rib) }
 }

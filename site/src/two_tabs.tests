@@ -4,7 +4,7 @@ import test_tabs { BrowserTab, css }
 import ./helpers { words }
 import ./journal { Journal }
 import ./player {
-  breathe, message, on_the_brink, open_game, open_page, out_of_breath, saved, saved_key,
+  breathe, message, on_the_brink, open_game, open_page, out_of_breath, saved, saved_key, start_at,
 }
 
 with test_tabs
@@ -26,7 +26,7 @@ test "a breath for a chest that another tab has already breathed isn't said to b
 }
 
 // Every move that's saved.
-type Move = breath | cough | hint | take_back | new_game
+type Move = breath | cough | hint | take_back | new_game | own_word
 
 fn make(tab: BrowserTab, move: Move) {
   match move {
@@ -38,6 +38,7 @@ fn make(tab: BrowserTab, move: Move) {
       tab.click("New game")
       tab.click("Mammoth, with 5 ribs")
     }
+    :own_word => start_at(tab, "cat")
   }
 }
 

@@ -3,6 +3,7 @@ import time { Date }
 import ./chest { Chest, Flaw, Verdict }
 import ./daily { Standing }
 import ./game { Game, run_to_wake }
+import ./own_word { Refusal }
 import ./score { Scorecard }
 
 pub const too_late = "Too late to wake her"
@@ -49,6 +50,12 @@ fn stirring(before: Game) -> Str {
 fn cost_of_cough(before: Game, after: Game) -> Text {
   if after.is_too_late() { return "{too_late}." }
   if before.run > 0 and not before.is_awake { "The run starts again." } else { "Change a rib." }
+}
+
+pub table about_refusal(refusal: Refusal) -> Str {
+  :wrong_length => "Your word needs three to five letters."
+  :unknown      => "That isn't in her list of words."
+  :no_answer    => "She knows that word, but her baskets can't fill its first chest. Try another."
 }
 
 pub fn chain(game: Game) -> Text { game.chest.said.map(word => capitals(word)).join(" → ") }
