@@ -48,7 +48,7 @@ pub view Help(on.close) {
 }
 
 pub view NewGame(on.close) {
-  <Dialog aria-label="New game" on.close={on.close()}>
+  <Dialog class="new-game" aria-label="New game" on.close={on.close()}>
     <h2>"Who will you wake?"</h2>
     if play.is_free_game_under_way {
       if play.date is none {

@@ -140,6 +140,31 @@ test "the bench stays in view when it's too late to wake her" {
   expect_in_view(tab, width, height, bench)
 }
 
+test "on a small phone, all of New game is in view, with its warning and any word's reason" {
+  set_time_limit(120s)
+  (width, height) = each((360, 640), (844, 390))
+  tab = if each(true, false) { open_phone() } else { open_page() }
+  tab.resize(width, height)
+
+  // A walk gets the longer of the two warnings.
+  tab.type("Rib 1", "tab")
+  tab.store(:local, "breathing-elephant-showing", `{"walk": "2027-01-09"}`)
+  tab.click("New game")
+  expect tab.is_visible("This ends the free game that you were playing.")
+  expect not tab.is_focused("Your own word")
+
+  window = BoundingBox { x: 0.0, y: 0.0, width: F64(width), height: F64(height) }
+  for typed in ["go", "blorp", "fox"] {
+    tab.type("Your own word", typed)
+    tab.click("Start")
+    dialog = tab.bounding_box(css("dialog"))
+    parts = tab.bounding_boxes(css("dialog :is(h2, p, button, input, .reason)"))
+    expect is_inside(dialog, window) and parts.size == 9 and tab.texts(css(".reason")) != [""]
+    expect parts.filter(part => not is_inside(part, dialog)) == []
+    expect not tab.overflows_horizontally(css("dialog, .breed"))
+  }
+}
+
 test "the walking mammoth's tail and all of her puppeteers are inside the picture" {
   set_time_limit(120s)
   tab = open_game(at_her_deepest(:mammoth))
