@@ -1,6 +1,8 @@
 // The sizes of puppet that there are to wake, and the words that each may start on.
+import ./chest { Chest }
 import ./game { Game }
 import ./lexicon { Lexicon }
+import ./planner { can_fill }
 import ./shape { Shape }
 
 pub table Breed | title: Str | first_shape: Shape | deepest: Int {
@@ -21,8 +23,17 @@ pub fn Breed.start(self, lexicon: Frozen<Lexicon>, seed: Int) -> Game {
     else panic("The list can't fill the first chest.")
 }
 
-// Starts at a word of the player's choosing, unless it can't be played with this puppet.
+// Whether this is a word in the list, whose first chest familiar words can fill for this puppet.
+pub spec fn Breed.can_start_at(self, lexicon: Lexicon, word: Str) -> Bool {
+  word.size == @first_shape.size
+    and lexicon.knows(word)
+    and can_fill(lexicon, Chest { word, shape: @first_shape, said: [word] })
+}
+
+// Starts at a word of the player's choosing.
 pub fn Breed.start_at(self, lexicon: Frozen<Lexicon>, word: Str, seed: Int) -> Game? {
+  claim (result is not none) == @can_start_at(lexicon, word)
+
   if word.size != @first_shape.size or not lexicon.knows(word) { return none }
   Game.start(lexicon, word, @first_shape, seed)
 }

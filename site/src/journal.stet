@@ -3,6 +3,7 @@
 import json { Json }
 import ./baskets
 import ./breeds { Breed }
+import ./chest { Chest }
 import ./english { Edition, newest_edition }
 import ./game { Breath, Game }
 import ./lexicon { Lexicon }
@@ -76,6 +77,15 @@ pub data Replay { game: Game, own_ribs: List<Text>, strides: Int, moves: Int, is
 
 // The game before any move. A saved word that can't start it gives way to the seed's.
 pub fn Journal.first_game(self, lexicon: Frozen<Lexicon>) -> Game {
+  claim result.answer is not none and result.breaths.is_empty() and result.coughs == 0
+  claim if @own_word is some(word) and @breed.can_start_at(lexicon, word) {
+    result.chest == Chest { word, shape: @breed.first_shape, said: [word] }
+      and result.seed == @seed
+      and identical(result.lexicon, lexicon)
+  } else {
+    identical(result, @breed.start(lexicon, @seed))
+  }
+
   if @own_word is some(word) and @breed.start_at(lexicon, word, @seed) is some(game) { return game }
   @breed.start(lexicon, @seed)
 }
@@ -109,6 +119,7 @@ pub fn Journal.replay(self, lexicon: Frozen<Lexicon>) -> Replay {
   claim 0 <= result.moves <= @exhales.size and (result.game.answer is not none or result.moves > 0)
   claim every n in 0..result.moves { @game_after(lexicon, n).answer is not none }
   claim every n in result.moves..=@exhales.size { identical(@game_after(lexicon, n), result.game) }
+  claim result.game.chest.said.first() == @first_game(lexicon).chest.word
   claim result.is_whole
     == ((@own_word is none or @own_word == @first_game(lexicon).chest.word)
       and every n, ribs in @exhales { fits(@game_after(lexicon, n), ribs) })
@@ -118,6 +129,7 @@ pub fn Journal.replay(self, lexicon: Frozen<Lexicon>) -> Replay {
   var own_ribs = List<Text>(), strides = 0, moves = 0
   for at, ribs in @exhales {
     invariant identical(game, @game_after(lexicon, at))
+    invariant game.chest.said.first() == @first_game(lexicon).chest.word
     invariant 0 <= moves <= at and if game.answer is none { moves > 0 } else { moves == at }
     invariant every n in 0..moves { @game_after(lexicon, n).answer is not none }
     invariant every n in moves..=at { identical(@game_after(lexicon, n), game) }

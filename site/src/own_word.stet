@@ -1,6 +1,7 @@
 // The new game that a word typed by the player asks for.
 import unicode
 import ./breeds { Breed }
+import ./english { newest_edition }
 import ./journal { Journal }
 import ./lexicon { Lexicon }
 
@@ -9,6 +10,23 @@ pub type Refusal = wrong_length | unknown | no_answer
 
 // `lexicon` is the list that new games get.
 pub fn journal_for(typed: Str, lexicon: Frozen<Lexicon>, seed: u32) -> Journal {
+  spec wanted = unicode.trim(typed).lower_ascii()
+  spec letters = wanted.char_count()
+  spec puppet = if letters == 3 { Breed.calf } else if letters == 4 { :elephant } else { :mammoth }
+  claim succeeds == (3 <= letters <= 5 and puppet.can_start_at(lexicon, wanted))
+  claim (fails Refusal.wrong_length) == not (3 <= letters <= 5)
+  claim (fails Refusal.unknown) == (3 <= letters <= 5 and not lexicon.knows(wanted))
+  claim if succeeds {
+    result == Journal { breed: puppet, seed, edition: newest_edition, own_word: wanted }
+  }
+
+  // The player is never given some other word, or a new game that's said to be damaged.
+  claim if succeeds {
+    if result.replay(lexicon) returns replay {
+      replay.game.chest.word == wanted and replay.is_whole
+    }
+  }
+
   word = unicode.trim(typed).lower_ascii()
   breed = breed_with(word.char_count()) else fail Refusal.wrong_length
   if not lexicon.knows(word) { fail Refusal.unknown }
