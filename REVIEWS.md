@@ -46,3 +46,61 @@ README.md names each of these gaps. They're in order of how likely a player is t
   1280x800, a few quick hints cover Breathe out until the toasts go.
 - A refused link's notice, such as "The walk for 2027-03-01 is still to come", stays over a new free
   game until it's dismissed.
+
+## 2027-01-09, a second review, at d036f5c
+
+**No bug was found, but a gap that README.md names is real: a walk can get stuck for good.** The
+built page was played in a live Chromium, looking where the review above didn't.
+
+### What was tried
+
+- 171 whole games that steered toward rare letters, with 287 dead ends taken back, and hints from
+  199 of those benches. A separate model agreed with every chest, score and ending, and with every
+  bench that the hints finished. Ten of those stopped early at a rarer word, as the rules allow.
+- A search for a chest whose every answer is a dead end, this time counting the ribs already used.
+- Thai, Persian, Arabic and five other locales. Clocks from 1970 to 9999, with a leap day.
+- Dark mode, forced colors, reduced motion, and 17 window sizes from 280x653 to 3840x2160.
+- Double clicks and taps on the buttons that open or close a dialog, end a game or switch games.
+- The keyboard alone, editing in the middle of a rib, and picking a rib while composing text.
+- Quitting the browser, killing it, and clearing the site's data under an open page.
+- The pages from before the score and before editions, opened before and after the new one.
+- Links with a fragment, other parameters, bad escapes, two days, a doubled slash or index.html.
+- A mammoth's last chest on a processor slowed six times, where a hint took about a second.
+
+### For the owner to decide
+
+These are worst first. README.md names the first, third and fourth.
+
+1. **A walk can reach a chest with no way on.** Open `?day=2027-01-09`, and breathe:
+
+   | Ribs | Word |
+   |-|-|
+   | TAO ROUX UMBEL NORI KIP | OXLIP |
+   | OKRA XYLEM LANAI IBIS PAS | AMISS |
+   | AQUA MYSELF ITSELF SARI SIX | AFFIX |
+   | APEX FACADE FALCON IGLOO XENON | XENON |
+   | XYLENE ELEVEN NOTEPAD OBESE NAKED | ENDED |
+   | EARWAX NATIVE DAUGHTER EMBRYO DETOX | XEROX |
+
+   The only listed word that XEROX's chest can now spell is LATEX, which is a dead end. After that's
+   taken back, the page says "Change a rib, so that she breathes out something other than LATEX",
+   which can't be done, and Hint says "That's all of them. Let her breathe out." XEROX can't be
+   taken back and a walk can't be restarted, so it stays under way, and never counts for the streak
+   or the best. It took a search to find this, and none of the 171 games met such a chest.
+2. **A browser that's killed can lose the latest moves, with no notice.** In that date's walk, make
+   three breaths six seconds apart, take a hint, and kill Chromium. In both of two tries it came
+   back at the first breath. Quitting lost nothing. `stet doc storage -v` gives this as a limit of
+   the browser's storage, but README.md says only that every game is saved.
+3. **A rollback costs the free game its score.** Take a hint, open the page from before the score,
+   and save a move. The new page then shows no score, and no notice. The page from before editions
+   drops the edition too. An old tab that was opened *first* did no such harm: it said that its
+   changes couldn't be saved, and left the saved game alone.
+4. **Some everyday longer words aren't in the list,** such as BILLION, HUNDREDS, SKILLED, STRIPED,
+   SURVIVAL and PEOPLES. As ribs they're refused at no cost. This was read from the list's files.
+
+### Smaller things
+
+- New game opens with the focus on Calf. So pressing Enter twice on New game, 150 ms apart, replaces
+  the free game before its warning can be read.
+- At 667x375, a small phone on its side, the Sound button covers part of the title.
+- At 320x568, "Out of breath" is too wide, and the tally and Wake another are cut off at the right.
