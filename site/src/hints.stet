@@ -26,6 +26,16 @@ spec fn is_in_reach(game: Game, bench: [Text], breath: Answer) -> Bool {
     and is_picked(breath.ribs, bench, baskets.deal(game))
 }
 
+// Whether the baskets alone can spell a familiar word that isn't a dead end.
+pub spec fn can_go_on(game: Game) -> Bool {
+  game.answer is not none and any breath: Answer {
+    game.chest.is_good_breath(game.lexicon, breath.ribs, breath.word)
+      and game.lexicon.is_familiar(breath.word)
+      and every place, rib in breath.ribs { baskets.deal(game)[place].has(rib) }
+      and not breath.is_dead_end(game.lexicon, game.chest)
+  }
+}
+
 // The dead ends are left out, unless every breath in reach is one.
 spec fn is_candidate(game: Game, bench: [Text], breath: Answer) -> Bool {
   is_in_reach(game, bench, breath)
@@ -88,6 +98,9 @@ pub fn next_hint(game: Game, bench: [Text]) -> Hint? {
       or game.answer?.ribs == bench
       or needs_no_help(game, bench)
       or any word: Text { is_candidate(game, bench, Answer { ribs: bench, word }) })
+
+  // While there's a way on, the player is never left to breathe out a dead end.
+  claim if result is none and can_go_on(game) { needs_no_help(game, bench) }
 
   // It's the first rib that differs, of a breath that keeps as many of the player's as any could.
   claim if result is some(hint) {

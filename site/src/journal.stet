@@ -6,6 +6,7 @@ import ./breeds { Breed }
 import ./chest { Chest }
 import ./english { Edition, newest_edition }
 import ./game { Breath, Game }
+import ./hints { can_go_on }
 import ./lexicon { Lexicon }
 import ./score { HintedPlace, Scorecard }
 
@@ -162,6 +163,12 @@ pub fn Journal.take_back(edit self, lexicon: Frozen<Lexicon>) -> Breath? {
   } else {
     result is none and identical(self, old self)
   }
+
+  // No breath leaves the player with no way on and no way back.
+  claim result is not none
+    or can_go_on(ended)
+    or ended.stage() is :arrived | :overslept
+    or ended.breaths.is_empty()
 
   // It never erases a hint or a cough.
   claim @hints == old @hints and @hinted == old @hinted
