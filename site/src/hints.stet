@@ -1,4 +1,5 @@
-// What a puppeteer whispers to a player who's stuck.
+// What a puppeteer whispers to a player who's stuck. Throughout, `given_up` has the words that were
+// taken back at this chest because there was no way on from them. They count as dead ends too.
 import ./baskets
 import ./chest
 import ./game { Game }
@@ -6,12 +7,27 @@ import ./planner { Answer }
 
 pub data Hint { place: Int, rib: Text }
 
-// Whether these ribs are a good breath, which won't leave her out of breath.
-spec fn needs_no_help(game: Game, ribs: [Text]) -> Bool {
-  any word: Text {
+spec fn leads_nowhere(game: Game, given_up: [Text], breath: Answer) -> Bool {
+  given_up.has(breath.word) or breath.is_dead_end(game.lexicon, game.chest)
+}
+
+fn leads_on(game: Game, given_up: [Text], breath: Answer) -> Bool {
+  require breath.word.size == game.chest.word.size
+  claim result == not leads_nowhere(game, given_up, breath)
+
+  not given_up.has(breath.word) and breath.lets_her_go_on(game.lexicon, game.chest)
+}
+
+// Whether these ribs are a good breath, and not a dead end.
+pub fn needs_no_help(game: Game, given_up: [Text], ribs: [Text]) -> Bool {
+  require ribs.size == game.chest.word.size
+  claim result == any word: Text {
     game.chest.is_good_breath(game.lexicon, ribs, word)
-      and not Answer { ribs, word }.is_dead_end(game.lexicon, game.chest)
+      and not leads_nowhere(game, given_up, Answer { ribs, word })
   }
+
+  :good(word) = game.chest.judge(game.lexicon, ribs) else return false
+  leads_on(game, given_up, Answer { ribs, word })
 }
 
 // Whether each of these ribs is either already in its place on the bench, or in that place's
@@ -27,27 +43,33 @@ spec fn is_in_reach(game: Game, bench: [Text], breath: Answer) -> Bool {
 }
 
 // Whether the baskets alone can spell a familiar word that isn't a dead end.
-pub spec fn can_go_on(game: Game) -> Bool {
-  game.answer is not none and any breath: Answer {
-    game.chest.is_good_breath(game.lexicon, breath.ribs, breath.word)
-      and game.lexicon.is_familiar(breath.word)
-      and every place, rib in breath.ribs { baskets.deal(game)[place].has(rib) }
-      and not breath.is_dead_end(game.lexicon, game.chest)
-  }
+pub fn can_go_on(game: Game, given_up: [Text]) -> Bool {
+  claim result
+    == (game.answer is not none and any breath: Answer {
+      game.chest.is_good_breath(game.lexicon, breath.ribs, breath.word)
+        and game.lexicon.is_familiar(breath.word)
+        and every place, rib in breath.ribs { baskets.deal(game)[place].has(rib) }
+        and not leads_nowhere(game, given_up, breath)
+    })
+
+  // The game's own answer nearly always does, which saves going through the baskets.
+  answer = game.answer else return false
+  leads_on(game, given_up, answer)
+    or breaths_in_reach(game, answer.ribs).any(breath => leads_on(game, given_up, breath))
 }
 
 // The dead ends are left out, unless every breath in reach is one.
-spec fn is_candidate(game: Game, bench: [Text], breath: Answer) -> Bool {
+spec fn is_candidate(game: Game, given_up: [Text], bench: [Text], breath: Answer) -> Bool {
   is_in_reach(game, bench, breath)
-    and (not breath.is_dead_end(game.lexicon, game.chest) or every other: Answer {
-      if is_in_reach(game, bench, other) { other.is_dead_end(game.lexicon, game.chest) }
+    and (not leads_nowhere(game, given_up, breath) or every other: Answer {
+      if is_in_reach(game, bench, other) { leads_nowhere(game, given_up, other) }
     })
 }
 
 // Whether no candidate keeps more of the bench, and the game's own answer doesn't keep as much.
-spec fn is_best(game: Game, bench: [Text], breath: Answer) -> Bool {
-  is_candidate(game, bench, breath) and every other: Answer {
-    if other != breath and is_candidate(game, bench, other) {
+spec fn is_best(game: Game, given_up: [Text], bench: [Text], breath: Answer) -> Bool {
+  is_candidate(game, given_up, bench, breath) and every other: Answer {
+    if other != breath and is_candidate(game, given_up, bench, other) {
       kept(bench, other.ribs) <= kept(bench, breath.ribs)
         and (other != game.answer or kept(bench, other.ribs) < kept(bench, breath.ribs))
     }
@@ -89,23 +111,22 @@ spec fn Hint.is_first_change(self, game: Game, bench: [Text], ribs: [Text]) -> B
     }
 }
 
-pub fn next_hint(game: Game, bench: [Text]) -> Hint? {
+pub fn next_hint(game: Game, given_up: [Text], bench: [Text]) -> Hint? {
   require bench.size == game.chest.word.size
 
   // Ribs that are ready to be breathed out are left alone, and any others get a hint.
   claim (result is none)
-    == (game.answer is none
-      or game.answer?.ribs == bench
-      or needs_no_help(game, bench)
-      or any word: Text { is_candidate(game, bench, Answer { ribs: bench, word }) })
+    == (game.answer is none or needs_no_help(game, given_up, bench) or any word: Text {
+      is_candidate(game, given_up, bench, Answer { ribs: bench, word })
+    })
 
   // While there's a way on, the player is never left to breathe out a dead end.
-  claim if result is none and can_go_on(game) { needs_no_help(game, bench) }
+  claim if result is none and can_go_on(game, given_up) { needs_no_help(game, given_up, bench) }
 
   // It's the first rib that differs, of a breath that keeps as many of the player's as any could.
   claim if result is some(hint) {
     any breath: Answer {
-      is_best(game, bench, breath) and hint.is_first_change(game, bench, breath.ribs)
+      is_best(game, given_up, bench, breath) and hint.is_first_change(game, bench, breath.ribs)
     }
   }
 
@@ -115,13 +136,8 @@ pub fn next_hint(game: Game, bench: [Text]) -> Hint? {
       and (not hint.spells_shunned(game, bench) or game.lexicon.shunned.size > 1)
   }
 
-  answer = try game.answer
-  if answer.ribs == bench { return none }
-  if game.chest.judge(game.lexicon, bench) is :good(word) {
-    if Answer { ribs: bench, word }.lets_her_go_on(game.lexicon, game.chest) { return none }
-  }
-
-  aim = best_breath(game, bench)
+  if game.answer is none or needs_no_help(game, given_up, bench) { return none }
+  aim = best_breath(game, given_up, bench)
   prove every place, rib in aim.ribs { rib == bench[place] or game.lexicon.is_familiar(rib) }
   first_change(game, bench, aim)
 }
@@ -167,9 +183,9 @@ fn first_change(game: Game, bench: [Text], aim: Answer) -> Hint? {
   last_resort
 }
 
-fn best_breath(game: Game, bench: [Text]) -> Answer {
+fn best_breath(game: Game, given_up: [Text], bench: [Text]) -> Answer {
   proved require game.answer is not none and bench.size == game.chest.word.size
-  claim is_best(game, bench, result)
+  claim is_best(game, given_up, bench, result)
 
   // Looking for a dead end is slow, so the breaths are tried from the best down.
   ranked = breaths_in_reach(game, bench)
@@ -185,13 +201,13 @@ fn best_breath(game: Game, bench: [Text]) -> Answer {
 
   prove every breath: Answer { ranked.has(breath) == is_in_reach(game, bench, breath) }
   for at, breath in ranked {
-    invariant every tried in ranked[..at] { tried.is_dead_end(game.lexicon, game.chest) }
+    invariant every tried in ranked[..at] { leads_nowhere(game, given_up, tried) }
 
-    if breath.lets_her_go_on(game.lexicon, game.chest) { return breath }
+    if leads_on(game, given_up, breath) { return breath }
   }
 
   prove every breath: Answer {
-    if is_in_reach(game, bench, breath) { breath.is_dead_end(game.lexicon, game.chest) }
+    if is_in_reach(game, bench, breath) { leads_nowhere(game, given_up, breath) }
   }
 
   // The game's own answer is always in the baskets.
@@ -240,17 +256,24 @@ fn picks(bench: [Text], dealt: [List<Text>]) -> List<List<Text>> {
 
 // After a hint, the best breath keeps one more rib, and the hint's is among them. So no hint undoes
 // another, and there's at most one for each place.
-pub proof fn each_hint_gains(game: Game, bench: [Text], aim: Answer, place: Int, next: Answer) {
+pub proof fn each_hint_gains(
+  game: Game,
+  given_up: [Text],
+  bench: [Text],
+  aim: Answer,
+  place: Int,
+  next: Answer,
+) {
   require game.answer is not none and 0 <= place < bench.size == game.chest.word.size
-  require is_best(game, bench, aim) and bench[place] != aim.ribs[place]
-  require is_best(game, bench.with_item_at(place, aim.ribs[place]), next)
+  require is_best(game, given_up, bench, aim) and bench[place] != aim.ribs[place]
+  require is_best(game, given_up, bench.with_item_at(place, aim.ribs[place]), next)
   claim next.ribs[place] == aim.ribs[place]
   claim kept(bench.with_item_at(place, aim.ribs[place]), next.ribs) == kept(bench, aim.ribs) + 1
 
   hinted = bench.with_item_at(place, aim.ribs[place])
 
   prove is_in_reach(game, hinted, aim)
-  prove is_candidate(game, bench, next)
+  prove is_candidate(game, given_up, bench, next)
   kept_after_a_change(bench, aim.ribs, place, aim.ribs[place])
   kept_after_a_change(bench, next.ribs, place, aim.ribs[place])
 }

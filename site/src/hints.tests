@@ -57,16 +57,31 @@ fn cat_on(list: Str, seed: Int) -> Game {
 
 test "a hint gives up a rib sooner than lead to a dead end" (seed: u16) {
   game = cat_on(one_way_on, seed)
-  expect next_hint(game, ["", "also", "tug"]) == Hint { place: 0, rib: "cod" }
-  expect next_hint(game, words("cod also tug")) == Hint { place: 2, rib: "tot" }
+  expect next_hint(game, [], ["", "also", "tug"]) == Hint { place: 0, rib: "cod" }
+  expect next_hint(game, [], words("cod also tug")) == Hint { place: 2, rib: "tot" }
 }
 
 test "if every breath is a dead end, a hint still builds on the bench" (seed: u16) {
   game = cat_on("cod also tug tot dog dot", seed)
   for last in ["tug", "tot"] {
-    expect next_hint(game, ["cod", "", last]) == Hint { place: 1, rib: "also" }
-    expect next_hint(game, ["cod", "also", last]) is none
+    expect next_hint(game, [], ["cod", "", last]) == Hint { place: 1, rib: "also" }
+    expect next_hint(game, [], ["cod", "also", last]) is none
   }
+}
+
+test "a hint leads away from a word that was given up, even the game's own answer" (seed: u16) {
+  // DOG and DOT can both be breathed in turn.
+  game = cat_on("{one_way_on} gun", seed)
+  for (word, last, other) in [("dog", "tug", "tot"), ("dot", "tot", "tug")] {
+    expect next_hint(game, [], ["cod", "also", last]) is none
+    expect next_hint(game, [word], ["cod", "also", last]) == Hint { place: 2, rib: other }
+  }
+}
+
+test "there's a way on until every word in the baskets is a dead end or given up" (seed: u16) {
+  game = cat_on(one_way_on, seed)
+  expect can_go_on(game, []) and can_go_on(game, ["dog"]) and not can_go_on(game, ["dot"])
+  expect not can_go_on(cat_on("cod also tug tot dog dot", seed), [])
 }
 
 // Each place is empty, or has a rib from its basket, one that fits, a used one or a misspelling.
@@ -117,7 +132,7 @@ test "hints alone finish any bench, and change no more ribs than they have to" {
       ribs = random_bench(game, edit rng)
       fewest = fewest_changes(game, ribs)
       var places = Set<Int>()
-      while next_hint(game, ribs) is some(hint) {
+      while next_hint(game, [], ribs) is some(hint) {
         expect not places.has(hint.place)
         places.add(hint.place)
         ribs[hint.place] = hint.rib
@@ -157,7 +172,7 @@ test "a new game never offers CHINK, and no hint spells it, however near the ben
     while game.breaths.size < 3 {
       for near in a_rib_short_of(game, "chink") {
         var ribs = copy near
-        while next_hint(game, ribs) is some(hint) {
+        while next_hint(game, [], ribs) is some(hint) {
           ribs[hint.place] = hint.rib
           expect hint.rib != "chink" and last_letters(ribs) != "chink".bytes
         }

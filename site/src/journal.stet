@@ -166,7 +166,7 @@ pub fn Journal.take_back(edit self, lexicon: Frozen<Lexicon>) -> Breath? {
 
   // No breath leaves the player with no way on and no way back.
   claim result is not none
-    or can_go_on(ended)
+    or can_go_on(ended, [])
     or ended.stage() is :arrived | :overslept
     or ended.breaths.is_empty()
 

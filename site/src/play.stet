@@ -101,7 +101,7 @@ pub fn set_rib(place: Int, text: Str) {
 fn put_on_bench(new_ribs: [Text]) { @games.set_draft(Draft.of(@game, new_ribs)) }
 
 pub fn hint() {
-  Hint { place, rib } = next_hint(@game, @ribs) else {
+  Hint { place, rib } = next_hint(@game, [], @ribs) else {
     @notice = "A puppeteer whispers: “That's all of them. Let her breathe out.”"
     return
   }
