@@ -1,4 +1,5 @@
 // What one breath has to satisfy, and the judge of whether some ribs do.
+import json { Json }
 import ./lexicon { Lexicon }
 import ./shape { RibLength, Shape }
 
@@ -6,6 +7,8 @@ import ./shape { RibLength, Shape }
 // ribs of all earlier breaths, and `said` has every word so far, including this one.
 pub data Chest { word: Text, shape: Shape, used: List<Text> = [], said: List<Text> = [] }
   where word.size == shape.size
+
+Chest is Json
 
 // Why a rib can't go in its place.
 pub type Flaw = empty | wrong_start | too_short | too_long | unknown | used | doubled

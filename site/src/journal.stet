@@ -10,6 +10,12 @@ import ./hints { can_go_on }
 import ./lexicon { Lexicon }
 import ./score { HintedPlace, Scorecard }
 
+// What's kept of a breath that was taken back from `word`, whose chest had no way on. `chest` is
+// the one that it was made at. `coughs` were made at `word`, and `hints_so_far` is how many places
+// the whole game had hinted by then.
+pub data Retreat { chest: Chest, word: Text, coughs: u32, hints_so_far: u32 }
+Retreat is Json
+
 // `exhales` has the ribs of each good breath and each cough. A game that names no `edition` of the
 // list was saved when there was only one. `hinted` has the place of each hint, apart from any that
 // were given before places were kept. The seed picks the first word, unless there's an `own_word`.
@@ -21,6 +27,7 @@ pub data Journal {
   edition: Edition = :first,
   hinted: List<HintedPlace> = [],
   own_word: Text? = none,
+  retreats: List<Retreat> = [],
 }
 
 Journal is Json
@@ -38,6 +45,7 @@ pub fn Journal.has_same_game(self, other: Journal) -> Bool {
     and @edition == other.edition
     and @own_word == other.own_word
     and @exhales == other.exhales
+    and @retreats == other.retreats
 }
 
 // Makes the move, unless this is no longer the game that the player saw.
@@ -60,7 +68,42 @@ pub fn Journal.add_hint(edit self, hinted: HintedPlace) {
 
 // A hint that's been damaged would otherwise just stop costing anything.
 pub fn Journal.do_hints_fit(self, game: Game) -> Bool {
-  @hinted.all(hint => game.chest.said.has(hint.word) and 0 <= hint.place < hint.word.size)
+  reached = game.chest.said + @retreats.map(retreat => copy retreat.word)
+  @hinted.all(hint => reached.has(hint.word) and 0 <= hint.place < hint.word.size)
+}
+
+// The hinted places of this game's chests. A hint at a chest that she was taken back from only
+// counts again if she returns to it by the same words.
+pub fn Journal.hinted_in(self, game: Game) -> List<HintedPlace> {
+  claim if @retreats.is_empty() { result == @hinted }
+
+  var places = List<HintedPlace>()
+  for at, hint in @hinted {
+    if @retreats.first_where(it => it.word == hint.word and at < it.hints_so_far) is some(left) {
+      if not game.chest.said.starts_with(left.chest.said + [left.word]) { continue }
+    }
+
+    places.push(hint)
+  }
+
+  places
+}
+
+// Every cough that counts, with those at chests that she has been taken back from.
+pub fn Journal.coughs_in(self, game: Game) -> Int {
+  game.coughs + @retreats.sum(retreat => Int(retreat.coughs))
+}
+
+// The words that were taken back at this game's chest. There's no way back from the first chest, so
+// they don't count there if they'd leave no way on.
+pub fn Journal.given_up(self, game: Game) -> List<Text> {
+  words = @retreats.filter(it => it.chest == game.chest).map(it => copy it.word)
+  if game.breaths.is_empty() and not can_go_on(game, words) { [] } else { words }
+}
+
+// Whether a breath has led to a chest whose baskets offer nothing but dead ends.
+pub fn Journal.is_stuck(self, game: Game) -> Bool {
+  game.answer is not none and not game.breaths.is_empty() and not can_go_on(game, @given_up(game))
 }
 
 // There's none if some hint's place is unknown.
@@ -68,12 +111,12 @@ pub fn Journal.scorecard(self, replay: Replay) -> Scorecard? {
   claim (result is none) == (@hinted.size < @hints)
 
   if @hinted.size < @hints { return none }
-  Scorecard(replay.game, replay.own_ribs, @hinted)
+  Scorecard(replay.game, replay.own_ribs, @hinted_in(replay.game), @coughs_in(replay.game))
 }
 
 // `own_ribs` are those that the player thought of, and didn't find in a basket. `strides`
-// counts the good breaths since she woke. `moves` counts the exhales up to the end of the game, and
-// `is_whole` is false if the player's own word or any exhale had to be skipped.
+// counts the good breaths since she woke. `moves` counts the exhales up to her last good breath,
+// and `is_whole` is false if the player's own word or any exhale had to be skipped.
 pub data Replay { game: Game, own_ribs: List<Text>, strides: Int, moves: Int, is_whole: Bool }
 
 // The game before any move. A saved word that can't start it gives way to the seed's.
@@ -117,9 +160,18 @@ spec fn fits(game: Game, ribs: [Text]) -> Bool {
 // A move that the rules refuse is skipped, so that the ones made after it still count.
 pub fn Journal.replay(self, lexicon: Frozen<Lexicon>) -> Replay {
   claim identical(result.game, @game_after(lexicon, @exhales.size))
-  claim 0 <= result.moves <= @exhales.size and (result.game.answer is not none or result.moves > 0)
-  claim every n in 0..result.moves { @game_after(lexicon, n).answer is not none }
-  claim every n in result.moves..=@exhales.size { identical(@game_after(lexicon, n), result.game) }
+  claim 0 <= result.moves <= @exhales.size and (result.moves == 0) == result.game.breaths.is_empty()
+  claim every n in 0..result.moves {
+    @game_after(lexicon, n).answer is not none
+      and @game_after(lexicon, n).breaths.size < result.game.breaths.size
+  }
+
+  claim every n in result.moves..=@exhales.size {
+    @game_after(lexicon, n).breaths == result.game.breaths
+      and @game_after(lexicon, n).coughs <= result.game.coughs
+      and (result.game.answer is not none or identical(@game_after(lexicon, n), result.game))
+  }
+
   claim result.game.chest.said.first() == @first_game(lexicon).chest.word
   claim result.is_whole
     == ((@own_word is none or @own_word == @first_game(lexicon).chest.word)
@@ -131,19 +183,31 @@ pub fn Journal.replay(self, lexicon: Frozen<Lexicon>) -> Replay {
   for at, ribs in @exhales {
     invariant identical(game, @game_after(lexicon, at))
     invariant game.chest.said.first() == @first_game(lexicon).chest.word
-    invariant 0 <= moves <= at and if game.answer is none { moves > 0 } else { moves == at }
-    invariant every n in 0..moves { @game_after(lexicon, n).answer is not none }
-    invariant every n in moves..=at { identical(@game_after(lexicon, n), game) }
+    invariant 0 <= moves <= at and (moves == 0) == game.breaths.is_empty()
+    invariant every n in 0..moves {
+      @game_after(lexicon, n).answer is not none
+        and @game_after(lexicon, n).breaths.size < game.breaths.size
+    }
+
+    invariant every n in moves..=at {
+      @game_after(lexicon, n).breaths == game.breaths
+        and @game_after(lexicon, n).coughs <= game.coughs
+        and if game.answer is none {
+          identical(@game_after(lexicon, n), game)
+        } else {
+          @game_after(lexicon, n).answer is not none
+        }
+    }
+
     invariant game.breaths.size + game.coughs <= at
     invariant (game.breaths.size + game.coughs == at)
       == every n in 0..at { fits(@game_after(lexicon, n), @exhales[n]) }
 
-    if game.answer is none { continue }
-    moves += 1
-    if ribs.size != game.chest.word.size { continue }
+    if game.answer is none or ribs.size != game.chest.word.size { continue }
     dealt = baskets.deal(game)
     was_awake = game.is_awake
     if game.exhale(ribs) is not :good(_) { continue }
+    moves = at + 1
     if was_awake { strides += 1 }
     for place, rib in ribs {
       if not dealt[place].has(rib) { own_ribs.push(rib) }
@@ -154,11 +218,12 @@ pub fn Journal.replay(self, lexicon: Frozen<Lexicon>) -> Replay {
   Replay { game, own_ribs, strides, moves, is_whole }
 }
 
-// A dead end can't be seen coming, so the breath that led to it is the one move that can be undone.
-// Any moves that were saved after it go too, or they'd now be played. Returns that breath.
+// A dead end can't be seen coming, and nor can a chest that offers nothing else, so the breath that
+// led to either is the one move that can be undone. Any moves that were saved after it go too, or
+// they'd now be played. Returns that breath.
 pub fn Journal.take_back(edit self, lexicon: Frozen<Lexicon>) -> Breath? {
   spec ended = (old self).game_after(lexicon, old @exhales.size)
-  claim if ended.stage() == :stranded {
+  claim if ended.stage() == :stranded or (old self).is_stuck(ended) {
     result is not none and result == ended.breaths.last()
   } else {
     result is none and identical(self, old self)
@@ -166,34 +231,56 @@ pub fn Journal.take_back(edit self, lexicon: Frozen<Lexicon>) -> Breath? {
 
   // No breath leaves the player with no way on and no way back.
   claim result is not none
-    or can_go_on(ended, [])
+    or can_go_on(ended, (old self).given_up(ended))
     or ended.stage() is :arrived | :overslept
     or ended.breaths.is_empty()
 
   // It never erases a hint or a cough.
   claim @hints == old @hints and @hinted == old @hinted
-  claim @game_after(lexicon, @exhales.size).coughs == ended.coughs
+  claim @coughs_in(@game_after(lexicon, @exhales.size)) == (old self).coughs_in(ended)
 
-  // The journal is just as it was before the move that stranded her, and so the game is too.
+  // The moves are just as they were before that breath, and so the game is too.
   claim every n in 0..old @exhales.size {
-    if (old self).game_after(lexicon, n).answer is not none
-        and (old self).game_after(lexicon, n + 1).stage() == :stranded {
-      self == Journal { ..old self, exhales: old @exhales[..n] }
+    if result is not none
+        and (old self).game_after(lexicon, n).breaths.size < ended.breaths.size
+        and (old self).game_after(lexicon, n + 1).breaths.size == ended.breaths.size {
+      self == Journal { ..old self, exhales: old @exhales[..n], retreats: @retreats }
     }
   }
 
-  Replay { game, moves, .. } = @replay(lexicon)
-  if game.stage() != :stranded { return none }
+  // If she was stuck, that word is given up at the chest that she's back at. Nothing else ever is.
+  claim if (old self).is_stuck(ended) {
+    @retreats.size == old @retreats.size + 1
+      and @retreats[..old @retreats.size] == old @retreats
+      and @retreats.last()?.chest == @game_after(lexicon, @exhales.size).chest
+      and @retreats.last()?.word == ended.chest.word
+  } else {
+    @retreats == old @retreats
+  }
 
-  // The move that stranded her was a good breath, so the coughs are all in the moves that are kept.
+  Replay { game, moves, .. } = @replay(lexicon)
+  is_stuck = @is_stuck(game)
+  if game.stage() != :stranded and not is_stuck { return none }
+
+  // The move that led here was a good breath, so only the moves after it can take coughs with them.
   spec whole = self
   prove identical(
     whole.game_after(lexicon, moves),
     after_move(whole.game_after(lexicon, moves - 1), @exhales[moves - 1]),
   )
-  prove whole.game_after(lexicon, moves - 1).coughs == game.coughs
+  prove whole.game_after(lexicon, moves - 1).coughs == whole.game_after(lexicon, moves).coughs
   @exhales.truncate(moves - 1)
   prove @exhales[..moves - 1] == whole.exhales[..moves - 1]
   prove identical(@game_after(lexicon, moves - 1), whole.game_after(lexicon, moves - 1))
+  if is_stuck {
+    before = @replay(lexicon).game
+    @retreats.push(Retreat {
+      chest: before.chest,
+      word: game.chest.word,
+      coughs: u32(game.coughs - before.coughs),
+      hints_so_far: u32(@hinted.size),
+    })
+  }
+
   game.breaths.last()
 }

@@ -3,6 +3,7 @@ import clock { FakeClock }
 import test_tabs { BrowserTab, css }
 import ./daily { january }
 import ./player { breathe, message, open_page, score }
+import ./walk { stuck_walk }
 import ./walker { finish_by_hints, listed, on_bench, open_walk, walk_key, word }
 
 with test_tabs, Clock = FakeClock { ms: (january(9).start_of_day() + 12h).ms() }
@@ -18,10 +19,6 @@ const to_xerox = [
   ("xylene eleven notepad obese naked", "ENDED", 91),
   ("earwax native daughter embryo detox", "XEROX", 93),
 ]
-
-// That walk, as the page saved it before there was a way back. It has a cough and a hint at XEROX,
-// and then the breath that spells LATEX.
-const stuck_walk: Str = embed "old_games/stuck_walk.json"
 
 // Whether the page says that there's no way on, which it never does without offering the way back.
 fn is_stuck(tab: BrowserTab) -> Bool {

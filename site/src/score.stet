@@ -4,7 +4,8 @@ import ./game { Game }
 
 pub const cough_cost = 5
 
-// A place that a hint has filled. A game never breathes a word twice, so that names its chest.
+// A place that a hint has filled. A game's breaths never have a word twice, so that names its chest
+// among them.
 pub data HintedPlace { word: Text, place: Int }
 HintedPlace is Json
 
@@ -22,8 +23,8 @@ pub data Mark { rib: Text, worth: Worth }
 pub data Scorecard { rows: List<List<Mark>>, coughs: Size }
 
 // `own_ribs` are those that weren't in their baskets.
-pub fn Scorecard.new(game: Game, own_ribs: [Text], hinted: [HintedPlace]) -> Scorecard {
-  claim result.coughs == game.coughs and result.rows.size == game.breaths.size
+pub fn Scorecard.new(game: Game, own_ribs: [Text], hinted: [HintedPlace], coughs: Size) -> Scorecard {
+  claim result.coughs == coughs and result.rows.size == game.breaths.size
   claim every at, breath in game.breaths {
     result.rows[at].size == breath.ribs.size and every place, mark in result.rows[at] {
       is_hinted = hinted.has(HintedPlace { word: breath.old_word, place })
@@ -39,7 +40,7 @@ pub fn Scorecard.new(game: Game, own_ribs: [Text], hinted: [HintedPlace]) -> Sco
     Mark { rib, worth: worth_of(is_hinted, own_ribs.has(rib)) }
   }))
 
-  Scorecard { rows, coughs: game.coughs }
+  Scorecard { rows, coughs }
 }
 
 table worth_of(is_hinted: Bool, is_own: Bool) -> Worth {

@@ -4,9 +4,9 @@ import crc
 import json { Json }
 import time { Date }
 import ./daily { Standing, journal_on }
-import ./journal { Journal }
+import ./journal { Journal, Retreat }
 import ./lexicon { Lexicon }
-import ./score { HintedPlace, Scorecard }
+import ./score { HintedPlace }
 
 // A year of walks would be slow to replay, so each has a note of its `standing`. The `seal` is a
 // checksum, which shows whether that note still goes with these moves.
@@ -16,6 +16,7 @@ pub data Walk {
   hinted: List<HintedPlace>,
   standing: Standing,
   seal: u32,
+  retreats: List<Retreat> = [],
 }
 
 Walk is Json { is_saved = true }
@@ -28,22 +29,34 @@ pub fn Walk.new(date: Date, today: Date) -> Walk {
 }
 
 pub fn Walk.journal(self, date: Date) -> Journal {
-  Journal { ..journal_on(date), exhales: @exhales, hints: u32(@hinted.size), hinted: @hinted }
+  Journal {
+    ..journal_on(date),
+    exhales: @exhales,
+    hints: u32(@hinted.size),
+    hinted: @hinted,
+    retreats: @retreats,
+  }
 }
 
 // The walk with this journal's moves in place of its own.
 pub fn Walk.with_moves(self, date: Date, journal: Journal, lexicon: Frozen<Lexicon>) -> Walk {
   claim result.exhales == journal.exhales and result.hinted == journal.hinted
-  claim result.first_opened == @first_opened
+  claim result.retreats == journal.retreats and result.first_opened == @first_opened
   claim result.noted_standing(date) == result.replayed_standing(date, lexicon)
 
-  moved = Walk { ..self, exhales: journal.exhales, hinted: journal.hinted }
+  moved = Walk {
+    ..self,
+    exhales: journal.exhales,
+    hinted: journal.hinted,
+    retreats: journal.retreats,
+  }
+
   Walk { ..moved, standing: moved.replayed_standing(date, lexicon) }.sealed(date)
 }
 
 // It's none if the save has been damaged since the note was made.
 pub fn Walk.noted_standing(self, date: Date) -> Standing? {
-  if @seal == checksum(date, @exhales, @hinted, @standing) { @standing } else { none }
+  if @seal == @checksum(date) { @standing } else { none }
 }
 
 pub fn Walk.replayed_standing(self, date: Date, lexicon: Frozen<Lexicon>) -> Standing {
@@ -51,8 +64,9 @@ pub fn Walk.replayed_standing(self, date: Date, lexicon: Frozen<Lexicon>) -> Sta
   claim (result is :arrived(_)) == (ended.stage() == :arrived)
   claim (result is :overslept(_)) == (ended.stage() == :overslept)
 
-  replay = @journal(date).replay(lexicon)
-  points = Scorecard(replay.game, replay.own_ribs, @hinted).score()
+  journal = @journal(date)
+  replay = journal.replay(lexicon)
+  points = journal.scorecard(replay)?.score() else panic("Every walk has a score.")
   match replay.game.stage() {
     :arrived => :arrived(points)
     :overslept => :overslept(points)
@@ -60,11 +74,11 @@ pub fn Walk.replayed_standing(self, date: Date, lexicon: Frozen<Lexicon>) -> Sta
   }
 }
 
-fn Walk.sealed(take self, date: Date) -> Walk {
-  Walk { ..self, seal: checksum(date, @exhales, @hinted, @standing) }
-}
+fn Walk.sealed(take self, date: Date) -> Walk { Walk { ..self, seal: @checksum(date) } }
 
 // Changing this would unseal every saved walk, and they'd all be replayed whenever they're listed.
-fn checksum(date: Date, exhales: [List<Text>], hinted: [HintedPlace], standing: Standing) -> u32 {
-  crc.crc32(0, "{date}{json.encode(exhales)}{json.encode(hinted)}{json.encode(standing)}")
+fn Walk.checksum(self, date: Date) -> u32 {
+  moves = "{json.encode(@exhales)}{json.encode(@hinted)}"
+  retreats = @retreats.map(retreat => json.encode(retreat)).join("")
+  crc.crc32(0, "{date}{moves}{json.encode(@standing)}{retreats}")
 }

@@ -33,7 +33,7 @@ pub fn answered(date: Date, lexicon: Frozen<Lexicon>) -> Walk {
 }
 
 // Every way to fill the chest from its baskets.
-fn basket_picks(game: Game) -> List<List<Text>> {
+pub fn basket_picks(game: Game) -> List<List<Text>> {
   var picks: List<List<Text>> = [[]]
   for basket in baskets.deal(game) {
     picks = picks.flat_map(start => basket.map(rib => start + [rib]))
@@ -81,6 +81,21 @@ test "the note isn't trusted once it or the moves are damaged, or on another dat
   (from, to) = each(("orca", "orqa"), (": 55", ": 95"), (`"let"`, `"lot"`))
   expect read(saved_fog.replace(from, to)).noted_standing(january(11)) is none
   expect read(saved_fog).noted_standing(january(12)) is none
+}
+
+// The page saved this before there was a way back from XEROX. It has a cough and a hint there, and
+// then the breath that spells LATEX.
+pub const stuck_walk: Str = embed "old_games/stuck_walk.json"
+
+test "what's kept of a breath that was taken back is saved with the walk, and sealed" {
+  (date, stuck) = (january(9), read(stuck_walk))
+  expect stuck.noted_standing(date) == :under_way
+  var journal = stuck.journal(date)
+  for _ in 0..2 { expect journal.take_back(list_of_walks()) is not none }
+
+  text = json.encode(stuck.with_moves(date, journal, list_of_walks()))
+  expect read(text).journal(date) == journal and read(text).noted_standing(date) == :under_way
+  expect read(text.replace(`"coughs":1`, `"coughs":0`)).noted_standing(date) is none
 }
 
 test "every walk of the first year reaches the sea by its answers" {
