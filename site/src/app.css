@@ -70,7 +70,8 @@ h1 {
   text-wrap: balance;
 }
 
-.notice button { display: grid; flex: none; place-items: center; width: 36px; height: 28px; }
+.notice .plain { display: grid; flex: none; place-items: center; width: 36px; height: 28px; }
+.no-way-on { flex-wrap: wrap; justify-content: center; gap: 4px 8px; padding: 4px 4px 4px 10px; }
 
 .desk {
   grid-area: desk;

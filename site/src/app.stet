@@ -25,6 +25,7 @@ view Page() {
     <Marquee/>
     <Scene/>
     <div class="notices">
+      if play.is_stuck { <NoWayOn key={play.game.chest.word}/> }
       if links.refusal is some(text) { <Notice class="refusal" text={text}/> }
       if play.damage is some(text) {
         <Notice class="damage" key={(play.date, play.game.seed)} text={text}/>
@@ -96,4 +97,15 @@ view Notice(text: Str, ...div) {
       </button>
     </div>
   }
+}
+
+// This is over the sky too, where a second click on Breathe out can't land on it.
+view NoWayOn() {
+  <div class="notice no-way-on" role="alert">
+    "There's no way on."
+    <button class="primary" on.click={play.take_back()}>
+      <Icon name={icons.undo_2}/>
+      "Take that breath back"
+    </button>
+  </div>
 }

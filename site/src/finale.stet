@@ -14,7 +14,7 @@ pub view Finale(on.restart) {
     if play.points is some(points) { <p class="score">{wording.score_line(points)}</p> }
     <dl class="tally">
       <div><dt>"Breaths"</dt><dd>{play.game.breaths.size}</dd></div>
-      <div><dt>"Coughs"</dt><dd>{play.game.coughs}</dd></div>
+      <div><dt>"Coughs"</dt><dd>{play.coughs}</dd></div>
       <div><dt>"Hints"</dt><dd>{play.hints}</dd></div>
       <div><dt>"Your own ribs"</dt><dd>{play.own_ribs.size}</dd></div>
     </dl>
@@ -33,7 +33,8 @@ pub view Finale(on.restart) {
 }
 
 fn story() -> Text {
-  date = play.date else return wording.story(play.game, play.hints, play.own_ribs.size, play.points)
+  date = play.date
+    else return wording.story(play.game, play.coughs, play.hints, play.own_ribs.size, play.points)
   card = play.scorecard else panic("Every walk has a score.")
   wording.walk_story(date, wording.headline(play.game), card, links.link_to(date))
 }

@@ -5,6 +5,7 @@ import ./breeds { Breed }
 import ./daily { january }
 import ./english
 import ./journal { Journal }
+import ./no_way_on { stuck_game }
 import ./shape
 import ./player { breathe_well, cough, open_game, open_page, saved_key }
 import ./walk { Walk, answered, list_of_walks }
@@ -138,6 +139,17 @@ test "the bench stays in view when it's too late to wake her" {
   cough(tab)
   expect tab.is_visible("Too late to wake her")
   expect_in_view(tab, width, height, bench)
+}
+
+test "the bench and the way back stay in view when there's no way on" {
+  set_time_limit(120s)
+  (width, height) = each((360, 640), (844, 390))
+  tab = open_phone()
+  tab.resize(width, height)
+  tab.store(:local, saved_key, json.encode(stuck_game))
+  for _ in 0..6 { tab.click("Hint") }
+  expect_in_view(tab, width, height, bench)
+  expect is_inside(tab.bounding_box("Take that breath back"), tab.bounding_box(css(".scene")))
 }
 
 test "on a small phone, all of New game is in view, with its warning and any word's reason" {

@@ -1,9 +1,14 @@
 // Chests whose baskets offer nothing but dead ends, and the way back from them.
 import clock { FakeClock }
+import json
 import test_tabs { BrowserTab, css }
 import ./daily { january }
-import ./player { breathe, message, open_page, score }
-import ./walk { stuck_walk }
+import ./helpers { words }
+import ./journal { Journal, Retreat }
+import ./player {
+  breathe, marked, message, open_game, open_page, saved, saved_key, score, type_ribs,
+}
+import ./walk { list_of_walks, stuck_walk }
 import ./walker { finish_by_hints, listed, on_bench, open_walk, walk_key, word }
 
 with test_tabs, Clock = FakeClock { ms: (january(9).start_of_day() + 12h).ms() }
@@ -18,6 +23,14 @@ const to_xerox = [
   ("apex facade falcon igloo xenon", "XENON", 92),
   ("xylene eleven notepad obese naked", "ENDED", 91),
   ("earwax native daughter embryo detox", "XEROX", 93),
+]
+
+const on_from_ended = [
+  "eyelid nuance downfall enigma dimly",
+  "debris ecstatic libretto armful yield",
+  "sunroof clerical ordinary larvae diaper",
+  "festoon laureate yuletide emerald royalty",
+  "nirvana external espresso devotion yardage",
 ]
 
 // Whether the page says that there's no way on, which it never does without offering the way back.
@@ -88,4 +101,87 @@ test "a walk that was saved stuck gets out, and keeps its hint and its cough" {
     expect tab.count(css(".damage")) == 0
     tab.reload()
   }
+
+  for ribs in on_from_ended { breathe(tab, ribs) }
+  expect tab.is_visible("She reaches the sea") and tab.texts(css("dd"))[..3] == ["10", "1", "1"]
+  expect listed(tab)[2] == "Ended at the sea: {score(tab) else -1} of 100"
+}
+
+fn mammoth(word: Str, seed: u32, exhales: [Str]) -> Journal {
+  Journal { ..Journal(:mammoth, seed), own_word: word, exhales: exhales.map(ribs => words(ribs)) }
+}
+
+// A free game that's stuck at XEROX. It was found by a search, as the next one was.
+pub const stuck_game = mammoth("vixen", 204_941, [
+  "vex isle xenon ergo nun",
+  "xylem ennui notion oust nay",
+  "midge index novella twirl yet",
+  "earwax xylene amateur limbo tax",
+])
+
+// At LATEX, the baskets' only familiar word is XEROX, which is a dead end.
+const short_of_a_rare_word = mammoth("vixen", 101_655, [
+  "vex isle xenon echo nun", "xylem extra nicely onto nor", "maple annex yardage owner rot",
+  "ethic xylitol echidna rowan tug", "crypt lighter allegro novel ghoul",
+  "tunnel regatta outcast little latex",
+])
+
+test "she can go on by a word that no hint would aim for" {
+  set_time_limit(120s)
+  tab = open_game(short_of_a_rare_word)
+  type_ribs(tab, "linnet appease truthful escapee xerox")
+  tab.click("Hint")
+  expect is_stuck(tab) and marked(tab) == []
+  expect message(tab) == "A puppeteer whispers: “You've found a way that I didn't know.”"
+  tab.click("Breathe out")
+  expect word(tab) == "TELEX" and not is_stuck(tab)
+}
+
+test "a free game has the same way out, and its result keeps the cough and the hint made there" {
+  set_time_limit(120s)
+  tab = open_game(stuck_game)
+  tab.click("Hint")
+  breathe(tab, "xylitol echidna ridicule offend xerox")
+  expect message(tab).starts_with("She coughs!") and is_stuck(tab) and marked(tab) == [1]
+
+  // The same breath leads back to the same chest, with its hint.
+  tab.click(take_back)
+  expect word(tab) == "EXALT" and marked(tab) == [] and not is_stuck(tab)
+  tab.click("Breathe out")
+  expect message(tab)
+    == "She breathes out XEROX. Take back her last breath, or try ribs of your own."
+  expect is_stuck(tab) and marked(tab) == [1]
+
+  tab.click(take_back)
+  finish_by_hints(tab)
+  tab.click("Copy the result")
+  expect tab.texts(css("dd"))[1] == "1" and tab.copied()?.contains(" 1 cough, ") == true
+  expect tab.count(css(".damage")) == 0
+}
+
+test "she goes back as far as she has to, and no further" {
+  set_time_limit(120s)
+
+  // RELAX is the only familiar word in EXALT's baskets.
+  at_exalt = Journal { ..stuck_game, exhales: stuck_game.exhales[..3] }
+  chest = at_exalt.replay(list_of_walks()).game.chest
+  retreats = [Retreat { chest, word: "relax", coughs: 0, hints_so_far: 0 }]
+  tab = open_game(Journal { ..stuck_game, retreats })
+  tab.click(take_back)
+  expect word(tab) == "EXALT" and is_stuck(tab) and not message(tab).contains("Change a rib")
+
+  tab.click(take_back)
+  tab.reload()
+  expect word(tab) == "MINTY" and on_bench(tab) == "midge,index,novella,twirl,yet"
+  expect not is_stuck(tab)
+}
+
+test "a tab that's behind takes back no second breath" {
+  tab = open_game(stuck_game)
+  var newest = stuck_game
+  _ = newest.take_back(list_of_walks())
+  if each(false, true) { newest.exhales = stuck_game.exhales }
+  tab.store(:local, saved_key, json.encode(newest), is_heard: false)
+  tab.click(take_back)
+  expect saved(tab) == newest and tab.has_text(css(".toast"), "another tab")
 }

@@ -7,7 +7,7 @@ import ./daily { WalkDate }
 import ./draft { Draft }
 import ./english { newest_edition }
 import ./game { Breath }
-import ./hints { Hint, next_hint }
+import ./hints { Hint, needs_no_help, next_hint }
 import ./journal { Journal }
 import ./own_word
 import ./route
@@ -27,12 +27,16 @@ live replay = @games.journal.replay(@lexicon)
 pub live game = @replay.game
 pub live breed = @games.journal.breed
 pub live hints = @games.journal.hints
+pub live coughs = @games.journal.coughs_in(@game)
 pub live own_ribs = @replay.own_ribs
 pub live scorecard = @games.journal.scorecard(@replay)
 pub live points = @scorecard?.score()
 pub live is_over = @game.answer is none
+pub live is_stuck = @games.journal.is_stuck(@game)
 pub live country = route.country(@game, @replay.strides)
 pub live dealt = baskets.deal(@game)
+live given_up = @games.journal.given_up(@game)
+live hinted_places = @games.journal.hinted_in(@game)
 
 // What the player is told, if their saved game isn't all there.
 pub live damage: Text? = if @games.is_unreadable {
@@ -71,7 +75,7 @@ pub var gestures_made = 0
 pub live message = @notice else first_mistake() else advice()
 
 pub fn is_hinted(place: Int) -> Bool {
-  @games.journal.hinted.has(HintedPlace { word: @game.chest.word, place })
+  @hinted_places.has(HintedPlace { word: @game.chest.word, place })
 }
 
 // A rib that's only unfinished isn't a mistake yet.
@@ -86,6 +90,7 @@ fn trouble_with(place: Int) -> Text? {
 pub fn explain(place: Int) { @notice = trouble_with(place) }
 
 fn advice() -> Text {
+  if @is_stuck { return wording.ways_out }
   if @flaws.all(flaw => flaw is none) { return "If the last letters spell a word, breathe it out." }
   "Pick or type a rib for each letter, so that their last letters spell a new word."
 }
@@ -101,8 +106,8 @@ pub fn set_rib(place: Int, text: Str) {
 fn put_on_bench(new_ribs: [Text]) { @games.set_draft(Draft.of(@game, new_ribs)) }
 
 pub fn hint() {
-  Hint { place, rib } = next_hint(@game, [], @ribs) else {
-    @notice = "A puppeteer whispers: “That's all of them. Let her breathe out.”"
+  Hint { place, rib } = next_hint(@game, @given_up, @ribs) else {
+    @notice = "A puppeteer whispers: “{instead_of_a_hint()}”"
     return
   }
 
@@ -110,6 +115,12 @@ pub fn hint() {
   if not save(@date, it => it.add_hint(hinted)) { return }
   set_rib(place, rib)
   @notice = "A puppeteer whispers: “Try {capitals(rib)} for rib {place + 1}.”"
+}
+
+fn instead_of_a_hint() -> Text {
+  if not @is_stuck { return "That's all of them. Let her breathe out." }
+  if needs_no_help(@game, @given_up, @ribs) { return "You've found a way that I didn't know." }
+  "That's a dead end. {wording.ways_out}"
 }
 
 pub fn exhale() {
@@ -131,7 +142,7 @@ pub fn exhale() {
     :flawed(_, _) | :already_said(_) => {}
   }
 
-  @notice = wording.about_verdict(before, @game, tried, verdict)
+  @notice = wording.about_verdict(before, @game, tried, verdict, @is_stuck)
 }
 
 fn breathe(was_awake: Bool) {
@@ -148,10 +159,11 @@ fn cough(letters: Str) {
 
 pub fn take_back() {
   list = copy @lexicon
-  last = copy @game.breaths.last() else panic("Only a breath can leave her out of breath.")
+  last = copy @game.breaths.last() else panic("Only a breath can leave her with no way on.")
   if not save(@date, it => _ = it.take_back(list)) { return }
   forget_last_move()
   put_on_bench(last.ribs)
+  if @is_stuck { return }
   @notice = "Change a rib, so that she breathes out something other than {capitals(last.new_word)}."
 }
 

@@ -23,7 +23,12 @@ pub data Mark { rib: Text, worth: Worth }
 pub data Scorecard { rows: List<List<Mark>>, coughs: Size }
 
 // `own_ribs` are those that weren't in their baskets.
-pub fn Scorecard.new(game: Game, own_ribs: [Text], hinted: [HintedPlace], coughs: Size) -> Scorecard {
+pub fn Scorecard.new(
+  game: Game,
+  own_ribs: [Text],
+  hinted: [HintedPlace],
+  coughs: Size,
+) -> Scorecard {
   claim result.coughs == coughs and result.rows.size == game.breaths.size
   claim every at, breath in game.breaths {
     result.rows[at].size == breath.ribs.size and every place, mark in result.rows[at] {

@@ -8,6 +8,8 @@ import ./score { Scorecard }
 
 pub const too_late = "Too late to wake her"
 
+pub const ways_out = "Take back her last breath, or try ribs of your own."
+
 pub fn capitals(word: Str) -> Text { word.upper_ascii() }
 
 pub fn letter_at(word: Str, place: Int) -> Text { capitals(word[place..place + 1]) }
@@ -26,9 +28,16 @@ pub fn about_flaw(chest: Chest, rib: Str, place: Int, flaw: Flaw) -> Text {
 }
 
 // `before` is the game as it was when she was asked to breathe out these ribs, and `after` is
-// what they left.
-pub fn about_verdict(before: Game, after: Game, ribs: [Text], verdict: Verdict) -> Text {
+// what they left, which `is_stuck` if its baskets have no way on.
+pub fn about_verdict(
+  before: Game,
+  after: Game,
+  ribs: [Text],
+  verdict: Verdict,
+  is_stuck: Bool,
+) -> Text {
   match verdict {
+    :good(word) if is_stuck => "She breathes out {capitals(word)}. {ways_out}"
     :good(word) => "She breathes out {capitals(word)}. {stirring(before)}"
     :flawed(place, flaw) => about_flaw(before.chest, ribs[place], place, flaw)
     :already_said(word) => "She has already breathed {capitals(word)}. It has to be a new word."
@@ -106,10 +115,10 @@ pub fn standing(of_walk: Standing?) -> Text {
 pub fn score_line(points: Int) -> Text { "Score: {out_of_100(points)}" }
 
 // The game, told for pasting to a friend.
-pub fn story(game: Game, hints: Int, own_ribs: Int, points: Int?) -> Text {
+pub fn story(game: Game, coughs: Int, hints: Int, own_ribs: Int, points: Int?) -> Text {
   counts = [
     game.breaths.size.with_noun("breath", "breaths"),
-    game.coughs.with_noun("cough", "coughs"),
+    coughs.with_noun("cough", "coughs"),
     hints.with_noun("hint", "hints"),
     own_ribs.with_noun("rib", "ribs") + " of my own",
   ]
