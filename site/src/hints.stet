@@ -8,14 +8,14 @@ import ./planner { Answer }
 pub data Hint { place: Int, rib: Text }
 
 spec fn leads_nowhere(game: Game, given_up: [Text], breath: Answer) -> Bool {
-  given_up.has(breath.word) or breath.is_dead_end(game.lexicon, game.chest)
+  breath.is_dead_end(game.lexicon, game.chest) or given_up.has(breath.word)
 }
 
 fn leads_on(game: Game, given_up: [Text], breath: Answer) -> Bool {
   require breath.word.size == game.chest.word.size
   claim result == not leads_nowhere(game, given_up, breath)
 
-  not given_up.has(breath.word) and breath.lets_her_go_on(game.lexicon, game.chest)
+  breath.lets_her_go_on(game.lexicon, game.chest) and not given_up.has(breath.word)
 }
 
 // Whether these ribs are a good breath, and not a dead end.

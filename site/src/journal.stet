@@ -97,6 +97,16 @@ pub fn Journal.coughs_in(self, game: Game) -> Int {
 // The words that were taken back at this game's chest. There's no way back from the first chest, so
 // they don't count there if they'd leave no way on.
 pub fn Journal.given_up(self, game: Game) -> List<Text> {
+  claim every word in result {
+    any it in @retreats { it.chest == game.chest and it.word == word }
+  }
+
+  claim every it in @retreats {
+    if it.chest == game.chest and not game.breaths.is_empty() { result.has(it.word) }
+  }
+
+  claim if game.breaths.is_empty() and can_go_on(game, []) { can_go_on(game, result) }
+
   words = @retreats.filter(it => it.chest == game.chest).map(it => copy it.word)
   if game.breaths.is_empty() and not can_go_on(game, words) { [] } else { words }
 }
@@ -109,6 +119,7 @@ pub fn Journal.is_stuck(self, game: Game) -> Bool {
 // There's none if some hint's place is unknown.
 pub fn Journal.scorecard(self, replay: Replay) -> Scorecard? {
   claim (result is none) == (@hinted.size < @hints)
+  claim if result is some(card) { card.coughs == @coughs_in(replay.game) }
 
   if @hinted.size < @hints { return none }
   Scorecard(replay.game, replay.own_ribs, @hinted_in(replay.game), @coughs_in(replay.game))
@@ -172,6 +183,10 @@ pub fn Journal.replay(self, lexicon: Frozen<Lexicon>) -> Replay {
       and (result.game.answer is not none or identical(@game_after(lexicon, n), result.game))
   }
 
+  claim if result.moves > 0 {
+    @game_after(lexicon, result.moves - 1).coughs == @game_after(lexicon, result.moves).coughs
+  }
+
   claim result.game.chest.said.first() == @first_game(lexicon).chest.word
   claim result.is_whole
     == ((@own_word is none or @own_word == @first_game(lexicon).chest.word)
@@ -197,6 +212,10 @@ pub fn Journal.replay(self, lexicon: Frozen<Lexicon>) -> Replay {
         } else {
           @game_after(lexicon, n).answer is not none
         }
+    }
+
+    invariant if moves > 0 {
+      @game_after(lexicon, moves - 1).coughs == @game_after(lexicon, moves).coughs
     }
 
     invariant game.breaths.size + game.coughs <= at
@@ -264,11 +283,6 @@ pub fn Journal.take_back(edit self, lexicon: Frozen<Lexicon>) -> Breath? {
 
   // The move that led here was a good breath, so only the moves after it can take coughs with them.
   spec whole = self
-  prove identical(
-    whole.game_after(lexicon, moves),
-    after_move(whole.game_after(lexicon, moves - 1), @exhales[moves - 1]),
-  )
-  prove whole.game_after(lexicon, moves - 1).coughs == whole.game_after(lexicon, moves).coughs
   @exhales.truncate(moves - 1)
   prove @exhales[..moves - 1] == whole.exhales[..moves - 1]
   prove identical(@game_after(lexicon, moves - 1), whole.game_after(lexicon, moves - 1))
