@@ -1,6 +1,11 @@
 // A key that's pressed twice acts on whatever the first press gave the focus to.
-import test_tabs { BrowserTab, css, wait }
-import ./player { breathe, open_game, open_page, out_of_breath, saved, start_at }
+import json
+import test_tabs { BrowserTab, css, role, wait }
+import ./journal { Journal }
+import ./no_way_on { stuck_game }
+import ./player {
+  breathe, open_game, open_page, on_the_brink, out_of_breath, saved, saved_key, start_at,
+}
 import ./walker { word }
 
 with test_tabs
@@ -9,6 +14,19 @@ fn press_twice(tab: BrowserTab, target: Str, key: Str) {
   tab.press_in(target, key)
   wait(150ms)
   tab.press(key)
+}
+
+// The free game's seed and moves, once these keys have been pressed in it, starting at a button.
+fn after_pressing(tab: BrowserTab, journal: Journal, button: Str, keys: [Str]) -> (u32?, Int?) {
+  for key in tab.stored_keys(:local) {
+    if key != "breathing-elephant-muted" { tab.store(:local, key, none) }
+  }
+
+  tab.store(:local, saved_key, json.encode(journal))
+  tab.reload()
+  tab.focus(role(:button, button))
+  for key in keys { tab.press(key) }
+  (saved(tab)?.seed, saved(tab)?.exhales.size)
 }
 
 test "two presses on New game leave the game at DOG" {
@@ -25,4 +43,17 @@ test "two presses on Wake another leave a game that's out of breath" {
   tab = open_game(out_of_breath)
   press_twice(tab, "Wake another", each("enter", "space"))
   expect saved(tab) == out_of_breath and tab.is_visible("This ends the game that you're playing.")
+}
+
+test "no button costs more of the game when it's pressed twice than when it's pressed once" {
+  set_time_limit(120s)
+  (journal, key) = (each(on_the_brink, out_of_breath, stuck_game), each("enter", "space"))
+  tab = open_game(journal)
+  tab.resize(1400, 800)
+  buttons = tab.texts(css("button:not(.choice)")).filter(label => label != "")
+  expect buttons.has("New game")
+  for button in buttons {
+    once = after_pressing(tab, journal, button, [key])
+    expect after_pressing(tab, journal, button, [key, key]) == once
+  }
 }
