@@ -49,7 +49,8 @@ pub view Help(on.close) {
 
 pub view NewGame(on.close) {
   <Dialog class="new-game" aria-label="New game" on.close={on.close()}>
-    <h2>"Who will you wake?"</h2>
+    // The focus begins here, so that a second press of the key that opened this ends no game.
+    <h2 tabindex="-1" autofocus>"Who will you wake?"</h2>
     if play.is_free_game_under_way {
       if play.date is none {
         <p>"This ends the game that you're playing."</p>

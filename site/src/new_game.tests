@@ -1,5 +1,5 @@
 // Starting a game at the player's own word.
-import test_tabs { BrowserTab, css }
+import test_tabs { BrowserTab, css, role }
 import ./daily { january }
 import ./journal { Journal }
 import ./player {
@@ -146,7 +146,17 @@ test "New game opens with an empty field, and doesn't put the cursor there" {
   tab.click("Cancel")
   tab.click("New game")
   expect tab.value("Your own word") == "" and reason(tab) == ""
-  expect tab.is_focused("Calf, with 3 ribs")
+  expect tab.is_focused(role(:heading, "Who will you wake?"))
+}
+
+test "the keyboard alone starts each puppet" {
+  (tabs, puppet) = each((1, ".calf"), (2, ".elephant"), (3, ".mammoth"))
+  (tab, key) = (open_page(), each("enter", "space"))
+  start_at(tab, "rose")
+  tab.press_in("New game", key)
+  for _ in 0..tabs { tab.press("tab") }
+  tab.press(key)
+  expect tab.count(css(puppet)) == 1 and tab.count(css("dialog")) == 0 and word(tab) != "ROSE"
 }
 
 test "starting at the same word again starts clean" {
