@@ -7,7 +7,7 @@ import ./english
 import ./journal { Journal }
 import ./no_way_on { stuck_game }
 import ./shape
-import ./player { breathe_well, cough, open_game, open_page, saved_key }
+import ./player { breathe, breathe_well, cough, open_game, open_page, saved_key, start_at }
 import ./walk { Walk, answered, list_of_walks }
 import ./walker { save_walk }
 
@@ -174,6 +174,29 @@ test "on a small phone, all of New game is in view, with its warning and any wor
     expect is_inside(dialog, window) and parts.size == 9 and tab.texts(css(".reason")) != [""]
     expect parts.filter(part => not is_inside(part, dialog)) == []
     expect not tab.overflows_horizontally(css("dialog, .breed"))
+  }
+}
+
+// The field, Start and the whole reason can be seen, with nothing over them.
+fn expect_reason_in_view(tab: BrowserTab, width: Int, height: Int) {
+  window = BoundingBox { x: 0.0, y: 0.0, width: F64(width), height: F64(height) }
+  (dialog, footer) = (tab.bounding_box(css("dialog")), tab.bounding_box(css("dialog footer")))
+  parts = tab.bounding_boxes(css(".own-word :is(input, button, .reason)"))
+  expect is_inside(dialog, window) and parts.size == 3 and tab.texts(css(".reason")) != [""]
+  expect parts.filter(part => not is_inside(part, dialog) or part.overlaps(footer)) == []
+}
+
+test "above a small phone's keyboard, a word that's turned down has its reason in view" {
+  set_time_limit(120s)
+  tab = open_page()
+  start_at(tab, "cat")
+  breathe(tab, "cod also tug")
+  tab.resize(360, 340)
+  tab.click("New game")
+  for typed in ["blorp", "fox", "go"] {
+    tab.type("Your own word", typed)
+    tab.press("enter")
+    expect_reason_in_view(tab, 360, 340)
   }
 }
 
