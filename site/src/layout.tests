@@ -200,6 +200,26 @@ test "above a small phone's keyboard, a word that's turned down has its reason i
   }
 }
 
+test "in any window, a word that's turned down brings its reason into view, each time" {
+  set_time_limit(120s)
+  tab = if each(true, false) { open_phone() } else { open_page() }
+  tab.type("Rib 1", "tab")
+  for width in [320, 412, 667, 844] {
+    for height in [200, 270, 340, 410] {
+      tab.resize(width, height)
+      tab.click("New game")
+      tab.type("Your own word", "fox")
+      tab.press("enter")
+      expect_reason_in_view(tab, width, height)
+
+      tab.scroll_by(css("dialog"), 0.0, -1000.0)
+      tab.press("enter")
+      expect_reason_in_view(tab, width, height)
+      tab.press("escape")
+    }
+  }
+}
+
 test "the walking mammoth's tail and all of her puppeteers are inside the picture" {
   set_time_limit(120s)
   tab = open_game(at_her_deepest(:mammoth))
