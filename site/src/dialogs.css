@@ -57,6 +57,7 @@ figcaption { font: 1.15rem var(--font-heading); color: var(--paper); }
   grid-template-columns: minmax(0, 1fr) auto;
   gap: 4px 8px;
   max-width: none;
+  scroll-margin-block: 8px;
 }
 
 .own-word input { width: 100%; background: #fff; }

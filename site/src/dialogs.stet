@@ -91,13 +91,16 @@ view OwnWord(on.start) {
   fn start() {
     play.start_at(@typed) catch reason {
       @refusal = reason
+
+      // A short window, such as a phone's keyboard leaves, may end just below the field.
+      Window.scroll_into_view("own-word")
       return
     }
 
     on.start()
   }
 
-  <form class="own-word" on.submit={start()}>
+  <form id="own-word" class="own-word" on.submit={start()}>
     <label>
       "Your own word"
       <input
