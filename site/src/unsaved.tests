@@ -1,15 +1,21 @@
 // What the page says when the browser's storage is full.
 import test_tabs { BrowserTab, css }
-import ./player { open_page }
+import ./journal { Journal }
+import ./no_way_on { stuck_game }
+import ./player { open_game, open_page, start_at }
 import ./walker { noon_on_the_11th, open_walk, word }
 
 with test_tabs, Clock = noon_on_the_11th()
 
 const messages = css(".notice, .toast")
 
+// How many times the page says that it couldn't save, whichever part of it is saying so.
+fn times_told(tab: BrowserTab) -> Int { tab.screen().split_text("save").list().size - 1 }
+
 fn expect_one_message_clear_of_the_bench(tab: BrowserTab) {
-  expect tab.screen().split_text("couldn't").list().size == 2
-  expect tab.count(messages) == 1 and tab.has_text(messages, "couldn't")
+  expect times_told(tab) == 1
+    and tab.count(messages) == 1
+    and tab.has_text(messages, "couldn't save")
   expect not tab.bounding_box(messages).overlaps(tab.bounding_box(css(".desk")))
 }
 
@@ -28,4 +34,46 @@ test "four hints that can't be saved get one message, and the breath can be fini
   tab.click("Breathe out")
   expect word(tab) != first_word and tab.is_visible("1 of 4 in a row")
   expect_one_message_clear_of_the_bench(tab)
+}
+
+// Everything that's saved.
+type Change = sound | rib | hint | take_back | new_game | walk
+
+fn make(tab: BrowserTab, change: Change) {
+  match change {
+    :sound => tab.click("Sound")
+    :rib => tab.type("Rib 1", "x")
+    :hint => tab.click("Hint")
+    :take_back => if tab.is_visible("Take that breath back") { tab.click("Take that breath back") }
+    :new_game => start_at(tab, "cat")
+    :walk => open_walk(tab, 10)
+  }
+}
+
+test "whichever save fails first, the page says so once, and not again after it's dismissed" {
+  set_time_limit(120s)
+  tab = open_game(stuck_game)
+  tab.set_storage_full(true)
+  expect times_told(tab) == 0
+  for change in [each(Change.all)].list() + Change.all.list() {
+    make(tab, change)
+    expect times_told(tab) == 1 and tab.count(css(".notice"), showing: "couldn't save") == 1
+  }
+
+  tab.click("Dismiss")
+  for change in Change.all { make(tab, change) }
+  expect times_told(tab) == 0
+}
+
+test "with every notice showing at once, none covers the bench" {
+  set_time_limit(120s)
+  tab = open_game(Journal { ..stuck_game, exhales: [["tqb"]] + stuck_game.exhales })
+  tab.visit("/?day=2026-12-31")
+  tab.set_storage_full(true)
+  tab.click("Hint")
+  for (width, height) in [(360, 360), (360, 640), (641, 360), (667, 375), (844, 390), (1280, 800)] {
+    tab.resize(width, height)
+    expect tab.count(css(".notice")) == 4
+    expect not tab.bounding_box(css(".notices")).overlaps(tab.bounding_box(css(".desk")))
+  }
 }
