@@ -55,7 +55,9 @@ h1 {
   display: grid;
   justify-items: center;
   gap: 4px;
+  max-height: calc(100% - 8px);
   margin: 4px 8px;
+  overflow-y: auto;
 }
 
 .notice {

@@ -20,12 +20,21 @@ type Popup = help | walks | new_game
 
 var popup: Popup? = none
 
+// It stays true, so that the player is told just once, even if only some saves fail.
+var has_save_failed = false
+
+task watch_the_saves {
+  await until play.has_save_failed or sound.has_save_failed
+  @has_save_failed = true
+}
+
 view Page() {
   <main class="light theater">
     <Marquee/>
     <Scene/>
     <div class="notices">
       if play.is_stuck { <NoWayOn key={play.game.chest.word}/> }
+      if @has_save_failed { <Notice text="This browser couldn't save your changes."/> }
       if links.refusal is some(text) { <Notice class="refusal" text={text}/> }
       if play.damage is some(text) {
         <Notice class="damage" key={(play.date, play.game.seed)} text={text}/>

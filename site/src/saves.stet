@@ -4,7 +4,6 @@ import json { Json }
 import locale
 import storage
 import time { Date }
-import widgets/toasts
 import ./daily { Outing, WalkDate, journal_on }
 import ./draft { Draft }
 import ./english { Edition }
@@ -34,13 +33,12 @@ pub fn today() -> Date {
 // The two handlers hear of what other tabs have done.
 pub helper saved_games(on.game_change, on.bench_change) {
   live showing =
-    storage.slot("breathing-elephant-showing", Showing {}, on.outside_change: on.game_change())
+    storage.slot("breathing-elephant-showing", Showing {}, shows_notice: false, on.outside_change: on.game_change())
 
   // Everyone's first elephant is the same one, whose first breath is an easy one.
   live free_game =
-    storage.slot("breathing-elephant", Journal(:elephant, 0), on.outside_change: on.game_change())
+    storage.slot("breathing-elephant", Journal(:elephant, 0), shows_notice: false, on.outside_change: on.game_change())
 
-  // The journal's notice is enough if nothing can be saved, and this one would come at every key.
   live free_bench = storage.slot(
     "breathing-elephant-bench",
     Draft {},
@@ -50,6 +48,9 @@ pub helper saved_games(on.game_change, on.bench_change) {
 
   live walks = shelf("breathing-elephant-walk/", on.outside_change: on.game_change())
   live benches = shelf("breathing-elephant-walk-bench/", on.outside_change: on.bench_change())
+
+  // The page has a notice of its own for this, since a slot's would cover the bench.
+  pub live has_failed = @showing.has_failed or @free_game.has_failed or @free_bench.has_failed or @walks.has_failed or @benches.has_failed
 
   // These three are about the game that's showing.
   pub live date = @showing.value.walk
@@ -93,7 +94,7 @@ pub helper saved_games(on.game_change, on.bench_change) {
 
   pub fn set_draft(draft: Draft) {
     match @date {
-      some(date) => _ = @benches.set("{date}", json.encode(draft))
+      some(date) => @benches.set("{date}", json.encode(draft))
       none => @free_bench.set(draft)
     }
   }
@@ -113,11 +114,7 @@ pub helper saved_games(on.game_change, on.bench_change) {
     true
   }
 
-  fn keep(date: Date, walk: Walk) {
-    if not @walks.set("{date}", json.encode(walk)) {
-      toasts.show("This browser couldn't save the walk.", kind: :error)
-    }
-  }
+  fn keep(date: Date, walk: Walk) { @walks.set("{date}", json.encode(walk)) }
 
   fn catch_up() {
     @showing.read_again()

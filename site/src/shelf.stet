@@ -10,6 +10,9 @@ pub helper shelf(prefix: Str, on.outside_change) {
   // The same, but with any changes that the browser refused, which last until the tab is closed.
   pub var texts = @stored
 
+  // Whether the browser has refused any.
+  pub var has_failed = false
+
   live other_tabs = storage.watch(prefix, on.outside_change: read_again())
 
   pub fn read_again() {
@@ -28,12 +31,9 @@ pub helper shelf(prefix: Str, on.outside_change) {
     on.outside_change()
   }
 
-  // Returns false if the browser refused it.
-  pub fn set(name: Str, text: Str) -> Bool {
+  pub fn set(name: Str, text: Str) {
     @texts[name] = text
-    is_saved = Storage.set(:local, "{prefix}{name}", text)
-    if is_saved { @stored[name] = text }
-    is_saved
+    if Storage.set(:local, "{prefix}{name}", text) { @stored[name] = text } else { @has_failed = true }
   }
 }
 

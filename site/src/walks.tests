@@ -122,7 +122,7 @@ test "walks go on when nothing can be saved, and the page says so" {
   tab.set_storage_full(true)
   open_walk(tab, 11)
   breathe(tab, "fly orca gap")
-  expect word(tab) == "YAP" and tab.has_text(css(".toast"), "couldn't save the walk")
+  expect word(tab) == "YAP" and tab.has_text(css(".notice"), "couldn't save your changes")
   type_ribs(tab, "yawl")
   tab.click("Free game")
   breathe(tab, "tab undo sofa kit")
