@@ -220,6 +220,30 @@ test "in any window, a word that's turned down brings its reason into view, each
   }
 }
 
+// The title's box is all that can be measured, so its words have to be inside that.
+fn expect_heading_uncovered(tab: BrowserTab) {
+  buttons = tab.bounding_boxes(css(".marquee button, .notice button, .desk footer button"))
+  expect not tab.overflows_horizontally(css("h1, .marquee"))
+  expect tab.bounding_boxes(css("h1, .score, .date"))
+      .filter(text => buttons.any(button => button.overlaps(text)))
+    == []
+}
+
+fn open_free_game_or_walk() -> BrowserTab {
+  tab = if each(true, false) { open_phone() } else { open_page() }
+  if each(true, false) { tab.visit("/?day=2027-01-09") }
+  tab
+}
+
+test "on a phone, no button covers the title, the score or the date" {
+  set_time_limit(120s)
+  tab = open_free_game_or_walk()
+  for (width, height) in [(667, 375), (360, 640), (700, 360), (844, 390)] {
+    tab.resize(width, height)
+    expect_heading_uncovered(tab)
+  }
+}
+
 test "the walking mammoth's tail and all of her puppeteers are inside the picture" {
   set_time_limit(120s)
   tab = open_game(at_her_deepest(:mammoth))
