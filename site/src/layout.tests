@@ -244,6 +244,18 @@ test "on a phone, no button covers the title, the score or the date" {
   }
 }
 
+test "nor does one in any window from 360x360 up" {
+  set_time_limit(120s)
+  tab = open_free_game_or_walk()
+
+  // These are on both sides of each size at which the styles change, and between them.
+  height = each(360, 521, 900)
+  for width in [360, 400, 640, 641, 680, 720, 760, 800, 860, 861, 1000, 1001, 1300, 1301, 1920] {
+    tab.resize(width, height)
+    expect_heading_uncovered(tab)
+  }
+}
+
 test "the walking mammoth's tail and all of her puppeteers are inside the picture" {
   set_time_limit(120s)
   tab = open_game(at_her_deepest(:mammoth))
