@@ -10,13 +10,16 @@
 .marquee {
   grid-area: marquee;
   z-index: 1;
-  display: grid;
-  grid-template-columns: minmax(0, 1fr) auto;
+  display: flex;
+  flex-wrap: wrap;
   gap: 8px 12px;
   align-items: start;
   padding: 20px 8px 0 28px;
   color: var(--paper);
 }
+
+/* The title gives way as far as its longest word, and then the buttons go below it. */
+hgroup { flex: 1 1 0; min-width: min-content; }
 
 h1 {
   margin: 0;

@@ -1,5 +1,5 @@
 .playbill {
-  grid-column: 1 / -1;
+  flex-basis: 100%;
   display: flex;
   flex-wrap: wrap;
   align-items: center;
