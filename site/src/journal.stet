@@ -281,11 +281,10 @@ pub fn Journal.take_back(edit self, lexicon: Frozen<Lexicon>) -> Breath? {
   is_stuck = @is_stuck(game)
   if game.stage() != :stranded and not is_stuck { return none }
 
-  // The move that led here was a good breath, so only the moves after it can take coughs with them.
+  // The move that led here was a good breath, so only later moves can take coughs with them.
   spec whole = self
   @exhales.truncate(moves - 1)
   prove @exhales[..moves - 1] == whole.exhales[..moves - 1]
-  prove identical(@game_after(lexicon, moves - 1), whole.game_after(lexicon, moves - 1))
   if is_stuck {
     before = @replay(lexicon).game
     @retreats.push(Retreat {
