@@ -32,12 +32,20 @@ pub fn today() -> Date {
 
 // The two handlers hear of what other tabs have done.
 pub helper saved_games(on.game_change, on.bench_change) {
-  live showing =
-    storage.slot("breathing-elephant-showing", Showing {}, shows_notice: false, on.outside_change: on.game_change())
+  live showing = storage.slot(
+    "breathing-elephant-showing",
+    Showing {},
+    shows_notice: false,
+    on.outside_change: on.game_change(),
+  )
 
   // Everyone's first elephant is the same one, whose first breath is an easy one.
-  live free_game =
-    storage.slot("breathing-elephant", Journal(:elephant, 0), shows_notice: false, on.outside_change: on.game_change())
+  live free_game = storage.slot(
+    "breathing-elephant",
+    Journal(:elephant, 0),
+    shows_notice: false,
+    on.outside_change: on.game_change(),
+  )
 
   live free_bench = storage.slot(
     "breathing-elephant-bench",
@@ -50,7 +58,11 @@ pub helper saved_games(on.game_change, on.bench_change) {
   live benches = shelf("breathing-elephant-walk-bench/", on.outside_change: on.bench_change())
 
   // The page has a notice of its own for this, since a slot's would cover the bench.
-  pub live has_failed = @showing.has_failed or @free_game.has_failed or @free_bench.has_failed or @walks.has_failed or @benches.has_failed
+  pub live has_failed = @showing.has_failed
+    or @free_game.has_failed
+    or @free_bench.has_failed
+    or @walks.has_failed
+    or @benches.has_failed
 
   // These three are about the game that's showing.
   pub live date = @showing.value.walk

@@ -33,7 +33,11 @@ pub helper shelf(prefix: Str, on.outside_change) {
 
   pub fn set(name: Str, text: Str) {
     @texts[name] = text
-    if Storage.set(:local, "{prefix}{name}", text) { @stored[name] = text } else { @has_failed = true }
+    if Storage.set(:local, "{prefix}{name}", text) {
+      @stored[name] = text
+    } else {
+      @has_failed = true
+    }
   }
 }
 
