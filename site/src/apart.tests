@@ -3,19 +3,16 @@ import json
 import random
 import test_tabs { BrowserTab, css, wait }
 import time { Date }
-import ./baskets
-import ./daily { january }
-import ./helpers { words }
-import ./journal { Journal }
-import ./player { breathe, marked, open_page, saved, saved_key, score, start_at, type_ribs }
-import ./score as scores
-import ./walk { Walk, answered, fog_walk, list_of_walks }
+import ./player { breathe, marked, open_page, saved_key, score, start_at, type_ribs }
+import ./score as scores { HintedPlace }
+import ./test_helpers/lists { list_of_walks }
+import ./test_helpers/walks { answered, fog_walk, january, noon_on }
+import ./walk { Walk }
 import ./walker {
-  all_saved, date_shown, listed, make_fog_move, noon_on_the_11th, on_bench, open_walk, save_walk,
-  walk_key, word,
+  all_saved, date_shown, listed, make_fog_move, on_bench, open_walk, save_walk, walk_key, word,
 }
 
-with test_tabs, Clock = noon_on_the_11th()
+with test_tabs, Clock = noon_on(january(11))
 
 fn notices(tab: BrowserTab) -> List<Text> { tab.texts(css(".damage")) }
 
@@ -139,7 +136,7 @@ test "a move isn't made in a tab that missed a move in the walk" {
 test "a hint that a tab never heard of still costs the breath that's made there" {
   tab = open_page()
   open_walk(tab, 11)
-  hinted = [scores.HintedPlace { word: "fog", place: 0 }]
+  hinted = [HintedPlace { word: "fog", place: 0 }]
   save_walk(tab, january(11), Walk { ..fog_walk(0), hinted }, is_heard: false)
   make_fog_move(tab, 0)
   expect word(tab) == "YAP" and score(tab) == 35

@@ -1,5 +1,5 @@
 import ./breeds { Breed }
-import ./helpers { each_list }
+import ./test_helpers/lists { each_list }
 
 test "every basket holds unused ribs that fit, with different endings, in order" {
   var game = each(Breed.all).start(each_list(), each(0..3))

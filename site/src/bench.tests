@@ -1,8 +1,8 @@
 import json
 import test_tabs { BrowserTab, css }
-import ./helpers { words }
 import ./journal { Journal }
-import ./player { breathe, on_the_brink, open_game, open_page, out_of_breath, saved_key, type_ribs }
+import ./player { breathe, open_game, open_page, saved_key, type_ribs }
+import ./test_helpers/games { followed_by, on_the_brink, out_of_breath }
 
 with test_tabs
 
@@ -52,10 +52,7 @@ fn interrupt(tab: BrowserTab, interruption: Interruption) -> BrowserTab {
       return open_page()
     }
     :hint_elsewhere => save_elsewhere(tab, Journal { ..on_the_brink, hints: 9 })
-    :cough_elsewhere => {
-      exhales = on_the_brink.exhales + [words("danger equinox nutmeg")]
-      save_elsewhere(tab, Journal { ..on_the_brink, exhales })
-    }
+    :cough_elsewhere => save_elsewhere(tab, followed_by(on_the_brink, ["danger equinox nutmeg"]))
     :canceled_new_game => {
       tab.click("New game")
       tab.click("Cancel")
@@ -75,12 +72,8 @@ test "however ribs came to the bench, they stay for as long as the chest does" {
 test "ribs are never carried over to another chest" {
   set_time_limit(120s)
   tab = open_filled(each(Filling.all))
-  breathed = on_the_brink.exhales + [words("during echidna nutmeg")]
-  save_elsewhere(
-    tab,
-    each(Journal { ..on_the_brink, exhales: breathed }, Journal { breed: :calf, seed: 0 }),
-  )
-
+  breathed = followed_by(on_the_brink, ["during echidna nutmeg"])
+  save_elsewhere(tab, each(breathed, Journal { breed: :calf, seed: 0 }))
   expect ribs(tab) == ["", "", ""] and ribs(interrupt(tab, :reload)) == ["", "", ""]
 }
 

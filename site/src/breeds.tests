@@ -1,4 +1,4 @@
-import ./helpers { each_list }
+import ./test_helpers/lists { each_list }
 
 // `start` panics otherwise. It's proved that the seed makes no difference to that.
 test "every first word is in the list, and its chest can be filled" {

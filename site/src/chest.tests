@@ -1,4 +1,4 @@
-import ./helpers { lexicon_of, words }
+import ./test_helpers/lists { lexicon_of, words }
 
 fn verdict(chest: Chest, ribs: [Text]) -> Verdict {
   lexicon = lexicon_of("cat dog cod also tug cab area tot ten tea cup act atom tab tent")

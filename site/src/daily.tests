@@ -1,10 +1,8 @@
-import ./english
-
-pub fn january(day: Int) -> Date { Date.of(2027, 1, day) else panic("January has no such day.") }
+import ./test_helpers/games { replay_of }
+import ./test_helpers/walks { january }
 
 // These must never change, whatever editions are added.
 test "each date has its puppet, its seed, its first word and the second edition" {
-  lexicon = Frozen.of(english.built_in_list(:second))
   (day, breed, word) = each(
     (1, Breed.elephant, "rope"),
     (9, Breed.mammoth, "trunk"),
@@ -15,7 +13,7 @@ test "each date has its puppet, its seed, its first word and the second edition"
 
   journal = journal_on(january(day))
   expect journal == Journal { breed, seed: u32(20_270_100 + day), edition: :second }
-  expect journal.replay(lexicon).game.chest.word == word
+  expect replay_of(journal).game.chest.word == word
 }
 
 test "a week has two calves, three elephants and two mammoths, from Monday" {

@@ -2,21 +2,18 @@
 import json
 import test_tabs { BrowserTab, css }
 import ./journal { Journal }
-import ./player {
-  breathe, breathe_well, cough, open_game, open_page, open_saved, out_of_breath, saved_key,
-}
+import ./player { breathe, breathe_well, cough, open_game, open_page, open_saved, saved_key }
+import ./test_helpers/games { cut_to, out_of_breath }
+import ./test_helpers/old_saves { old_elephant, old_sleepy_calf, read_journal }
 
 with test_tabs
-
-const elephant: Str = embed "old_games/elephant.json"
-const sleepy_calf: Str = embed "old_games/sleepy_calf.json"
 
 const partly_lost = "Part of this game couldn't be restored."
 
 fn notices(tab: BrowserTab) -> List<Text> { tab.texts(css(".damage")) }
 
 test "a misspelled rib sets a finished game back to its start, and the page says so" {
-  tab = open_saved(elephant.replace(`"tab"`, `"tqb"`))
+  tab = open_saved(old_elephant.replace(`"tab"`, `"tqb"`))
   expect tab.texts(css("h2 b")) == ["TUSK"] and notices(tab) == [partly_lost]
   breathe(tab, "tab undo sofa kit")
   tab.reload()
@@ -24,15 +21,11 @@ test "a misspelled rib sets a finished game back to its start, and the page says
 }
 
 test "a save that can't be read at all isn't lost without a word" {
-  tab = open_saved(elephant[..100])
+  tab = open_saved(old_elephant[..100])
   expect tab.texts(css("h2 b")) == ["TUSK"]
   expect notices(tab) == ["Your saved game couldn't be restored."]
   breathe(tab, "tab undo sofa kit")
   expect notices(tab) == []
-}
-
-fn journal_of(text: Str) -> Journal {
-  json.try_decode<Journal>(text) else panic("It can't be read.")
 }
 
 type Damage = misspelled | rib_lost | rib_added | emptied | after_the_end
@@ -51,7 +44,7 @@ fn damaged(take journal: Journal, at: Int, damage: Damage) -> Journal {
 
 test "whichever move no longer fits, and for whatever reason, the page says so" {
   set_time_limit(120s)
-  (tab, whole) = (open_page(), journal_of(each(elephant, sleepy_calf)))
+  (tab, whole) = (open_page(), read_journal(each(old_elephant, old_sleepy_calf)))
   damage = each(Damage.all)
   for at in 0..whole.exhales.size {
     tab.store(:local, saved_key, json.encode(damaged(whole, at, damage)))
@@ -83,10 +76,11 @@ test "a saved word that couldn't have started its game is damage, and she can st
 
 test "a save that's whole gets no notice, wherever it was left" {
   set_time_limit(120s)
-  (tab, whole) = (open_page(), each(journal_of(elephant), journal_of(sleepy_calf), out_of_breath))
+  (tab, whole) =
+    (open_page(), each(read_journal(old_elephant), read_journal(old_sleepy_calf), out_of_breath))
   expect notices(tab) == []
   for moves in 0..=whole.exhales.size {
-    tab.store(:local, saved_key, json.encode(Journal { ..whole, exhales: whole.exhales[..moves] }))
+    tab.store(:local, saved_key, json.encode(cut_to(whole, moves)))
     expect notices(tab) == []
   }
 }
@@ -104,7 +98,7 @@ test "nothing that a player does makes a save look damaged" {
 }
 
 test "the notice can be dismissed until the game is next opened, and a new game has none" {
-  tab = open_saved(elephant.replace(`"tab"`, `"tqb"`))
+  tab = open_saved(old_elephant.replace(`"tab"`, `"tqb"`))
   tab.click("Dismiss")
   breathe(tab, "tab undo sofa kit")
   expect notices(tab) == []

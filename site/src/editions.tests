@@ -1,10 +1,11 @@
 // Which list a game is played with, as the page shows it.
 import test_tabs { css }
-import ./helpers { words }
 import ./journal { Journal }
 import ./player {
   breathe, endings, message, open_game, open_page, open_saved, saved_game, saved_key,
 }
+import ./test_helpers/games { followed_by }
+import ./test_helpers/lists { words }
 
 with test_tabs
 
@@ -52,12 +53,8 @@ test "a tab takes up the list of the game that another tab has saved" {
   expect tab.texts(css("h2 b")) == ["ROTI"]
 }
 
-fn new_mammoth(seed: u32, first_breath: Str) -> Journal {
-  Journal { ..Journal(:mammoth, seed), exhales: [words(first_breath)] }
-}
-
 // By the first list, this chest's own answer is CHINK.
-const at_teeny = new_mammoth(402, "mat aide raise coin hey")
+const at_teeny = followed_by(Journal(:mammoth, 402), ["mat aide raise coin hey"])
 
 test "in a new game, the hints don't lead to CHINK from an empty bench" {
   tab = open_game(at_teeny)
@@ -66,7 +63,7 @@ test "in a new game, the hints don't lead to CHINK from an empty bench" {
 }
 
 test "in a new game, a hint doesn't spell CHINK on its way to another word" {
-  tab = open_game(new_mammoth(160, "gas riot audio scum sap"))
+  tab = open_game(followed_by(Journal(:mammoth, 160), ["gas riot audio scum sap"]))
   for place, rib in words("tenth okapi moon puck") { tab.type("Rib {place + 2}", rib) }
   expect endings(tab) == "-HINK"
   for _ in 0..5 {

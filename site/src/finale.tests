@@ -2,9 +2,9 @@ import test_tabs { BrowserTab, css, role }
 import ./game { Stage }
 import ./planner
 import ./player {
-  breathe, breathe_well, cough, drawn_ribs, message, open_game, open_page, out_of_breath,
-  saved_game, saved_key,
+  breathe, breathe_well, cough, drawn_ribs, message, open_game, open_page, saved_game, saved_key,
 }
+import ./test_helpers/games { out_of_breath }
 
 with test_tabs
 

@@ -1,9 +1,6 @@
 import ./breeds { Breed }
-import ./helpers { each_list, lexicon_of, words }
-
-fn game_on(list: Str, word: Str) -> Game {
-  Game.start(Frozen.of(lexicon_of(list)), word, [3, 4, 3], 1) else panic("It can't start.")
-}
+import ./test_helpers/games { cat_on }
+import ./test_helpers/lists { each_list, lexicon_of, words }
 
 fn follow_answer(edit game: Game) {
   answer = game.answer else panic("The game is over.")
@@ -34,14 +31,14 @@ test "a game doesn't start on a chest that can't be filled" {
 }
 
 test "a good breath brings the new word, and a deeper chest" {
-  var game = game_on("cod also tug dog drip olive gun pen", "cat")
+  var game = cat_on("cod also tug dog drip olive gun pen", 1)
   expect game.exhale(words("cod also tug")) == :good("dog")
   expect game.chest.word == "dog" and game.chest.shape == [4, 5, 3]
   expect game.run == 1 and game.stage() == :asleep
 }
 
 test "she's stranded if the words run out while the chest could still deepen" {
-  var game = game_on("cod also tug dog", "cat")
+  var game = cat_on("cod also tug dog", 1)
   follow_answer(edit game)
   expect game.stage() == :stranded
 }

@@ -1,9 +1,9 @@
 import random { Rng }
 import test_tabs { BrowserTab, css }
 import ./breeds { Breed }
-import ./english
-import ./helpers { each_list, lexicon_of, words }
 import ./player { message, open_page, saved, type_ribs }
+import ./test_helpers/games { cat_on }
+import ./test_helpers/lists { each_list, newest_list, words }
 
 fn bench(tab: BrowserTab) -> Text {
   [1, 2, 3, 4].map(place => tab.value("Rib {place}")).join(",")
@@ -50,10 +50,6 @@ test "a hint changes only the rib that's in the way" with test_tabs {
 
 // CAT can be breathed out as DOG or DOT, and only DOT can be breathed in turn.
 const one_way_on = "cod also tug tot dog dot den drip opera tan pan"
-
-fn cat_on(list: Str, seed: Int) -> Game {
-  Game.start(Frozen.of(lexicon_of(list)), "cat", [3, 4, 3], seed) else panic("It can't start.")
-}
 
 test "a hint gives up a rib sooner than lead to a dead end" (seed: u16) {
   game = cat_on(one_way_on, seed)
@@ -165,7 +161,7 @@ fn a_rib_short_of(game: Game, word: Str) -> List<List<Text>> {
 
 test "a new game never offers CHINK, and no hint spells it, however near the bench is" {
   set_time_limit(120s)
-  lexicon = Frozen.of(english.built_in_list(english.newest_edition))
+  lexicon = newest_list()
   expect lexicon.knows("chink") and not lexicon.familiar(5).has("chink")
   for seed in 0..40 {
     var game = Breed.mammoth.start(lexicon, seed)

@@ -1,9 +1,7 @@
-import ./english
-import ./helpers { words }
+import ./test_helpers/games { followed_by, replay_of }
 
 fn replayed(exhales: [Str]) -> Replay {
-  journal = Journal { breed: :elephant, seed: 0, exhales: exhales.map(ribs => words(ribs)) }
-  journal.replay(Frozen.of(english.built_in_list(journal.edition)))
+  replay_of(followed_by(Journal { breed: :elephant, seed: 0 }, exhales))
 }
 
 test "a journal's breaths and coughs are played again" {
@@ -23,18 +21,12 @@ test "only the ribs that weren't in a basket are the player's own" {
 }
 
 test "a journal with the player's own word begins there, whatever its seed" {
-  journal = Journal {
-    ..Journal(:calf, each(0, 7, 999_999_999)),
-    own_word: "cat",
-    exhales: [words("cod also tug")],
-  }
-
-  replay = journal.replay(Frozen.of(english.built_in_list(journal.edition)))
+  journal = Journal { ..Journal(:calf, each(0, 7, 999_999_999)), own_word: "cat" }
+  replay = replay_of(followed_by(journal, ["cod also tug"]))
   expect replay.game.chest.said == ["cat", "dog"] and replay.is_whole
 }
 
 test "no journal makes the replay panic" (journal: Journal) {
   set_time_limit(120s)
-  lexicon = Frozen.of(english.built_in_list(journal.edition))
-  expect journal.replay(lexicon).game.breaths.size <= journal.exhales.size
+  expect replay_of(journal).game.breaths.size <= journal.exhales.size
 }

@@ -2,18 +2,17 @@
 import json
 import test_tabs { BoundingBox, BrowserTab, css, open_blank_tab }
 import ./breeds { Breed }
-import ./daily { january }
-import ./english
 import ./journal { Journal }
-import ./no_way_on { stuck_game }
-import ./shape
 import ./player { breathe, breathe_well, cough, open_game, open_page, saved_key, start_at }
-import ./walk { Walk, answered, list_of_walks }
+import ./shape
+import ./test_helpers/games { cut_to, no_way_on }
+import ./test_helpers/lists { list_of, list_of_walks }
+import ./test_helpers/old_saves { old_sleepy_calf, read_journal }
+import ./test_helpers/walks { answered, january }
+import ./walk { Walk }
 import ./walker { save_walk }
 
 with test_tabs
-
-const sleepy_calf: Str = embed "old_games/sleepy_calf.json"
 
 fn is_inside(inner: BoundingBox, outer: BoundingBox) -> Bool {
   inner.x >= outer.x
@@ -33,7 +32,7 @@ test "Breathe out is on the screen of a small phone, whichever way it's held" {
 // A new game, played by its answers up to its last chest.
 fn at_her_deepest(breed: Breed) -> Journal {
   var journal = Journal(breed, 0)
-  var game = breed.start(Frozen.of(english.built_in_list(journal.edition)), journal.seed)
+  var game = breed.start(list_of(journal.edition), journal.seed)
   while shape.room_left(game.chest.shape) > 0 {
     ribs = copy game.answer?.ribs else panic("She's out of breath.")
     _ = game.exhale(ribs)
@@ -127,15 +126,10 @@ test "the widest bench stays in view as the window grows, with a notice showing 
 test "the bench stays in view when it's too late to wake her" {
   set_time_limit(120s)
   (width, height) = each((360, 640), (844, 390))
-  whole = json.try_decode<Journal>(sleepy_calf) else panic("The journal can't be read.")
+  whole = read_journal(old_sleepy_calf)
   tab = open_phone()
   tab.resize(width, height)
-  tab.store(:local, saved_key, json.encode(Journal {
-    ..whole,
-    hints: 0,
-    exhales: whole.exhales[..15],
-  }))
-
+  tab.store(:local, saved_key, json.encode(Journal { ..cut_to(whole, 15), hints: 0 }))
   cough(tab)
   expect tab.is_visible("Too late to wake her")
   expect_in_view(tab, width, height, bench)
@@ -146,7 +140,7 @@ test "the bench and the way back stay in view when there's no way on" {
   (width, height) = each((360, 640), (844, 390))
   tab = open_phone()
   tab.resize(width, height)
-  tab.store(:local, saved_key, json.encode(stuck_game))
+  tab.store(:local, saved_key, json.encode(no_way_on))
   for _ in 0..6 { tab.click("Hint") }
   expect_in_view(tab, width, height, bench)
   expect is_inside(tab.bounding_box("Take that breath back"), tab.bounding_box(css(".scene")))

@@ -3,7 +3,7 @@
 // The game accepts any word that's known, but offers only familiar ones, so that no puzzle depends
 // on a word that few people have met. It also keeps away from those that it shuns, such as a slur.
 pub type Lexicon {
-  known: Set<Text> = Set(),
+  pub readonly known: Set<Text> = Set(),
   pub readonly shunned: List<Text> = [],
   familiar_by_size: Map<Int, List<Text>> = Map(),
   familiar_by_start: Map<(u8, Int), List<Text>> = Map(),

@@ -31,5 +31,3 @@ test "new games get the last edition, which accepts every word that an earlier o
   newest = english.built_in_list(english.newest_edition)
   for word in english.built_in_list(each(Edition.all)).known { expect newest.knows(word) }
 }
-
-pub fn every_word(lexicon: Lexicon) -> List<Text> { lexicon.known.keys() }

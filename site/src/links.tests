@@ -1,12 +1,9 @@
 import test_tabs { css, wait }
-import ./daily { january }
 import ./player { breathe, open_page, type_ribs }
-import ./walk { fog_walk, overslept }
-import ./walker {
-  all_saved, date_shown, listed, noon_on_the_11th, on_bench, open_walk, save_walk, word,
-}
+import ./test_helpers/walks { fog_walk, january, noon_on, overslept }
+import ./walker { all_saved, date_shown, listed, on_bench, open_walk, save_walk, word }
 
-with test_tabs, Clock = noon_on_the_11th()
+with test_tabs, Clock = noon_on(january(11))
 
 test "a walk's result has squares in place of its words, and a link that opens it for a friend" {
   tab = open_page()

@@ -1,15 +1,13 @@
 // Starting a game at the player's own word.
 import test_tabs { BrowserTab, css, role }
-import ./daily { january }
 import ./journal { Journal }
 import ./player {
   breathe, message, open_game, open_page, saved, saved_game, score, start_at, type_ribs,
 }
-import ./walker {
-  all_saved, date_shown, finish_by_hints, noon_on_the_11th, on_bench, open_walk, word,
-}
+import ./test_helpers/walks { january, noon_on }
+import ./walker { all_saved, date_shown, finish_by_hints, on_bench, open_walk, word }
 
-with test_tabs, Clock = noon_on_the_11th()
+with test_tabs, Clock = noon_on(january(11))
 
 fn chest(tab: BrowserTab) -> Text {
   lengths = tab.texts(css(".need small")).join("").replace(" letters", "")

@@ -1,17 +1,17 @@
 // Chests whose baskets offer nothing but dead ends, and the way back from them.
-import clock { FakeClock }
 import json
 import test_tabs { BrowserTab, css }
-import ./daily { january }
-import ./helpers { words }
 import ./journal { Journal, Retreat }
 import ./player {
   breathe, marked, message, open_game, open_page, saved, saved_key, score, type_ribs,
 }
-import ./walk { list_of_walks, stuck_walk }
+import ./test_helpers/games { cut_to, mammoth_from, no_way_on, replay_of }
+import ./test_helpers/lists { list_of_walks }
+import ./test_helpers/old_saves { old_walk_at_latex }
+import ./test_helpers/walks { january, noon_on }
 import ./walker { finish_by_hints, listed, on_bench, open_walk, walk_key, word }
 
-with test_tabs, Clock = FakeClock { ms: (january(9).start_of_day() + 12h).ms() }
+with test_tabs, Clock = noon_on(january(9))
 
 const take_back = "Take that breath back"
 
@@ -86,7 +86,7 @@ test "the hints lead away from XEROX once it's been taken back, even after a rel
 test "a walk that was saved stuck gets out, and keeps its hint and its cough" {
   set_time_limit(120s)
   tab = open_page()
-  tab.store(:local, walk_key(january(9)), stuck_walk)
+  tab.store(:local, walk_key(january(9)), old_walk_at_latex)
   open_walk(tab, 9)
   expect tab.is_visible("Out of breath") and score(tab) == 78
 
@@ -107,20 +107,9 @@ test "a walk that was saved stuck gets out, and keeps its hint and its cough" {
   expect listed(tab)[2] == "Ended at the sea: {score(tab) else -1} of 100"
 }
 
-fn mammoth(word: Str, seed: u32, exhales: [Str]) -> Journal {
-  Journal { ..Journal(:mammoth, seed), own_word: word, exhales: exhales.map(ribs => words(ribs)) }
-}
-
-// A free game that's stuck at XEROX. It was found by a search, as the next one was.
-pub const stuck_game = mammoth("vixen", 204_941, [
-  "vex isle xenon ergo nun",
-  "xylem ennui notion oust nay",
-  "midge index novella twirl yet",
-  "earwax xylene amateur limbo tax",
-])
-
-// At LATEX, the baskets' only familiar word is XEROX, which is a dead end.
-const short_of_a_rare_word = mammoth("vixen", 101_655, [
+// At LATEX, the baskets' only familiar word is XEROX, which is a dead end. This was found by
+// a search.
+const short_of_a_rare_word = mammoth_from("vixen", 101_655, [
   "vex isle xenon echo nun", "xylem extra nicely onto nor", "maple annex yardage owner rot",
   "ethic xylitol echidna rowan tug", "crypt lighter allegro novel ghoul",
   "tunnel regatta outcast little latex",
@@ -139,7 +128,7 @@ test "she can go on by a word that no hint would aim for" {
 
 test "a free game has the same way out, and its result keeps the cough and the hint made there" {
   set_time_limit(120s)
-  tab = open_game(stuck_game)
+  tab = open_game(no_way_on)
   tab.click("Hint")
   breathe(tab, "xylitol echidna ridicule offend xerox")
   expect message(tab).starts_with("She coughs!") and is_stuck(tab) and marked(tab) == [1]
@@ -163,10 +152,10 @@ test "she goes back as far as she has to, and no further" {
   set_time_limit(120s)
 
   // RELAX is the only familiar word in EXALT's baskets.
-  at_exalt = Journal { ..stuck_game, exhales: stuck_game.exhales[..3] }
-  chest = at_exalt.replay(list_of_walks()).game.chest
+  at_exalt = cut_to(no_way_on, 3)
+  chest = replay_of(at_exalt).game.chest
   retreats = [Retreat { chest, word: "relax", coughs: 0, hints_so_far: 0 }]
-  tab = open_game(Journal { ..stuck_game, retreats })
+  tab = open_game(Journal { ..no_way_on, retreats })
   tab.click(take_back)
   expect word(tab) == "EXALT" and is_stuck(tab) and not message(tab).contains("Change a rib")
 
@@ -177,10 +166,10 @@ test "she goes back as far as she has to, and no further" {
 }
 
 test "a tab that's behind takes back no second breath" {
-  tab = open_game(stuck_game)
-  var newest = stuck_game
+  tab = open_game(no_way_on)
+  var newest = no_way_on
   _ = newest.take_back(list_of_walks())
-  if each(false, true) { newest.exhales = stuck_game.exhales }
+  if each(false, true) { newest.exhales = no_way_on.exhales }
   tab.store(:local, saved_key, json.encode(newest), is_heard: false)
   tab.click(take_back)
   expect saved(tab) == newest and tab.has_text(css(".toast"), "another tab")

@@ -1,24 +1,22 @@
 // A saved game is only its seed and its moves, and a move that no longer fits is skipped. So if a
-// test here fails, the change would set back games that people have saved. The games in old_games/
-// stand for theirs, and shouldn't be made again to get a test to pass.
+// test here fails, the change would set back games that people have saved.
 import codec
-import json
 import sha256 { sha256 }
 import test_tabs { css }
 import ./baskets
 import ./breeds { Breed }
 import ./english { Edition }
-import ./journal { Journal, Replay }
+import ./journal { Replay }
 import ./player { open_page, saved_key }
-
-const calf: Str = embed "old_games/calf.json"
-const sleepy_calf: Str = embed "old_games/sleepy_calf.json"
-const elephant: Str = embed "old_games/elephant.json"
-const mammoth: Str = embed "old_games/mammoth.json"
+import ./test_helpers/games { replay_of }
+import ./test_helpers/lists { list_of }
+import ./test_helpers/old_saves {
+  old_calf, old_elephant, old_mammoth, old_sleepy_calf, read_journal,
+}
 
 fn replayed(saved: Str) -> Replay {
-  journal = json.try_decode<Journal>(saved) else panic("The journal can't be read.")
-  replay = journal.replay(Frozen.of(english.built_in_list(journal.edition)))
+  journal = read_journal(saved)
+  replay = replay_of(journal)
   expect replay.game.breaths.size + replay.game.coughs == journal.exhales.size
   replay
 }
@@ -28,7 +26,7 @@ fn chests(replay: Replay) -> Text {
 }
 
 test "a saved calf, who coughed just before she'd have woken, still reaches the sea" {
-  replay = replayed(calf)
+  replay = replayed(old_calf)
   expect replay.game.chest.said.join(" ") == "rib mar tab gas him car res lag try elm"
   expect chests(replay) == "343 453 464 565 575 576 676 786 787"
   expect replay.game.stage() == :arrived and replay.game.coughs == 1 and replay.strides == 2
@@ -36,7 +34,7 @@ test "a saved calf, who coughed just before she'd have woken, still reaches the 
 }
 
 test "a saved calf, whose every run was broken, still sleeps on" {
-  replay = replayed(sleepy_calf)
+  replay = replayed(old_sleepy_calf)
   expect replay.game.chest.said.join(" ")
     == "mud too wee tin not ens mar cap bat hem don sew gel rag"
   expect chests(replay) == "343 353 354 454 464 465 565 575 675 676 686 786 787"
@@ -45,7 +43,7 @@ test "a saved calf, whose every run was broken, still sleeps on" {
 }
 
 test "a saved elephant, who coughed on the road, still reaches the sea" {
-  replay = replayed(elephant)
+  replay = replayed(old_elephant)
   expect replay.game.chest.said.join(" ") == "tusk best neep sack kiss gold sore bead sect last"
   expect chests(replay) == "3443 3553 4554 4655 4675 5775 6776 7876 7887"
   expect replay.game.stage() == :arrived and replay.game.coughs == 1 and replay.strides == 5
@@ -53,7 +51,7 @@ test "a saved elephant, who coughed on the road, still reaches the sea" {
 }
 
 test "a saved mammoth, who coughed asleep and awake, still reaches the sea" {
-  replay = replayed(mammoth)
+  replay = replayed(old_mammoth)
   expect replay.game.chest.said.join(" ")
     == "plain plead tangy soles aster rants poker alder glens angle strap smart grass"
   expect chests(replay) == "34543 35544 45544 45644 46644 46754 46864 66864 77864 77875 77877 78887"
@@ -64,10 +62,10 @@ test "a saved mammoth, who coughed asleep and awake, still reaches the sea" {
 // The tests above run as native code, and this one runs the JavaScript that players get.
 test "the page opens each saved game at its end" with test_tabs {
   (saved, headline, tally) = each(
-    (calf, "She reaches the sea", "9 1 3 2"),
-    (sleepy_calf, "She sleeps on", "13 5 3 1"),
-    (elephant, "She reaches the sea", "9 1 3 1"),
-    (mammoth, "She reaches the sea", "12 2 3 3"),
+    (old_calf, "She reaches the sea", "9 1 3 2"),
+    (old_sleepy_calf, "She sleeps on", "13 5 3 1"),
+    (old_elephant, "She reaches the sea", "9 1 3 1"),
+    (old_mammoth, "She reaches the sea", "12 2 3 3"),
   )
 
   tab = open_page()
@@ -81,7 +79,7 @@ fn fingerprint(text: Str) -> Text { codec.hex(sha256(text)[..8]) }
 
 // Every chest and basket of a game from each first word, played by the hints.
 fn deals(edition: Edition, breed: Breed) -> Text {
-  lexicon = Frozen.of(english.built_in_list(edition))
+  lexicon = list_of(edition)
   var seen = ""
   for seed in 0..20 {
     var game = breed.start(lexicon, seed)

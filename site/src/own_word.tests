@@ -1,7 +1,4 @@
-import ./english { newest_edition }
-import ./lexicon { every_word }
-
-fn newest_list() -> Frozen<Lexicon> { Frozen.of(english.built_in_list(newest_edition)) }
+import ./test_helpers/lists { newest_list }
 
 test "a word's length picks the puppet, whatever its capitals and the spaces around it" {
   (typed, word, breed) = each(
@@ -33,7 +30,7 @@ test "every listed word of three to five letters starts, apart from 180 with no 
   set_time_limit(120s)
   lexicon = newest_list()
   var started = 0, turned_down = List<Text>()
-  for seed, word in every_word(lexicon).filter(it => 3 <= it.size <= 5) {
+  for seed, word in lexicon.known.keys().filter(it => 3 <= it.size <= 5) {
     journal = journal_for(word, lexicon, u32(seed)) catch refusal {
       expect refusal == :no_answer
       turned_down.push(word)

@@ -1,4 +1,4 @@
-import ./helpers { lexicon_of, words }
+import ./test_helpers/lists { lexicon_of, words }
 
 const cat = Chest { word: "cat", shape: [3, 4, 3], said: ["cat"] }
 

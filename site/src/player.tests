@@ -2,10 +2,10 @@
 import json
 import test_tabs { BrowserTab, css, open_tab }
 import ./baskets
-import ./english
 import ./game { Game }
-import ./helpers { words }
 import ./journal { Journal }
+import ./test_helpers/games { at_tusk, replay_of }
+import ./test_helpers/old_saves { read_journal }
 
 pub const saved_key = "breathing-elephant"
 
@@ -31,18 +31,6 @@ pub fn open_saved(text: Str) -> BrowserTab {
 
 pub fn saved(tab: BrowserTab) -> Journal? {
   json.try_decode<Journal>(try tab.stored(:local, saved_key))
-}
-
-pub fn calf(seed: u32, exhales: [Str]) -> Journal {
-  Journal { breed: :calf, seed, exhales: exhales.map(ribs => words(ribs)), hints: 2 }
-}
-
-// Her next good breath wakes her, and "dahlia equinox native" also leaves her out of breath.
-pub const on_the_brink = calf(136, ["hub unto mix", "bare ordeal xylem", "embed license melon"])
-
-pub const out_of_breath = Journal {
-  ..on_the_brink,
-  exhales: on_the_brink.exhales + [words("dahlia equinox native")],
 }
 
 pub fn message(tab: BrowserTab) -> Text { tab.texts(css("[role=status].message")).join("") }
@@ -89,9 +77,7 @@ pub fn drawn_ribs(tab: BrowserTab) -> Text {
 }
 
 pub fn saved_game(tab: BrowserTab) -> Game {
-  text = tab.stored(:local, saved_key) else json.encode(Journal(:elephant, 0))
-  journal = json.try_decode<Journal>(text) else panic("The journal can't be read.")
-  journal.replay(Frozen.of(english.built_in_list(journal.edition))).game
+  replay_of(tab.stored(:local, saved_key).map(text => read_journal(text)) else at_tusk).game
 }
 
 // Looks up an answer to each of the next chests, and picks its ribs from the baskets.

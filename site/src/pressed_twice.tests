@@ -2,10 +2,8 @@
 import json
 import test_tabs { BrowserTab, css, role, wait }
 import ./journal { Journal }
-import ./no_way_on { stuck_game }
-import ./player {
-  breathe, open_game, open_page, on_the_brink, out_of_breath, saved, saved_key, start_at,
-}
+import ./player { breathe, open_game, open_page, saved, saved_key, start_at }
+import ./test_helpers/games { no_way_on, on_the_brink, out_of_breath }
 import ./walker { word }
 
 with test_tabs
@@ -47,7 +45,7 @@ test "two presses on Wake another leave a game that's out of breath" {
 
 test "no button costs more of the game when it's pressed twice than when it's pressed once" {
   set_time_limit(120s)
-  (journal, key) = (each(on_the_brink, out_of_breath, stuck_game), each("enter", "space"))
+  (journal, key) = (each(on_the_brink, out_of_breath, no_way_on), each("enter", "space"))
   tab = open_game(journal)
   tab.resize(1400, 800)
   buttons = tab.texts(css("button:not(.choice)")).filter(label => label != "")

@@ -8,7 +8,7 @@ import ./hints { next_hint }
 import ./journal { Journal }
 import ./lexicon { Lexicon }
 import ./score { HintedPlace }
-import ./walk { basket_picks }
+import ./test_helpers/games { basket_picks }
 
 const letters: List<Text> = ["a", "b", "c"]
 

@@ -1,11 +1,10 @@
-import ./english
-import ./helpers { words }
 import ./journal { Journal }
+import ./test_helpers/games { at_tusk, followed_by, replay_of }
 
 fn score_at_tusk(exhales: [Str], hinted_places: [Int] = []) -> Int? {
-  var journal = Journal { ..Journal(:elephant, 0), exhales: exhales.map(ribs => words(ribs)) }
+  var journal = followed_by(at_tusk, exhales)
   for place in hinted_places { journal.add_hint(HintedPlace { word: "tusk", place }) }
-  replay = journal.replay(Frozen.of(english.built_in_list(journal.edition)))
+  replay = replay_of(journal)
   journal.scorecard(replay)?.score()
 }
 
@@ -33,7 +32,7 @@ test "a hint costs nothing at the chests after its own" {
 
 test "a game that was saved with hints, but not their places, never has a score" {
   var journal = Journal { breed: :elephant, seed: 0, hints: 1 }
-  replay = journal.replay(Frozen.of(english.built_in_list(journal.edition)))
+  replay = replay_of(journal)
   expect journal.scorecard(replay) is none
   journal.add_hint(HintedPlace { word: "tusk", place: 0 })
   expect journal.scorecard(replay) is none

@@ -1,10 +1,10 @@
 // The score, as the page shows it.
 import test_tabs { css }
 import ./player { breathe, marked, open_page, open_saved, score, type_ribs }
+import ./test_helpers/old_saves { old_elephant }
 
 with test_tabs
 
-const elephant: Str = embed "old_games/elephant.json"
 const at_den = `{"breed":"calf","seed":136,"exhales":[["hub","unto","mix"],["bare","ordeal","xylem"],["embed","license","melon"]]}`
 
 test "a new visitor starts at 0, and a gilded rib lifts the first breath to 64" {
@@ -62,7 +62,7 @@ test "a hint that puts in no rib costs nothing" {
 }
 
 test "a game that was saved with hints keeps its tally and its result, and has no score" {
-  tab = open_saved(elephant)
+  tab = open_saved(old_elephant)
   expect tab.texts(css("dd")) == ["9", "1", "3", "1"] and tab.count(css(".score, .worth")) == 0
   tab.click("Copy the result")
   expect tab.copied()?.ends_with("9 breaths, 1 cough, 3 hints, 1 rib of my own.") == true

@@ -1,14 +1,12 @@
 // What the Daily walk list says of the walks that have been played.
 import clock { FakeClock }
 import test_tabs { css, wait }
-import ./daily { january }
 import ./player { breathe, marked, open_page, score }
-import ./walk { answered, fog_walk, list_of_walks, overslept }
-import ./walker {
-  finish_by_hints, listed, make_fog_move, noon_on_the_11th, on_bench, open_walk, save_walk, word,
-}
+import ./test_helpers/lists { list_of_walks }
+import ./test_helpers/walks { answered, fog_walk, january, noon_on, overslept }
+import ./walker { finish_by_hints, listed, make_fog_move, on_bench, open_walk, save_walk, word }
 
-with test_tabs, Clock = noon_on_the_11th()
+with test_tabs, Clock = noon_on(january(11))
 
 test "a new visitor has no streak or best, and seven dates that aren't begun" {
   tab = open_page()

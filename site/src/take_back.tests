@@ -1,12 +1,10 @@
 // Few words leave her out of breath, so these calves were found by a search. Each has a chest that
 // can spell AXE, and the next would need a rib of eight letters that starts with X.
 import json
-import test_tabs { BrowserTab, css, wait }
-import ./helpers { words }
-import ./journal { Journal }
-import ./player {
-  breathe, breathe_well, calf, on_the_brink, open_game, out_of_breath, saved, saved_key,
-}
+import test_tabs { BrowserTab, css }
+import ./player { breathe, breathe_well, open_game, saved, saved_key }
+import ./test_helpers/games { calf, followed_by, on_the_brink, out_of_breath }
+import ./test_helpers/lists { words }
 
 with test_tabs
 
@@ -76,8 +74,8 @@ test "the hints lead away from a breath that was taken back, though its ribs fit
 // A second tab could save such a move in earlier versions of the page.
 test "a move that was saved after she ran out of breath isn't played when that's taken back" {
   // The first is a cough, and the second a good breath.
-  late = words(each("dahlia equinox nutmeg", "during echidna nutmeg"))
-  tab = open_game(Journal { ..out_of_breath, exhales: out_of_breath.exhales + [late] })
+  late = each("dahlia equinox nutmeg", "during echidna nutmeg")
+  tab = open_game(followed_by(out_of_breath, [late]))
   tab.click("Take that breath back")
   expect tab.texts(css(".run")) == ["3 of 4 in a row"] and tab.texts(css("h2 b")) == ["DEN"]
   expect saved(tab) == on_the_brink

@@ -1,19 +1,18 @@
 // What the page says once no run could wake her.
-import json
 import test_tabs { BrowserTab, css }
 import ./breeds { Breed }
 import ./journal { Journal }
 import ./player { breathe, breathe_well, cough, message, open_game }
+import ./test_helpers/games { cut_to }
+import ./test_helpers/old_saves { old_sleepy_calf, read_journal }
 
 with test_tabs
-
-const sleepy_calf: Str = embed "old_games/sleepy_calf.json"
 
 fn gauges(tab: BrowserTab) -> List<Text> { tab.texts(css(".run, .depth")) }
 
 test "the sleepy calf is promised a run only while there's room for one" {
-  whole = json.try_decode<Journal>(sleepy_calf) else panic("The journal can't be read.")
-  tab = open_game(Journal { ..whole, exhales: whole.exhales[..12] })
+  whole = read_journal(old_sleepy_calf)
+  tab = open_game(cut_to(whole, 12))
   breathe(tab, "health explain median")
   expect message(tab) == "She coughs! HNN isn't a word that she knows. The run starts again."
   expect gauges(tab) == ["0 of 4 in a row", "Chest: 19 of 22 letters"]

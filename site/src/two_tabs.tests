@@ -1,17 +1,11 @@
 // A tab may not have heard what another has saved, if it was frozen or the save was a moment ago.
 import json
 import test_tabs { BrowserTab, css }
-import ./helpers { words }
 import ./journal { Journal }
-import ./player {
-  breathe, message, on_the_brink, open_game, open_page, out_of_breath, saved, saved_key, start_at,
-}
+import ./player { breathe, message, open_game, open_page, saved, saved_key, start_at }
+import ./test_helpers/games { at_tusk, followed_by, on_the_brink, out_of_breath }
 
 with test_tabs
-
-fn elephant(exhales: [Str]) -> Journal {
-  Journal { ..Journal(:elephant, 0), exhales: exhales.map(ribs => words(ribs)) }
-}
 
 fn save_unheard(tab: BrowserTab, journal: Journal) {
   tab.store(:local, saved_key, json.encode(journal), is_heard: false)
@@ -19,7 +13,7 @@ fn save_unheard(tab: BrowserTab, journal: Journal) {
 
 test "a breath for a chest that another tab has already breathed isn't said to be taken" {
   tab = open_page()
-  save_unheard(tab, elephant(["tab urge suds kit"]))
+  save_unheard(tab, followed_by(at_tusk, ["tab urge suds kit"]))
   breathe(tab, "tab undo sofa kit")
   expect tab.texts(css("h2 b")) == ["BEST"]
   expect not message(tab).contains("She breathes out")
@@ -49,12 +43,12 @@ test "a move is only made in the game that the player could see" {
   move = each(Move.all)
   seen = if move == :take_back { out_of_breath } else { on_the_brink }
   newest = each(
-    Journal { ..seen, exhales: on_the_brink.exhales + [words("dahlia equinox nutmeg")] },
-    Journal { ..seen, exhales: on_the_brink.exhales + [words("during echidna nutmeg")] },
+    followed_by(on_the_brink, ["dahlia equinox nutmeg"]),
+    followed_by(on_the_brink, ["during echidna nutmeg"]),
     Journal { ..seen, seed: seen.seed + 20 },
     Journal { ..seen, edition: :second },
     Journal { ..seen, own_word: "cat" },
-    elephant([]),
+    at_tusk,
   )
 
   tab = open_game(seen)
@@ -70,7 +64,7 @@ test "a move is only made in the game that the player could see" {
 
 test "a hint in another tab doesn't stop a move in this one, and is still counted" {
   tab = open_page()
-  save_unheard(tab, Journal { ..elephant([]), hints: 1 })
+  save_unheard(tab, Journal { ..at_tusk, hints: 1 })
   breathe(tab, "tab undo sofa kit")
-  expect saved(tab) == Journal { ..elephant(["tab undo sofa kit"]), hints: 1 }
+  expect saved(tab) == Journal { ..followed_by(at_tusk, ["tab undo sofa kit"]), hints: 1 }
 }

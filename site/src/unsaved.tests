@@ -1,11 +1,12 @@
 // What the page says when the browser's storage is full.
 import test_tabs { BrowserTab, css }
 import ./journal { Journal }
-import ./no_way_on { stuck_game }
 import ./player { open_game, open_page, start_at }
-import ./walker { noon_on_the_11th, open_walk, word }
+import ./test_helpers/games { no_way_on }
+import ./test_helpers/walks { january, noon_on }
+import ./walker { open_walk, word }
 
-with test_tabs, Clock = noon_on_the_11th()
+with test_tabs, Clock = noon_on(january(11))
 
 const messages = css(".notice, .toast")
 
@@ -52,7 +53,7 @@ fn make(tab: BrowserTab, change: Change) {
 
 test "whichever save fails first, the page says so once, and not again after it's dismissed" {
   set_time_limit(120s)
-  tab = open_game(stuck_game)
+  tab = open_game(no_way_on)
   tab.set_storage_full(true)
   expect times_told(tab) == 0
   for change in [each(Change.all)].list() + Change.all.list() {
@@ -67,7 +68,7 @@ test "whichever save fails first, the page says so once, and not again after it'
 
 test "with every notice showing at once, none covers the bench" {
   set_time_limit(120s)
-  tab = open_game(Journal { ..stuck_game, exhales: [["tqb"]] + stuck_game.exhales })
+  tab = open_game(Journal { ..no_way_on, exhales: [["tqb"]] + no_way_on.exhales })
   tab.visit("/?day=2026-12-31")
   tab.set_storage_full(true)
   tab.click("Hint")

@@ -1,13 +1,10 @@
 // The steps that the tests of the daily walk share.
-import clock { FakeClock }
 import json
 import test_tabs { BrowserTab, css }
 import time { Date }
-import ./daily { january }
 import ./player { breathe, type_ribs }
-import ./walk { Walk, fog_moves }
-
-pub fn noon_on_the_11th() -> FakeClock { FakeClock { ms: (january(11).start_of_day() + 12h).ms() } }
+import ./test_helpers/walks { fog_moves, january }
+import ./walk { Walk }
 
 pub fn walk_key(date: Date) -> Text { "breathing-elephant-walk/{date}" }
 
@@ -32,7 +29,7 @@ pub fn on_bench(tab: BrowserTab) -> Text {
   List.filled_by(tab.count(css(".place")), place => tab.value("Rib {place + 1}")).join(",")
 }
 
-// Makes one of the ticket's moves in the walk for the 11th.
+// Makes one of `fog_moves` in the walk for the 11th.
 pub fn make_fog_move(tab: BrowserTab, move: Int) {
   if move != 2 { return breathe(tab, fog_moves[move]) }
   type_ribs(tab, "lamp errata")

@@ -1,14 +1,13 @@
 // Playing a daily walk, beside the free game and the other walks.
 import test_tabs { BrowserTab, css, open_blank_tab, wait }
-import ./daily { january }
 import ./player { breathe, marked, open_page, open_saved, score, type_ribs }
-import ./walker { date_shown, make_fog_move, noon_on_the_11th, on_bench, open_walk, word }
+import ./test_helpers/old_saves { old_elephant }
+import ./test_helpers/walks { january, noon_on }
+import ./walker { date_shown, make_fog_move, on_bench, open_walk, word }
 
-with test_tabs, Clock = noon_on_the_11th()
+with test_tabs, Clock = noon_on(january(11))
 
-const elephant: Str = embed "old_games/elephant.json"
-
-test "the walk for the 11th is a calf at FOG, and each move gives the ticket's score" {
+test "the walk for the 11th is a calf at FOG, and its score follows each move" {
   tab = open_page()
   expect word(tab) == "TUSK" and date_shown(tab) is none and not tab.is_visible("Free game")
   open_walk(tab, 11)
@@ -48,7 +47,7 @@ test "each game keeps its own bench, and a new game replaces only the free one" 
 }
 
 test "a new game doesn't warn about a walk" {
-  tab = if each(true, false) { open_saved(elephant) } else { open_page() }
+  tab = if each(true, false) { open_saved(old_elephant) } else { open_page() }
   open_walk(tab, 11)
   breathe(tab, "fly orca gap")
   type_ribs(tab, "yawl")
