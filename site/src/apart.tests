@@ -3,18 +3,17 @@ import json
 import random
 import test_tabs { BrowserTab, css, wait }
 import time { Date }
-import ./player { breathe, marked, open_page, saved_key, score, start_at, type_ribs }
 import ./score as scores { HintedPlace }
+import ./test_helpers/browser_saves { all_saved, save_walk, saved_key, showing_key, walk_key }
 import ./test_helpers/lists { list_of_walks }
+import ./test_helpers/player {
+  breathe, listed, make_fog_move, open_page, open_walk, start_at, type_ribs,
+}
+import ./test_helpers/screen { damage_notices, date_shown, marked, on_bench, score, word }
 import ./test_helpers/walks { answered, fog_walk, january, noon_on }
 import ./walk { Walk }
-import ./walker {
-  all_saved, date_shown, listed, make_fog_move, on_bench, open_walk, save_walk, walk_key, word,
-}
 
 with test_tabs, Clock = noon_on(january(11))
-
-fn notices(tab: BrowserTab) -> List<Text> { tab.texts(css(".damage")) }
 
 test "a damaged walk gets the usual notice, counts for what's left of it, and costs no other" {
   whole = json.encode(fog_walk(8))
@@ -29,16 +28,16 @@ test "a damaged walk gets the usual notice, counts for what's left of it, and co
   save_walk(tab, january(10), answered(january(10), list_of_walks()))
   tab.store(:local, walk_key(january(11)), damaged)
   tab.reload()
-  expect word(tab) == "BOAT" and notices(tab) == []
+  expect word(tab) == "BOAT" and damage_notices(tab) == []
   expect listed(tab)[..4] == ["1", "50", standing, "Ended at the sea: 50 of 100"]
 
   // It's said again each time that the walk is opened.
   for _ in 0..2 {
     open_walk(tab, 11)
-    expect word(tab) == "FOG" and notices(tab) == [notice]
+    expect word(tab) == "FOG" and damage_notices(tab) == [notice]
     tab.click("Dismiss")
     open_walk(tab, 10)
-    expect tab.is_visible("She reaches the sea") and notices(tab) == []
+    expect tab.is_visible("She reaches the sea") and damage_notices(tab) == []
   }
 
   open_walk(tab, 11)
@@ -60,10 +59,10 @@ test "in a year of walks, damage to one leaves the others and the free game as t
 
   tab.store(:local, "breathing-elephant-walk/2027-12-01", "[")
   tab.reload()
-  expect word(tab) == "BOAT" and notices(tab) == [] and listed(tab)[..2] == ["30", "50"]
+  expect word(tab) == "BOAT" and damage_notices(tab) == [] and listed(tab)[..2] == ["30", "50"]
   for day in ["2027-01-01", "2027-11-30", "2027-12-02"] {
     tab.visit("/?day={day}")
-    expect tab.is_visible("She reaches the sea") and score(tab) == 50 and notices(tab) == []
+    expect tab.is_visible("She reaches the sea") and score(tab) == 50 and damage_notices(tab) == []
   }
 }
 
@@ -78,7 +77,7 @@ test "damage to the free game, a bench or the choice of game costs no walk" {
     (saved_key, "LET"),
     ("breathing-elephant-walk-bench/2027-01-11", "LET"),
     ("breathing-elephant-walk/soon", "LET"),
-    ("breathing-elephant-showing", "TUSK"),
+    (showing_key, "TUSK"),
   )
 
   tab = open_page()
@@ -86,7 +85,7 @@ test "damage to the free game, a bench or the choice of game costs no walk" {
   open_walk(tab, 11)
   tab.store(:local, key, `{"walk": "2026-`)
   tab.reload()
-  expect word(tab) == shown and notices(tab) == []
+  expect word(tab) == shown and damage_notices(tab) == []
   open_walk(tab, 11)
   expect word(tab) == "LET" and score(tab) == 72
 }
@@ -115,7 +114,7 @@ test "a move isn't made in a tab that missed a switch of games" {
   (tab, move) = (open_page(), each(Move.all))
   open_walk(tab, 11)
   type_ribs(tab, bench_for(move))
-  tab.store(:local, "breathing-elephant-showing", `{"walk": "2027-01-09"}`, is_heard: false)
+  tab.store(:local, showing_key, `{"walk": "2027-01-09"}`, is_heard: false)
   before = all_saved(tab)
   make_at_fog(tab, move)
   expect all_saved(tab) == before and word(tab) == "TRUNK"
@@ -190,6 +189,6 @@ test "through random play in two tabs, each game comes back just as it was left"
       else => tab.click("Breathe out")
     }
 
-    expect seen(tabs[0]) == seen(tabs[1]) and notices(tab) == []
+    expect seen(tabs[0]) == seen(tabs[1]) and damage_notices(tab) == []
   }
 }

@@ -1,5 +1,6 @@
 import test_tabs { css, open_tab, wait }
-import ./player { breathe, breathe_well, cough, endings, message, open_page, type_ribs }
+import ./test_helpers/player { breathe, breathe_well, cough, open_page, type_ribs }
+import ./test_helpers/screen { endings, message }
 
 with test_tabs
 

@@ -1,25 +1,24 @@
-import json
 import test_tabs { BrowserTab, css }
 import ./journal { Journal }
-import ./player { breathe, open_game, open_page, saved_key, type_ribs }
+import ./test_helpers/browser_saves { bench_key, save_game }
 import ./test_helpers/games { followed_by, on_the_brink, out_of_breath }
+import ./test_helpers/player { breathe, open_game, open_page, type_ribs }
+import ./test_helpers/screen { on_bench }
 
 with test_tabs
-
-fn ribs(tab: BrowserTab) -> List<Text> { [1, 2, 3].map(place => tab.value("Rib {place}")) }
 
 test "the ribs on the bench outlast a reload" {
   tab = open_page()
   type_ribs(tab, "tab undo so")
   tab.reload()
-  expect ribs(tab) == ["tab", "undo", "so"]
+  expect on_bench(tab) == "tab,undo,so,"
 }
 
 test "a hint in another tab doesn't empty the bench in this one" {
   (tab, other) = (open_page(), open_page())
   type_ribs(tab, "two urge sofa")
   other.click("Hint")
-  expect ribs(tab)[1..] == ["urge", "sofa"]
+  expect on_bench(tab).contains(",urge,sofa,")
 }
 
 type Filling = typed | picked | hinted | coughed | taken_back
@@ -37,10 +36,6 @@ fn open_filled(filling: Filling) -> BrowserTab {
   tab
 }
 
-fn save_elsewhere(tab: BrowserTab, journal: Journal) {
-  tab.store(:local, saved_key, json.encode(journal))
-}
-
 type Interruption = reload | reopening | hint_elsewhere | cough_elsewhere | canceled_new_game
 
 // Returns the tab in which the player carries on.
@@ -51,8 +46,8 @@ fn interrupt(tab: BrowserTab, interruption: Interruption) -> BrowserTab {
       tab.close()
       return open_page()
     }
-    :hint_elsewhere => save_elsewhere(tab, Journal { ..on_the_brink, hints: 9 })
-    :cough_elsewhere => save_elsewhere(tab, followed_by(on_the_brink, ["danger equinox nutmeg"]))
+    :hint_elsewhere => save_game(tab, Journal { ..on_the_brink, hints: 9 })
+    :cough_elsewhere => save_game(tab, followed_by(on_the_brink, ["danger equinox nutmeg"]))
     :canceled_new_game => {
       tab.click("New game")
       tab.click("Cancel")
@@ -65,30 +60,30 @@ fn interrupt(tab: BrowserTab, interruption: Interruption) -> BrowserTab {
 test "however ribs came to the bench, they stay for as long as the chest does" {
   set_time_limit(120s)
   tab = open_filled(each(Filling.all))
-  before = ribs(tab)
-  expect before[0] != "" and ribs(interrupt(tab, each(Interruption.all))) == before
+  before = on_bench(tab)
+  expect not before.starts_with(",") and on_bench(interrupt(tab, each(Interruption.all))) == before
 }
 
 test "ribs are never carried over to another chest" {
   set_time_limit(120s)
   tab = open_filled(each(Filling.all))
   breathed = followed_by(on_the_brink, ["during echidna nutmeg"])
-  save_elsewhere(tab, each(breathed, Journal { breed: :calf, seed: 0 }))
-  expect ribs(tab) == ["", "", ""] and ribs(interrupt(tab, :reload)) == ["", "", ""]
+  save_game(tab, each(breathed, Journal { breed: :calf, seed: 0 }))
+  expect on_bench(tab) == ",," and on_bench(interrupt(tab, :reload)) == ",,"
 }
 
 test "saved ribs that were damaged or edited leave a bench that works" {
   (saved_ribs, shown) = each(
-    (`["tab"]`, "tab,,"),
-    (`["tab", "undo", "sofa", "kit", "extra"]`, "tab,undo,sofa"),
-    (`["té"]`, ",,"),
-    (`["tab`, ",,"),
+    (`["tab"]`, "tab,,,"),
+    (`["tab", "undo", "sofa", "kit", "extra"]`, "tab,undo,sofa,kit"),
+    (`["té"]`, ",,,"),
+    (`["tab`, ",,,"),
   )
 
   tab = open_page()
-  tab.store(:local, "breathing-elephant-bench", `{"word": "tusk", "ribs": ` + saved_ribs + "}")
+  tab.store(:local, bench_key, `{"word": "tusk", "ribs": ` + saved_ribs + "}")
   tab.reload()
-  expect ribs(tab).join(",") == shown
+  expect on_bench(tab) == shown
   breathe(tab, "tab undo sofa kit")
   expect tab.is_visible("1 of 4 in a row")
 }
@@ -110,7 +105,7 @@ test "whatever is pasted, the message fits the narrowest phone, and little is sa
       tab.paste("Rib 1", letter.repeat(count))
       expect tab.has_text(css(".message"), "is too long")
       expect not tab.overflows_horizontally(css(".desk, .message"))
-      expect (tab.stored(:local, "breathing-elephant-bench") else panic("It's saved.")).size < 200
+      expect (tab.stored(:local, bench_key) else panic("It's saved.")).size < 200
     }
   }
 }

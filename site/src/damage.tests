@@ -1,31 +1,30 @@
 // What the page says of a saved game that it can't wholly restore.
-import json
-import test_tabs { BrowserTab, css }
+import test_tabs { css }
 import ./journal { Journal }
-import ./player { breathe, breathe_well, cough, open_game, open_page, open_saved, saved_key }
+import ./test_helpers/browser_saves { save_game, saved_key }
 import ./test_helpers/games { cut_to, out_of_breath }
 import ./test_helpers/old_saves { old_elephant, old_sleepy_calf, read_journal }
+import ./test_helpers/player { breathe, breathe_well, cough, open_game, open_page, open_saved }
+import ./test_helpers/screen { damage_notices }
 
 with test_tabs
 
 const partly_lost = "Part of this game couldn't be restored."
 
-fn notices(tab: BrowserTab) -> List<Text> { tab.texts(css(".damage")) }
-
 test "a misspelled rib sets a finished game back to its start, and the page says so" {
   tab = open_saved(old_elephant.replace(`"tab"`, `"tqb"`))
-  expect tab.texts(css("h2 b")) == ["TUSK"] and notices(tab) == [partly_lost]
+  expect tab.texts(css("h2 b")) == ["TUSK"] and damage_notices(tab) == [partly_lost]
   breathe(tab, "tab undo sofa kit")
   tab.reload()
-  expect tab.texts(css("h2 b")) == ["BOAT"] and notices(tab) == [partly_lost]
+  expect tab.texts(css("h2 b")) == ["BOAT"] and damage_notices(tab) == [partly_lost]
 }
 
 test "a save that can't be read at all isn't lost without a word" {
   tab = open_saved(old_elephant[..100])
   expect tab.texts(css("h2 b")) == ["TUSK"]
-  expect notices(tab) == ["Your saved game couldn't be restored."]
+  expect damage_notices(tab) == ["Your saved game couldn't be restored."]
   breathe(tab, "tab undo sofa kit")
-  expect notices(tab) == []
+  expect damage_notices(tab) == []
 }
 
 type Damage = misspelled | rib_lost | rib_added | emptied | after_the_end
@@ -47,41 +46,41 @@ test "whichever move no longer fits, and for whatever reason, the page says so" 
   (tab, whole) = (open_page(), read_journal(each(old_elephant, old_sleepy_calf)))
   damage = each(Damage.all)
   for at in 0..whole.exhales.size {
-    tab.store(:local, saved_key, json.encode(damaged(whole, at, damage)))
-    expect notices(tab) == [partly_lost]
+    save_game(tab, damaged(whole, at, damage))
+    expect damage_notices(tab) == [partly_lost]
   }
 
-  tab.store(:local, saved_key, json.encode(whole))
-  expect notices(tab) == []
+  save_game(tab, whole)
+  expect damage_notices(tab) == []
 }
 
 test "a hint for a place that the game never had is damage too" {
   tab = open_page()
   tab.click("Hint")
   whole = tab.stored(:local, saved_key) else panic("It's saved.")
-  expect notices(tab) == []
+  expect damage_notices(tab) == []
   (from, to) = each((`"tusk"`, `"tqsk"`), (`"place":0`, `"place":4`), (`"place":0`, `"place":-1`))
   tab.store(:local, saved_key, whole.replace(from, to))
-  expect notices(tab) == [partly_lost]
+  expect damage_notices(tab) == [partly_lost]
 }
 
 test "a saved word that couldn't have started its game is damage, and she can still be played" {
   word = each("", "cqt", "CAT", "cats", "fox", "né")
   tab = open_game(Journal { ..Journal(:calf, 0), own_word: word })
-  expect tab.texts(css("h2 b")) == ["AIR"] and notices(tab) == [partly_lost]
+  expect tab.texts(css("h2 b")) == ["AIR"] and damage_notices(tab) == [partly_lost]
   breathe_well(tab)
   tab.reload()
-  expect tab.is_visible("1 of 4 in a row") and notices(tab) == [partly_lost]
+  expect tab.is_visible("1 of 4 in a row") and damage_notices(tab) == [partly_lost]
 }
 
 test "a save that's whole gets no notice, wherever it was left" {
   set_time_limit(120s)
   (tab, whole) =
     (open_page(), each(read_journal(old_elephant), read_journal(old_sleepy_calf), out_of_breath))
-  expect notices(tab) == []
+  expect damage_notices(tab) == []
   for moves in 0..=whole.exhales.size {
-    tab.store(:local, saved_key, json.encode(cut_to(whole, moves)))
-    expect notices(tab) == []
+    save_game(tab, cut_to(whole, moves))
+    expect damage_notices(tab) == []
   }
 }
 
@@ -94,17 +93,17 @@ test "nothing that a player does makes a save look damaged" {
   tab.click("Hint")
   breathe_well(tab)
   tab.reload()
-  expect notices(tab) == []
+  expect damage_notices(tab) == []
 }
 
 test "the notice can be dismissed until the game is next opened, and a new game has none" {
   tab = open_saved(old_elephant.replace(`"tab"`, `"tqb"`))
   tab.click("Dismiss")
   breathe(tab, "tab undo sofa kit")
-  expect notices(tab) == []
+  expect damage_notices(tab) == []
   tab.reload()
-  expect notices(tab) == [partly_lost]
+  expect damage_notices(tab) == [partly_lost]
   tab.click("New game")
   tab.click("Calf, with 3 ribs")
-  expect notices(tab) == []
+  expect damage_notices(tab) == []
 }

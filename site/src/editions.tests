@@ -1,11 +1,11 @@
 // Which list a game is played with, as the page shows it.
 import test_tabs { css }
 import ./journal { Journal }
-import ./player {
-  breathe, endings, message, open_game, open_page, open_saved, saved_game, saved_key,
-}
+import ./test_helpers/browser_saves { saved_game, saved_key }
 import ./test_helpers/games { followed_by }
 import ./test_helpers/lists { words }
+import ./test_helpers/player { breathe, open_game, open_page, open_saved }
+import ./test_helpers/screen { endings, lengths, message }
 
 with test_tabs
 
@@ -26,7 +26,7 @@ test "a new visitor can breathe out ROTI, and it's still there after a reload" {
 test "a game that coughed on ROTI opens as it was left, and the next one has the new list" {
   tab = open_saved(coughed_on_roti)
   expect tab.texts(css("h2 b")) == ["BEST"] and tab.is_visible("1 of 4 in a row")
-  expect tab.texts(css(".need small")).join("").replace(" letters", "") == "3543"
+  expect lengths(tab) == "3543"
   expect saved_game(tab).coughs == 1 and tab.count(css(".damage")) == 0
 
   tab.click("New game")

@@ -1,10 +1,10 @@
 import test_tabs { BrowserTab, css, role }
 import ./game { Stage }
 import ./planner
-import ./player {
-  breathe, breathe_well, cough, drawn_ribs, message, open_game, open_page, saved_game, saved_key,
-}
+import ./test_helpers/browser_saves { saved_game, saved_key }
 import ./test_helpers/games { out_of_breath }
+import ./test_helpers/player { breathe, breathe_well, cough, open_game, open_page }
+import ./test_helpers/screen { drawn_ribs, lengths, message }
 
 with test_tabs
 
@@ -121,7 +121,7 @@ test "a new game starts clean, even in the middle of a breath" {
   tab.click("Hint")
   tab.click("New game")
   tab.click("Mammoth, with 5 ribs")
-  expect tab.texts(css(".need small")).join("").replace(" letters", "") == "34543"
+  expect lengths(tab) == "34543"
   expect tab.value("Rib 1") == "" and tab.count(css(".flier, .logbook")) == 0
   expect tab.is_visible("0 of 4 in a row") and tab.is_visible("Chest: 19 of 38 letters")
 }

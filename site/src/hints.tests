@@ -1,20 +1,18 @@
 import random { Rng }
 import test_tabs { BrowserTab, css }
 import ./breeds { Breed }
-import ./player { message, open_page, saved, type_ribs }
+import ./test_helpers/browser_saves { saved }
 import ./test_helpers/games { cat_on }
 import ./test_helpers/lists { each_list, newest_list, words }
-
-fn bench(tab: BrowserTab) -> Text {
-  [1, 2, 3, 4].map(place => tab.value("Rib {place}")).join(",")
-}
+import ./test_helpers/player { open_page, type_ribs }
+import ./test_helpers/screen { message, on_bench }
 
 // The bench after each of the next hints.
 fn hinted(tab: BrowserTab, times: Int) -> List<Text> {
   var benches = List<Text>()
   for _ in 0..times {
     tab.click("Hint")
-    benches.push(bench(tab))
+    benches.push(on_bench(tab))
   }
 
   benches

@@ -1,16 +1,15 @@
 // What's in view without scrolling. These tests need layout, so they run in Chromium.
-import json
 import test_tabs { BoundingBox, BrowserTab, css, open_blank_tab }
 import ./breeds { Breed }
 import ./journal { Journal }
-import ./player { breathe, breathe_well, cough, open_game, open_page, saved_key, start_at }
 import ./shape
+import ./test_helpers/browser_saves { muted_key, save_game, save_walk, showing_key }
 import ./test_helpers/games { cut_to, no_way_on }
 import ./test_helpers/lists { list_of, list_of_walks }
 import ./test_helpers/old_saves { old_sleepy_calf, read_journal }
+import ./test_helpers/player { breathe, breathe_well, cough, open_game, open_page, start_at }
 import ./test_helpers/walks { answered, january }
 import ./walk { Walk }
-import ./walker { save_walk }
 
 with test_tabs
 
@@ -46,7 +45,7 @@ fn at_her_deepest(breed: Breed) -> Journal {
 fn open_phone() -> BrowserTab {
   tab = open_blank_tab()
   tab.add_touch_screen()
-  tab.store(:local, "breathing-elephant-muted", "true")
+  tab.store(:local, muted_key, "true")
   tab.visit("/")
   tab
 }
@@ -76,12 +75,12 @@ test "on a small phone, each puppet's first and last breaths need no scrolling" 
   tab = if each(true, false) { open_phone() } else { open_page() }
   tab.resize(width, height)
   for breed in Breed.all {
-    tab.store(:local, saved_key, json.encode(Journal(breed, 0)))
+    save_game(tab, Journal(breed, 0))
     expect_in_view(tab, width, height, bench)
     breathe_well(tab)
     expect_in_view(tab, width, height, bench)
 
-    tab.store(:local, saved_key, json.encode(at_her_deepest(breed)))
+    save_game(tab, at_her_deepest(breed))
     cough(tab)
     expect_in_view(tab, width, height, bench)
     breathe_well(tab)
@@ -108,11 +107,7 @@ test "the widest bench stays in view as the window grows, with a notice showing 
   set_time_limit(120s)
   deepest = at_her_deepest(:mammoth)
   tab = open_phone()
-  tab.store(:local, saved_key, json.encode(Journal {
-    ..deepest,
-    exhales: [["tqb"]] + deepest.exhales,
-  }))
-
+  save_game(tab, Journal { ..deepest, exhales: [["tqb"]] + deepest.exhales })
   cough(tab)
   (width, least_height) = each((360, 640), (412, 640), (667, 375), (844, 390), (1280, 390))
   for height in least_height..=1030 by 23 {
@@ -129,7 +124,7 @@ test "the bench stays in view when it's too late to wake her" {
   whole = read_journal(old_sleepy_calf)
   tab = open_phone()
   tab.resize(width, height)
-  tab.store(:local, saved_key, json.encode(Journal { ..cut_to(whole, 15), hints: 0 }))
+  save_game(tab, Journal { ..cut_to(whole, 15), hints: 0 })
   cough(tab)
   expect tab.is_visible("Too late to wake her")
   expect_in_view(tab, width, height, bench)
@@ -140,7 +135,7 @@ test "the bench and the way back stay in view when there's no way on" {
   (width, height) = each((360, 640), (844, 390))
   tab = open_phone()
   tab.resize(width, height)
-  tab.store(:local, saved_key, json.encode(no_way_on))
+  save_game(tab, no_way_on)
   for _ in 0..6 { tab.click("Hint") }
   expect_in_view(tab, width, height, bench)
   expect is_inside(tab.bounding_box("Take that breath back"), tab.bounding_box(css(".scene")))
@@ -154,7 +149,7 @@ test "on a small phone, all of New game is in view, with its warning and any wor
 
   // A walk gets the longer of the two warnings.
   tab.type("Rib 1", "tab")
-  tab.store(:local, "breathing-elephant-showing", `{"walk": "2027-01-09"}`)
+  tab.store(:local, showing_key, `{"walk": "2027-01-09"}`)
   tab.click("New game")
   expect tab.is_visible("This ends the free game that you were playing.")
   expect not tab.is_focused("Your own word")

@@ -1,7 +1,8 @@
 import test_tabs { css, wait }
-import ./player { breathe, open_page, type_ribs }
+import ./test_helpers/browser_saves { all_saved, save_walk }
+import ./test_helpers/player { breathe, listed, open_page, open_walk, type_ribs }
+import ./test_helpers/screen { date_shown, on_bench, word }
 import ./test_helpers/walks { fog_walk, january, noon_on, overslept }
-import ./walker { all_saved, date_shown, listed, on_bench, open_walk, save_walk, word }
 
 with test_tabs, Clock = noon_on(january(11))
 

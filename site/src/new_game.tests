@@ -1,18 +1,16 @@
 // Starting a game at the player's own word.
 import test_tabs { BrowserTab, css, role }
 import ./journal { Journal }
-import ./player {
-  breathe, message, open_game, open_page, saved, saved_game, score, start_at, type_ribs,
+import ./test_helpers/browser_saves { all_saved, saved, saved_game }
+import ./test_helpers/player {
+  breathe, finish_by_hints, open_game, open_page, open_walk, start_at, type_ribs,
 }
+import ./test_helpers/screen { date_shown, lengths, message, on_bench, score, word }
 import ./test_helpers/walks { january, noon_on }
-import ./walker { all_saved, date_shown, finish_by_hints, on_bench, open_walk, word }
 
 with test_tabs, Clock = noon_on(january(11))
 
-fn chest(tab: BrowserTab) -> Text {
-  lengths = tab.texts(css(".need small")).join("").replace(" letters", "")
-  "{word(tab)} {lengths}"
-}
+fn chest(tab: BrowserTab) -> Text { "{word(tab)} {lengths(tab)}" }
 
 fn chain(tab: BrowserTab) -> Text { tab.texts(css(".logbook summary")).join("") }
 

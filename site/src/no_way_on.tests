@@ -1,15 +1,15 @@
 // Chests whose baskets offer nothing but dead ends, and the way back from them.
-import json
 import test_tabs { BrowserTab, css }
 import ./journal { Journal, Retreat }
-import ./player {
-  breathe, marked, message, open_game, open_page, saved, saved_key, score, type_ribs,
-}
+import ./test_helpers/browser_saves { save_game, saved, walk_key }
 import ./test_helpers/games { cut_to, mammoth_from, no_way_on, replay_of }
 import ./test_helpers/lists { list_of_walks }
 import ./test_helpers/old_saves { old_walk_at_latex }
+import ./test_helpers/player {
+  breathe, finish_by_hints, listed, open_game, open_page, open_walk, type_ribs,
+}
+import ./test_helpers/screen { chest_and_baskets, lengths, marked, message, on_bench, score, word }
 import ./test_helpers/walks { january, noon_on }
-import ./walker { finish_by_hints, listed, on_bench, open_walk, walk_key, word }
 
 with test_tabs, Clock = noon_on(january(9))
 
@@ -40,8 +40,6 @@ fn is_stuck(tab: BrowserTab) -> Bool {
   is_said
 }
 
-fn chest_and_baskets(tab: BrowserTab) -> List<Text> { tab.texts(css(".need, .choice, .progress")) }
-
 fn back_at_ended() -> BrowserTab {
   tab = open_page()
   open_walk(tab, 9)
@@ -62,7 +60,7 @@ fn back_at_ended() -> BrowserTab {
 test "the breath that led to XEROX can be taken back, and the walk then counts for the streak" {
   set_time_limit(120s)
   tab = back_at_ended()
-  expect tab.texts(css(".need small")).join("").replace(" letters", "") == "66865"
+  expect lengths(tab) == "66865"
   expect tab.count(css(".puppet.walking")) == 1 and score(tab) == 91
   expect on_bench(tab) == "earwax,native,daughter,embryo,detox" and not is_stuck(tab)
 
@@ -170,7 +168,7 @@ test "a tab that's behind takes back no second breath" {
   var newest = no_way_on
   _ = newest.take_back(list_of_walks())
   if each(false, true) { newest.exhales = no_way_on.exhales }
-  tab.store(:local, saved_key, json.encode(newest), is_heard: false)
+  save_game(tab, newest, is_heard: false)
   tab.click(take_back)
   expect saved(tab) == newest and tab.has_text(css(".toast"), "another tab")
 }

@@ -7,12 +7,13 @@ import ./baskets
 import ./breeds { Breed }
 import ./english { Edition }
 import ./journal { Replay }
-import ./player { open_page, saved_key }
+import ./test_helpers/browser_saves { saved_key }
 import ./test_helpers/games { replay_of }
 import ./test_helpers/lists { list_of }
 import ./test_helpers/old_saves {
   old_calf, old_elephant, old_mammoth, old_sleepy_calf, read_journal,
 }
+import ./test_helpers/player { open_page }
 
 fn replayed(saved: Str) -> Replay {
   journal = read_journal(saved)

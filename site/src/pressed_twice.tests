@@ -1,10 +1,10 @@
 // A key that's pressed twice acts on whatever the first press gave the focus to.
-import json
 import test_tabs { BrowserTab, css, role, wait }
 import ./journal { Journal }
-import ./player { breathe, open_game, open_page, saved, saved_key, start_at }
+import ./test_helpers/browser_saves { muted_key, save_game, saved }
 import ./test_helpers/games { no_way_on, on_the_brink, out_of_breath }
-import ./walker { word }
+import ./test_helpers/player { breathe, open_game, open_page, start_at }
+import ./test_helpers/screen { word }
 
 with test_tabs
 
@@ -17,10 +17,10 @@ fn press_twice(tab: BrowserTab, target: Str, key: Str) {
 // The free game's seed and moves, once these keys have been pressed in it, starting at a button.
 fn after_pressing(tab: BrowserTab, journal: Journal, button: Str, keys: [Str]) -> (u32?, Int?) {
   for key in tab.stored_keys(:local) {
-    if key != "breathing-elephant-muted" { tab.store(:local, key, none) }
+    if key != muted_key { tab.store(:local, key, none) }
   }
 
-  tab.store(:local, saved_key, json.encode(journal))
+  save_game(tab, journal)
   tab.reload()
   tab.focus(role(:button, button))
   for key in keys { tab.press(key) }

@@ -1,6 +1,7 @@
 import test_tabs { css, wait }
 import ./anatomy
-import ./player { breathe, breathe_well, cough, drawn_ribs, message, open_page, type_ribs }
+import ./test_helpers/player { breathe, breathe_well, cough, open_page, type_ribs }
+import ./test_helpers/screen { drawn_ribs, message }
 
 with test_tabs
 

@@ -1,7 +1,8 @@
 // The score, as the page shows it.
 import test_tabs { css }
-import ./player { breathe, marked, open_page, open_saved, score, type_ribs }
 import ./test_helpers/old_saves { old_elephant }
+import ./test_helpers/player { breathe, open_page, open_saved, type_ribs }
+import ./test_helpers/screen { marked, score }
 
 with test_tabs
 

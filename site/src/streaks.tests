@@ -1,10 +1,13 @@
 // What the Daily walk list says of the walks that have been played.
 import clock { FakeClock }
 import test_tabs { css, wait }
-import ./player { breathe, marked, open_page, score }
+import ./test_helpers/browser_saves { save_walk }
 import ./test_helpers/lists { list_of_walks }
+import ./test_helpers/player {
+  breathe, finish_by_hints, listed, make_fog_move, open_page, open_walk,
+}
+import ./test_helpers/screen { marked, on_bench, score, word }
 import ./test_helpers/walks { answered, fog_walk, january, noon_on, overslept }
-import ./walker { finish_by_hints, listed, make_fog_move, on_bench, open_walk, save_walk, word }
 
 with test_tabs, Clock = noon_on(january(11))
 

@@ -1,10 +1,10 @@
 // Few words leave her out of breath, so these calves were found by a search. Each has a chest that
 // can spell AXE, and the next would need a rib of eight letters that starts with X.
-import json
-import test_tabs { BrowserTab, css }
-import ./player { breathe, breathe_well, open_game, saved, saved_key }
+import test_tabs { css }
+import ./test_helpers/browser_saves { save_game, saved }
 import ./test_helpers/games { calf, followed_by, on_the_brink, out_of_breath }
-import ./test_helpers/lists { words }
+import ./test_helpers/player { breathe, breathe_well, open_game }
+import ./test_helpers/screen { chest_and_baskets, on_bench }
 
 with test_tabs
 
@@ -24,8 +24,6 @@ const awake_after_a_cough = calf(3, [
   "nether oddness total", "nuclei orbital total",
 ])
 
-fn chest_and_baskets(tab: BrowserTab) -> List<Text> { tab.texts(css(".need, .choice, .depth")) }
-
 test "taking a breath back restores the chest, the baskets, the run and the coughs" {
   (journal, ribs, before, stranded, coughs) = each(
     (on_the_brink, "dahlia equinox native", "3 of 4 in a row", "Awake", "0"),
@@ -44,7 +42,7 @@ test "taking a breath back restores the chest, the baskets, the run and the coug
   tab.click("Take that breath back")
   expect chest_and_baskets(tab) == dealt and tab.texts(css(".run")) == [before]
   expect saved(tab) == journal
-  expect [1, 2, 3].map(place => tab.value("Rib {place}")) == words(ribs)
+  expect on_bench(tab) == ribs.replace(" ", ",")
 
   // Its ribs and its word are unused again.
   tab.click("Breathe out")
@@ -84,7 +82,7 @@ test "a move that was saved after she ran out of breath isn't played when that's
 test "taking a breath back leaves alone a game that has since taken its place" {
   tab = open_game(on_the_brink)
   breathe(tab, "dahlia equinox native")
-  tab.store(:local, saved_key, json.encode(on_a_second_run), is_heard: false)
+  save_game(tab, on_a_second_run, is_heard: false)
   tab.click("Take that breath back")
   expect saved(tab) == on_a_second_run and tab.texts(css("h2 b")) == ["TEE"]
   expect tab.value("Rib 1") == ""

@@ -2,9 +2,10 @@
 import test_tabs { BrowserTab, css }
 import ./breeds { Breed }
 import ./journal { Journal }
-import ./player { breathe, breathe_well, cough, message, open_game }
 import ./test_helpers/games { cut_to }
 import ./test_helpers/old_saves { old_sleepy_calf, read_journal }
+import ./test_helpers/player { breathe, breathe_well, cough, open_game }
+import ./test_helpers/screen { message }
 
 with test_tabs
 

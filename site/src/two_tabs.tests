@@ -1,19 +1,16 @@
 // A tab may not have heard what another has saved, if it was frozen or the save was a moment ago.
-import json
 import test_tabs { BrowserTab, css }
 import ./journal { Journal }
-import ./player { breathe, message, open_game, open_page, saved, saved_key, start_at }
+import ./test_helpers/browser_saves { save_game, saved }
 import ./test_helpers/games { at_tusk, followed_by, on_the_brink, out_of_breath }
+import ./test_helpers/player { breathe, open_game, open_page, start_at }
+import ./test_helpers/screen { message }
 
 with test_tabs
 
-fn save_unheard(tab: BrowserTab, journal: Journal) {
-  tab.store(:local, saved_key, json.encode(journal), is_heard: false)
-}
-
 test "a breath for a chest that another tab has already breathed isn't said to be taken" {
   tab = open_page()
-  save_unheard(tab, followed_by(at_tusk, ["tab urge suds kit"]))
+  save_game(tab, followed_by(at_tusk, ["tab urge suds kit"]), is_heard: false)
   breathe(tab, "tab undo sofa kit")
   expect tab.texts(css("h2 b")) == ["BEST"]
   expect not message(tab).contains("She breathes out")
@@ -52,7 +49,7 @@ test "a move is only made in the game that the player could see" {
   )
 
   tab = open_game(seen)
-  save_unheard(tab, newest)
+  save_game(tab, newest, is_heard: false)
   make(tab, move)
   expect saved(tab) == newest and tab.count(css(".flight:not(.lingering), .cough")) == 0
   expect tab.has_text(css(".toast"), "another tab")
@@ -64,7 +61,7 @@ test "a move is only made in the game that the player could see" {
 
 test "a hint in another tab doesn't stop a move in this one, and is still counted" {
   tab = open_page()
-  save_unheard(tab, Journal { ..at_tusk, hints: 1 })
+  save_game(tab, Journal { ..at_tusk, hints: 1 }, is_heard: false)
   breathe(tab, "tab undo sofa kit")
   expect saved(tab) == Journal { ..followed_by(at_tusk, ["tab undo sofa kit"]), hints: 1 }
 }

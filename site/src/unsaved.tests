@@ -1,10 +1,10 @@
 // What the page says when the browser's storage is full.
 import test_tabs { BrowserTab, css }
 import ./journal { Journal }
-import ./player { open_game, open_page, start_at }
 import ./test_helpers/games { no_way_on }
+import ./test_helpers/player { open_game, open_page, open_walk, start_at }
+import ./test_helpers/screen { word }
 import ./test_helpers/walks { january, noon_on }
-import ./walker { open_walk, word }
 
 with test_tabs, Clock = noon_on(january(11))
 

@@ -1,9 +1,9 @@
 // Playing a daily walk, beside the free game and the other walks.
 import test_tabs { BrowserTab, css, open_blank_tab, wait }
-import ./player { breathe, marked, open_page, open_saved, score, type_ribs }
 import ./test_helpers/old_saves { old_elephant }
+import ./test_helpers/player { breathe, make_fog_move, open_page, open_saved, open_walk, type_ribs }
+import ./test_helpers/screen { date_shown, marked, on_bench, score, word }
 import ./test_helpers/walks { january, noon_on }
-import ./walker { date_shown, make_fog_move, on_bench, open_walk, word }
 
 with test_tabs, Clock = noon_on(january(11))
 
