@@ -1,10 +1,9 @@
 import test_tabs { BrowserTab, css, role }
 import ./game { Stage }
-import ./planner
 import ./test_helpers/browser_saves { saved_game, saved_key }
 import ./test_helpers/games { out_of_breath }
 import ./test_helpers/player { breathe, breathe_well, cough, open_game, open_page }
-import ./test_helpers/screen { drawn_ribs, lengths, message }
+import ./test_helpers/screen { lengths }
 
 with test_tabs
 
@@ -131,38 +130,4 @@ test "a journal that can't be read gives the first game" {
   tab.store(:local, saved_key, `{"breed": "walrus"`)
   tab.reload()
   expect tab.texts(css("h2 b")) == ["TUSK"]
-}
-
-// Finds a calf whose last chest but one can spell AXE, and breathes up to there. The last chest
-// would then need a rib of eight letters that starts with X, and the list has none.
-fn approach_dead_end(tab: BrowserTab) -> List<Text> {
-  for seed in 0..20 {
-    start_calf(tab, seed)
-    breathe_well(tab, times: 5)
-    game = saved_game(tab)
-    ribs = [0, 1, 2].filter_map(place => {
-      planner.unused_ribs(game.lexicon, game.chest, place)
-        .first_where(rib => rib[rib.size - 1] == "axe"[place])
-    })
-
-    if ribs.size == 3 { return ribs }
-  }
-
-  panic("No calf can spell it.")
-}
-
-test "a word that no ribs can grow leaves her out of breath, until it's taken back" {
-  set_time_limit(120s)
-  tab = open_page()
-  ribs = approach_dead_end(tab)
-  breathe(tab, ribs.join(" "))
-  expect tab.is_visible("Out of breath") and tab.count(css(".puppet.walking")) == 0
-  expect drawn_ribs(tab) == ribs.join(" ").upper_ascii()
-  expect tab.texts(css(".flier")) == ["A", "X", "E"]
-
-  tab.click("Take that breath back")
-  expect message(tab) == "Change a rib, so that she breathes out something other than AXE."
-  expect tab.value("Rib 2") == ribs[1] and tab.count(css(".puppet.walking")) == 1
-  breathe_well(tab, times: 2)
-  expect tab.is_visible("She reaches the sea") and tab.texts(css("dd")) == ["7", "0", "0", "0"]
 }

@@ -1,0 +1,298 @@
+// Taking a breath back, when she's out of breath or there's no way on.
+import test_tabs { BrowserTab, css }
+import ../journal { Journal, Retreat }
+import ../planner
+import ../test_helpers/browser_saves { save_game, saved, saved_game, walk_key }
+import ../test_helpers/games {
+  calf, cut_to, followed_by, mammoth_from, no_way_on, on_the_brink, out_of_breath, replay_of,
+}
+import ../test_helpers/lists { list_of_walks }
+import ../test_helpers/old_saves { old_walk_at_latex }
+import ../test_helpers/player {
+  breathe, breathe_well, finish_by_hints, listed, open_game, open_page, open_walk, type_ribs,
+}
+import ../test_helpers/screen {
+  chest_and_baskets, drawn_ribs, lengths, marked, message, on_bench, score, word,
+}
+import ../test_helpers/walks { january, noon_on }
+
+with test_tabs, Clock = noon_on(january(9))
+
+const take_back = "Take that breath back"
+
+// The way back from a dead end.
+
+// Finds a calf whose last chest but one can spell AXE, and breathes up to there. The last chest
+// would then need a rib of eight letters that starts with X, and the list has none.
+fn approach_dead_end(tab: BrowserTab) -> List<Text> {
+  for seed in 0..20 {
+    save_game(tab, Journal { breed: :calf, seed: u32(seed) })
+    breathe_well(tab, times: 5)
+    game = saved_game(tab)
+    ribs = [0, 1, 2].filter_map(place => {
+      planner.unused_ribs(game.lexicon, game.chest, place)
+        .first_where(rib => rib[rib.size - 1] == "axe"[place])
+    })
+
+    if ribs.size == 3 { return ribs }
+  }
+
+  panic("No calf can spell it.")
+}
+
+test "a word that no ribs can grow leaves her out of breath, until it's taken back" {
+  set_time_limit(120s)
+  tab = open_page()
+  ribs = approach_dead_end(tab)
+  breathe(tab, ribs.join(" "))
+  expect tab.is_visible("Out of breath") and tab.count(css(".puppet.walking")) == 0
+  expect drawn_ribs(tab) == ribs.join(" ").upper_ascii()
+  expect tab.texts(css(".flier")) == ["A", "X", "E"]
+
+  tab.click(take_back)
+  expect message(tab) == "Change a rib, so that she breathes out something other than AXE."
+  expect tab.value("Rib 2") == ribs[1] and tab.count(css(".puppet.walking")) == 1
+  breathe_well(tab, times: 2)
+  expect tab.is_visible("She reaches the sea") and tab.texts(css("dd")) == ["7", "0", "0", "0"]
+}
+
+// Few words leave her out of breath, so these calves were found by a search. Each has a chest that
+// can spell AXE. This one's next good breath wakes her, on her second run.
+const on_a_second_run = calf(2, [
+  "nor ammo pub", "reel outdo bow", "lung overdo wand", "genie outfit drake", "glass oracle debit",
+  "short embargo trump", "trust oversee pebble",
+])
+
+const one_into_a_third_run = calf(1, [
+  "ego anew run", "owe whisk none", "ease keeper ewer", "elect recipe river", "eager retina refit",
+  "roach avocado tarot", "hefty onshore theirs", "yeoman equator superb", "yogurt echidna sequin",
+])
+
+const awake_after_a_cough = calf(3, [
+  "her aria yew", "rap alpha wart", "plus alkali trip", "swoon indigo plant",
+  "nether oddness total", "nuclei orbital total",
+])
+
+test "taking a breath back restores the chest, the baskets, the run and the coughs" {
+  (journal, ribs, before, stranded, coughs) = each(
+    (on_the_brink, "dahlia equinox native", "3 of 4 in a row", "Awake", "0"),
+    (on_a_second_run, "trauma equinox empire", "3 of 4 in a row", "Awake", "1"),
+    (one_into_a_third_run, "trauma appendix native", "1 of 4 in a row", "2 of 4 in a row", "2"),
+    (awake_after_a_cough, "iguana lunchbox league", "Crossing the fields", "Awake", "1"),
+  )
+
+  tab = open_game(journal)
+  dealt = chest_and_baskets(tab)
+  expect dealt.size > 7 and tab.texts(css(".run")) == [before]
+  breathe(tab, ribs)
+  expect tab.is_visible("Out of breath") and tab.texts(css(".run")) == [stranded]
+  expect tab.texts(css("dd"))[1] == coughs
+
+  tab.click(take_back)
+  expect chest_and_baskets(tab) == dealt and tab.texts(css(".run")) == [before]
+  expect saved(tab) == journal
+  expect on_bench(tab) == ribs.replace(" ", ",")
+
+  // Its ribs and its word are unused again.
+  tab.click("Breathe out")
+  expect tab.is_visible("Out of breath") and tab.texts(css("dd"))[1] == coughs
+}
+
+test "taking back the breath that woke her lays her down, and the next good one wakes her" {
+  tab = open_game(on_the_brink)
+  breathe(tab, "dahlia equinox native")
+  expect tab.count(css(".puppet.lying")) == 0 and tab.count(css(".lit")) == 4
+  tab.reload()
+  tab.click(take_back)
+  expect tab.count(css(".puppet.lying")) == 1 and tab.count(css(".lit")) == 3
+  breathe_well(tab)
+  expect tab.count(css(".puppet.walking")) == 1 and tab.is_visible("Walking through town")
+}
+
+test "the hints lead away from a breath that was taken back, though its ribs fit" {
+  tab = open_game(on_the_brink)
+  breathe(tab, "dahlia equinox native")
+  tab.click(take_back)
+  for _ in 0..3 { tab.click("Hint") }
+  tab.click("Breathe out")
+  expect tab.is_visible("Walking through town")
+}
+
+// A second tab could save such a move in earlier versions of the page.
+test "a move that was saved after she ran out of breath isn't played when that's taken back" {
+  // The first is a cough, and the second a good breath.
+  late = each("dahlia equinox nutmeg", "during echidna nutmeg")
+  tab = open_game(followed_by(out_of_breath, [late]))
+  tab.click(take_back)
+  expect tab.texts(css(".run")) == ["3 of 4 in a row"] and tab.texts(css("h2 b")) == ["DEN"]
+  expect saved(tab) == on_the_brink
+}
+
+test "taking a breath back leaves alone a game that has since taken its place" {
+  tab = open_game(on_the_brink)
+  breathe(tab, "dahlia equinox native")
+  save_game(tab, on_a_second_run, is_heard: false)
+  tab.click(take_back)
+  expect saved(tab) == on_a_second_run and tab.texts(css("h2 b")) == ["TEE"]
+  expect tab.value("Rib 1") == ""
+}
+
+// The way back from a chest with no way on.
+
+// The walk for the 9th, with the word and the score that each breath gives.
+const to_xerox = [
+  ("tao roux umbel nori kip", "OXLIP", 100),
+  ("okra xylem lanai ibis pas", "AMISS", 88),
+  ("aqua myself itself sari six", "AFFIX", 92),
+  ("apex facade falcon igloo xenon", "XENON", 92),
+  ("xylene eleven notepad obese naked", "ENDED", 91),
+  ("earwax native daughter embryo detox", "XEROX", 93),
+]
+
+const on_from_ended = [
+  "eyelid nuance downfall enigma dimly",
+  "debris ecstatic libretto armful yield",
+  "sunroof clerical ordinary larvae diaper",
+  "festoon laureate yuletide emerald royalty",
+  "nirvana external espresso devotion yardage",
+]
+
+// Whether the page says that there's no way on, which it never does without offering the way back.
+fn says_no_way_on(tab: BrowserTab) -> Bool {
+  is_said = tab.screen().contains("There's no way on")
+  expect tab.is_visible(take_back) == is_said
+  is_said
+}
+
+fn back_at_ended() -> BrowserTab {
+  tab = open_page()
+  open_walk(tab, 9)
+  var before = List<Text>()
+  for (ribs, new_word, points) in to_xerox {
+    expect not says_no_way_on(tab)
+    before = chest_and_baskets(tab)
+    breathe(tab, ribs)
+    expect word(tab) == new_word and score(tab) == points
+  }
+
+  expect says_no_way_on(tab)
+  tab.click(take_back)
+  expect word(tab) == "ENDED" and chest_and_baskets(tab) == before
+  tab
+}
+
+test "the breath that led to XEROX can be taken back, and the walk then counts for the streak" {
+  set_time_limit(120s)
+  tab = back_at_ended()
+  expect lengths(tab) == "66865"
+  expect tab.count(css(".puppet.walking")) == 1 and score(tab) == 91
+  expect on_bench(tab) == "earwax,native,daughter,embryo,detox" and not says_no_way_on(tab)
+
+  breathe(tab, "eyelid nuance downfall enigma dimly")
+  expect word(tab) == "DELAY" and score(tab) == 82
+  finish_by_hints(tab)
+  expect tab.is_visible("She reaches the sea") and listed(tab)[0] == "1"
+}
+
+test "the hints lead away from XEROX once it's been taken back, even after a reload" {
+  set_time_limit(120s)
+  tab = back_at_ended()
+  tab.reload()
+  tab.click("Hint")
+  expect message(tab).starts_with("A puppeteer whispers: “Try ")
+  expect on_bench(tab) != "earwax,native,daughter,embryo,detox"
+  finish_by_hints(tab)
+  expect tab.is_visible("She reaches the sea") and not tab.has_text(css(".logbook"), "XEROX")
+}
+
+test "a walk that was saved past a chest with no way on gets back, and keeps its hint and its cough" {
+  set_time_limit(120s)
+  tab = open_page()
+  tab.store(:local, walk_key(january(9)), old_walk_at_latex)
+  open_walk(tab, 9)
+  expect tab.is_visible("Out of breath") and score(tab) == 78
+
+  tab.click(take_back)
+  expect word(tab) == "XEROX" and says_no_way_on(tab) and not message(tab).contains("Change a rib")
+  tab.click("Hint")
+  expect not message(tab).contains("breathe out")
+
+  tab.click(take_back)
+  for _ in 0..2 {
+    expect word(tab) == "ENDED" and tab.count(css(".puppet.walking")) == 1 and score(tab) == 86
+    expect tab.count(css(".damage")) == 0
+    tab.reload()
+  }
+
+  for ribs in on_from_ended { breathe(tab, ribs) }
+  expect tab.is_visible("She reaches the sea") and tab.texts(css("dd"))[..3] == ["10", "1", "1"]
+  expect listed(tab)[2] == "Ended at the sea: {score(tab) else -1} of 100"
+}
+
+// At LATEX, the baskets' only familiar word is XEROX, which is a dead end. This was found by
+// a search.
+const short_of_a_rare_word = mammoth_from("vixen", 101_655, [
+  "vex isle xenon echo nun", "xylem extra nicely onto nor", "maple annex yardage owner rot",
+  "ethic xylitol echidna rowan tug", "crypt lighter allegro novel ghoul",
+  "tunnel regatta outcast little latex",
+])
+
+test "she can go on by a word that no hint would aim for" {
+  set_time_limit(120s)
+  tab = open_game(short_of_a_rare_word)
+  type_ribs(tab, "linnet appease truthful escapee xerox")
+  tab.click("Hint")
+  expect says_no_way_on(tab) and marked(tab) == []
+  expect message(tab) == "A puppeteer whispers: “You've found a way that I didn't know.”"
+  tab.click("Breathe out")
+  expect word(tab) == "TELEX" and not says_no_way_on(tab)
+}
+
+test "a free game has the same way out, and its result keeps the cough and the hint made there" {
+  set_time_limit(120s)
+  tab = open_game(no_way_on)
+  tab.click("Hint")
+  breathe(tab, "xylitol echidna ridicule offend xerox")
+  expect message(tab).starts_with("She coughs!") and says_no_way_on(tab) and marked(tab) == [1]
+
+  // The same breath leads back to the same chest, with its hint.
+  tab.click(take_back)
+  expect word(tab) == "EXALT" and marked(tab) == [] and not says_no_way_on(tab)
+  tab.click("Breathe out")
+  expect message(tab)
+    == "She breathes out XEROX. Take back her last breath, or try ribs of your own."
+  expect says_no_way_on(tab) and marked(tab) == [1]
+
+  tab.click(take_back)
+  finish_by_hints(tab)
+  tab.click("Copy the result")
+  expect tab.texts(css("dd"))[1] == "1" and tab.copied()?.contains(" 1 cough, ") == true
+  expect tab.count(css(".damage")) == 0
+}
+
+test "she goes back as far as she has to, and no further" {
+  set_time_limit(120s)
+
+  // RELAX is the only familiar word in EXALT's baskets.
+  at_exalt = cut_to(no_way_on, 3)
+  chest = replay_of(at_exalt).game.chest
+  retreats = [Retreat { chest, word: "relax", coughs: 0, hints_so_far: 0 }]
+  tab = open_game(Journal { ..no_way_on, retreats })
+  tab.click(take_back)
+  expect word(tab) == "EXALT" and says_no_way_on(tab) and not message(tab).contains("Change a rib")
+
+  tab.click(take_back)
+  tab.reload()
+  expect word(tab) == "MINTY" and on_bench(tab) == "midge,index,novella,twirl,yet"
+  expect not says_no_way_on(tab)
+}
+
+test "a tab that's behind takes back no second breath" {
+  tab = open_game(no_way_on)
+  var newest = no_way_on
+  _ = newest.take_back(list_of_walks())
+  if each(false, true) { newest.exhales = no_way_on.exhales }
+  save_game(tab, newest, is_heard: false)
+  tab.click(take_back)
+  expect saved(tab) == newest and tab.has_text(css(".toast"), "another tab")
+}
