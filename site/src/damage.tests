@@ -107,3 +107,10 @@ test "the notice can be dismissed until the game is next opened, and a new game 
   tab.click("Calf, with 3 ribs")
   expect damage_notices(tab) == []
 }
+
+test "a journal that can't be read gives the first game" {
+  tab = open_page()
+  tab.store(:local, saved_key, `{"breed": "walrus"`)
+  tab.reload()
+  expect tab.texts(css("h2 b")) == ["TUSK"]
+}

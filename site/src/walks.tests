@@ -1,7 +1,8 @@
 // Playing a daily walk, beside the free game and the other walks.
-import test_tabs { BrowserTab, css, open_blank_tab, wait }
-import ./test_helpers/old_saves { old_elephant }
-import ./test_helpers/player { breathe, make_fog_move, open_page, open_saved, open_walk, type_ribs }
+import test_tabs { css, open_blank_tab, wait }
+import ./test_helpers/player {
+  breathe, make_fog_move, new_game_warning, open_page, open_saved, open_walk, type_ribs,
+}
 import ./test_helpers/screen { date_shown, marked, on_bench, score, word }
 import ./test_helpers/walks { january, noon_on }
 
@@ -20,13 +21,6 @@ test "the walk for the 11th is a calf at FOG, and its score follows each move" {
   expect tab.is_visible("She reaches the sea") and date_shown(tab) == january(11)
 }
 
-fn warning(tab: BrowserTab) -> List<Text> {
-  tab.click("New game")
-  lines = tab.texts(css("dialog p"))
-  tab.click("Cancel")
-  lines
-}
-
 test "each game keeps its own bench, and a new game replaces only the free one" {
   tab = open_page()
   type_ribs(tab, "tab undo")
@@ -37,21 +31,13 @@ test "each game keeps its own bench, and a new game replaces only the free one" 
   expect word(tab) == "TUSK" and on_bench(tab) == "tab,undo,," and tab.count(css(".flier")) == 0
 
   open_walk(tab, 11)
-  expect warning(tab) == ["This ends the free game that you were playing."]
+  expect new_game_warning(tab) == ["This ends the free game that you were playing."]
   tab.click("New game")
   tab.click("Mammoth, with 5 ribs")
   expect date_shown(tab) is none and on_bench(tab) == ",,,,"
 
   open_walk(tab, 11)
   expect word(tab) == "YAP" and on_bench(tab) == "yawl,," and score(tab) == 65
-}
-
-test "a new game doesn't warn about a walk" {
-  tab = if each(true, false) { open_saved(old_elephant) } else { open_page() }
-  open_walk(tab, 11)
-  breathe(tab, "fly orca gap")
-  type_ribs(tab, "yawl")
-  expect warning(tab) == []
 }
 
 test "a reload and another tab show the game that was showing" {

@@ -94,3 +94,20 @@ pub fn listed(tab: BrowserTab) -> List<Text> {
   tab.click("Close")
   lines
 }
+
+// Plays a calf to her end, with a cough before every breath.
+pub fn oversleep(tab: BrowserTab) {
+  save_game(tab, Journal { breed: :calf, seed: 0 })
+  while tab.count(css(".bench")) == 1 {
+    cough(tab)
+    breathe_well(tab)
+  }
+}
+
+// What New game warns of, if anything. It's then canceled.
+pub fn new_game_warning(tab: BrowserTab) -> List<Text> {
+  tab.click("New game")
+  lines = tab.texts(css("dialog p"))
+  tab.click("Cancel")
+  lines
+}

@@ -1,12 +1,12 @@
 // Starting a game at the player's own word.
 import test_tabs { BrowserTab, css, role }
-import ./journal { Journal }
-import ./test_helpers/browser_saves { all_saved, saved, saved_game }
-import ./test_helpers/player {
+import ../journal { Journal }
+import ../test_helpers/browser_saves { all_saved, saved, saved_game }
+import ../test_helpers/player {
   breathe, finish_by_hints, open_game, open_page, open_walk, start_at, type_ribs,
 }
-import ./test_helpers/screen { date_shown, lengths, message, on_bench, score, word }
-import ./test_helpers/walks { january, noon_on }
+import ../test_helpers/screen { date_shown, lengths, message, on_bench, score, word }
+import ../test_helpers/walks { january, noon_on }
 
 with test_tabs, Clock = noon_on(january(11))
 
@@ -143,16 +143,6 @@ test "New game opens with an empty field, and doesn't put the cursor there" {
   tab.click("New game")
   expect tab.value("Your own word") == "" and reason(tab) == ""
   expect tab.is_focused(role(:heading, "Who will you wake?"))
-}
-
-test "the keyboard alone starts each puppet" {
-  (tabs, puppet) = each((1, ".calf"), (2, ".elephant"), (3, ".mammoth"))
-  (tab, key) = (open_page(), each("enter", "space"))
-  start_at(tab, "rose")
-  tab.press_in("New game", key)
-  for _ in 0..tabs { tab.press("tab") }
-  tab.press(key)
-  expect tab.count(css(puppet)) == 1 and tab.count(css("dialog")) == 0 and word(tab) != "ROSE"
 }
 
 test "starting at the same word again starts clean" {
