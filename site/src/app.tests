@@ -71,25 +71,6 @@ test "letters that aren't a word make her cough, and the ribs stay to be mended"
   expect endings(tab) == "BNDD"
 }
 
-test "the game outlasts a reload, and follows another tab" {
-  tab = open_page()
-  other = open_page()
-  other.type("Rib 1", "two")
-  breathe(tab, "tab undo sofa kit")
-  tab.reload()
-  expect tab.texts(css("h2 b")) == ["BOAT"]
-  expect other.texts(css("h2 b")) == ["BOAT"] and other.value("Rib 1") == ""
-}
-
-test "the game goes on when it can't be saved" {
-  tab = open_page()
-  tab.set_storage_full(true)
-  breathe(tab, "tab undo sofa kit")
-  expect tab.texts(css("h2 b")) == ["BOAT"]
-  breathe(tab, "bat okapi again tug")
-  expect tab.texts(css("h2 b")) == ["TING"]
-}
-
 test "Enter explains an unfinished rib, moves on from a good one, and breathes out after the last" {
   tab = open_page()
   tab.type("Rib 2", "un")

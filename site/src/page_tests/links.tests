@@ -1,8 +1,9 @@
+// A walk's copied result, and the link that it ends with.
 import test_tabs { css, wait }
-import ./test_helpers/browser_saves { all_saved, save_walk }
-import ./test_helpers/player { breathe, listed, open_page, open_walk, type_ribs }
-import ./test_helpers/screen { date_shown, on_bench, word }
-import ./test_helpers/walks { fog_walk, january, noon_on, overslept }
+import ../test_helpers/browser_saves { all_saved, save_walk }
+import ../test_helpers/player { breathe, listed, open_page, open_walk, type_ribs }
+import ../test_helpers/screen { date_shown, on_bench, word }
+import ../test_helpers/walks { fog_walk, january, noon_on, overslept }
 
 with test_tabs, Clock = noon_on(january(11))
 

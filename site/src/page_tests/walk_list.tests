@@ -1,13 +1,14 @@
-// What the Daily walk list says of the walks that have been played.
+// What the Daily walk list says of the walks that have been played: the streak, the best and each
+// date.
 import clock { FakeClock }
 import test_tabs { css, wait }
-import ./test_helpers/browser_saves { save_walk }
-import ./test_helpers/lists { list_of_walks }
-import ./test_helpers/player {
+import ../test_helpers/browser_saves { save_walk }
+import ../test_helpers/lists { list_of_walks }
+import ../test_helpers/player {
   breathe, finish_by_hints, listed, make_fog_move, open_page, open_walk,
 }
-import ./test_helpers/screen { marked, on_bench, score, word }
-import ./test_helpers/walks { answered, fog_walk, january, noon_on, overslept }
+import ../test_helpers/screen { marked, on_bench, score, word }
+import ../test_helpers/walks { answered, fog_walk, january, noon_on, overslept }
 
 with test_tabs, Clock = noon_on(january(11))
 

@@ -1,12 +1,42 @@
-// What the page says when the browser's storage is full.
+// What happens when the browser's storage is full.
 import test_tabs { BrowserTab, css }
-import ./journal { Journal }
-import ./test_helpers/games { no_way_on }
-import ./test_helpers/player { open_game, open_page, open_walk, start_at }
-import ./test_helpers/screen { word }
-import ./test_helpers/walks { january, noon_on }
+import ../journal { Journal }
+import ../test_helpers/games { no_way_on }
+import ../test_helpers/player {
+  breathe, make_fog_move, open_game, open_page, open_walk, start_at, type_ribs,
+}
+import ../test_helpers/screen { on_bench, score, word }
+import ../test_helpers/walks { january, noon_on }
 
 with test_tabs, Clock = noon_on(january(11))
+
+test "the game goes on when it can't be saved" {
+  tab = open_page()
+  tab.set_storage_full(true)
+  breathe(tab, "tab undo sofa kit")
+  expect tab.texts(css("h2 b")) == ["BOAT"]
+  breathe(tab, "bat okapi again tug")
+  expect tab.texts(css("h2 b")) == ["TING"]
+}
+
+test "walks go on when nothing can be saved, and the page says so" {
+  tab = open_page()
+  tab.set_storage_full(true)
+  open_walk(tab, 11)
+  breathe(tab, "fly orca gap")
+  expect word(tab) == "YAP" and tab.has_text(css(".notice"), "couldn't save your changes")
+  type_ribs(tab, "yawl")
+  tab.click("Free game")
+  breathe(tab, "tab undo sofa kit")
+  open_walk(tab, 11)
+  expect word(tab) == "YAP" and on_bench(tab) == "yawl,,"
+
+  tab.set_storage_full(false)
+  make_fog_move(tab, 1)
+  tab.reload()
+  open_walk(tab, 11)
+  expect score(tab) == 72
+}
 
 const messages = css(".notice, .toast")
 

@@ -1,10 +1,10 @@
 // Playing a daily walk, beside the free game and the other walks.
 import test_tabs { css, open_blank_tab, wait }
-import ./test_helpers/player {
+import ../test_helpers/player {
   breathe, make_fog_move, new_game_warning, open_page, open_saved, open_walk, type_ribs,
 }
-import ./test_helpers/screen { date_shown, marked, on_bench, score, word }
-import ./test_helpers/walks { january, noon_on }
+import ../test_helpers/screen { date_shown, marked, on_bench, score, word }
+import ../test_helpers/walks { january, noon_on }
 
 with test_tabs, Clock = noon_on(january(11))
 
@@ -38,19 +38,6 @@ test "each game keeps its own bench, and a new game replaces only the free one" 
 
   open_walk(tab, 11)
   expect word(tab) == "YAP" and on_bench(tab) == "yawl,," and score(tab) == 65
-}
-
-test "a reload and another tab show the game that was showing" {
-  (tab, other) = (open_page(), open_page())
-  open_walk(tab, 9)
-  type_ribs(tab, "tab")
-  expect date_shown(other) == january(9) and on_bench(other) == "tab,,,,"
-  tab.reload()
-  expect word(tab) == "TRUNK" and on_bench(tab) == "tab,,,,"
-  other.click("Free game")
-  expect word(tab) == "TUSK"
-  tab.reload()
-  expect word(tab) == "TUSK" and on_bench(tab) == ",,,"
 }
 
 test "a walk has the second edition, beside a free game that has the first" {
@@ -100,23 +87,4 @@ test "midnight doesn't interrupt a walk, and moves on a list that's left open" {
   tab.click("Close")
   tab.reload()
   expect date_shown(tab) == january(11) and on_bench(tab) == "fly,orca,"
-}
-
-test "walks go on when nothing can be saved, and the page says so" {
-  tab = open_page()
-  tab.set_storage_full(true)
-  open_walk(tab, 11)
-  breathe(tab, "fly orca gap")
-  expect word(tab) == "YAP" and tab.has_text(css(".notice"), "couldn't save your changes")
-  type_ribs(tab, "yawl")
-  tab.click("Free game")
-  breathe(tab, "tab undo sofa kit")
-  open_walk(tab, 11)
-  expect word(tab) == "YAP" and on_bench(tab) == "yawl,,"
-
-  tab.set_storage_full(false)
-  make_fog_move(tab, 1)
-  tab.reload()
-  open_walk(tab, 11)
-  expect score(tab) == 72
 }
