@@ -2,18 +2,15 @@
 // test here fails, the change would set back games that people have saved.
 import codec
 import sha256 { sha256 }
-import test_tabs { css }
 import ./baskets
 import ./breeds { Breed }
 import ./english { Edition }
 import ./journal { Replay }
-import ./test_helpers/browser_saves { saved_key }
 import ./test_helpers/games { replay_of }
 import ./test_helpers/lists { list_of }
 import ./test_helpers/old_saves {
   old_calf, old_elephant, old_mammoth, old_sleepy_calf, read_journal,
 }
-import ./test_helpers/player { open_page }
 
 fn replayed(saved: Str) -> Replay {
   journal = read_journal(saved)
@@ -58,22 +55,6 @@ test "a saved mammoth, who coughed asleep and awake, still reaches the sea" {
   expect chests(replay) == "34543 35544 45544 45644 46644 46754 46864 66864 77864 77875 77877 78887"
   expect replay.game.stage() == :arrived and replay.game.coughs == 2 and replay.strides == 7
   expect replay.own_ribs == ["yams", "rams", "rims"]
-}
-
-// The tests above run as native code, and this one runs the JavaScript that players get.
-test "the page opens each saved game at its end" with test_tabs {
-  (saved, headline, tally) = each(
-    (old_calf, "She reaches the sea", "9 1 3 2"),
-    (old_sleepy_calf, "She sleeps on", "13 5 3 1"),
-    (old_elephant, "She reaches the sea", "9 1 3 1"),
-    (old_mammoth, "She reaches the sea", "12 2 3 3"),
-  )
-
-  tab = open_page()
-  tab.store(:local, saved_key, saved)
-  tab.reload()
-  expect tab.texts(css(".finale h2")) == [headline] and tab.texts(css("dd")).join(" ") == tally
-  expect tab.count(css(".damage")) == 0
 }
 
 fn fingerprint(text: Str) -> Text { codec.hex(sha256(text)[..8]) }

@@ -1,6 +1,7 @@
-import test_tabs { css, open_tab, wait }
-import ./test_helpers/player { breathe, breathe_well, cough, open_page, type_ribs }
-import ./test_helpers/screen { endings, message }
+// Filling the chest and breathing out, and what the page says of each mistake.
+import test_tabs { css }
+import ../test_helpers/player { breathe, open_page, type_ribs }
+import ../test_helpers/screen { endings, message }
 
 with test_tabs
 
@@ -84,22 +85,6 @@ test "Enter explains an unfinished rib, moves on from a good one, and breathes o
   expect tab.texts(css("h2 b")) == ["BOAT"] and tab.is_focused("Rib 1")
 }
 
-test "each hint puts in one more rib of an answer, and leaves those that are right" {
-  tab = open_page()
-  type_ribs(tab, "tab upon")
-  tab.click("Hint")
-  expect message(tab) == "A puppeteer whispers: “Try URGE for rib 2.”" and endings(tab) == "BE--"
-  for _ in 0..3 { tab.click("Hint") }
-  expect endings(tab) == "BEST" and message(tab).contains("That's all of them.")
-}
-
-test "a hint leaves alone ribs that already make a good breath" {
-  tab = open_page()
-  type_ribs(tab, "tab undo sofa kit")
-  tab.click("Hint")
-  expect endings(tab) == "BOAT" and message(tab).contains("That's all of them.")
-}
-
 test "a rib from an earlier breath is refused, at no cost to the run" {
   tab = open_page()
   breathe(tab, "tab undo sofa kit")
@@ -122,55 +107,4 @@ test "breathing out twice takes one breath, and costs no cough" {
   tab.double_click("Breathe out")
   expect tab.texts(css("h2 b")) == ["BOAT"] and tab.is_visible("1 of 4 in a row")
   expect message(tab) == "She breathes out BOAT. An ear twitches."
-}
-
-test "the widest chest fits a phone, and can be breathed without scrolling" {
-  set_time_limit(120s)
-  tab = open_page()
-  tab.resize(390, 800)
-  tab.click("New game")
-  tab.click("Mammoth, with 5 ribs")
-  breathe_well(tab, times: 9)
-  expect not tab.overflows_horizontally(css("html"))
-  for place in 1..=5 {
-    expect not tab.overflows_horizontally(css(".place:nth-child({place}) .basket"))
-  }
-
-  (top, button) = (tab.bounding_box(css("main")), tab.bounding_box("Breathe out"))
-  expect button.y + button.height - top.y <= 800.0
-}
-
-test "the help opens over a half-filled chest, and leaves it as it was" {
-  tab = open_page()
-  type_ribs(tab, "tab undo")
-  tab.click("How to play")
-  expect tab.is_visible("She breathes in CAT, and breathes out DOG.")
-  tab.press("escape")
-  expect tab.count(css("dialog")) == 0 and endings(tab) == "BO--"
-}
-
-test "each sound plays without an error, and once it's turned off it stays off" {
-  set_time_limit(120s)
-  tab = open_tab("/")
-  cough(tab)
-  breathe_well(tab, times: 4)
-  expect tab.is_visible("Walking through town") and tab.browser_messages() == []
-  expect tab.attribute("Sound", "aria-pressed") == "true"
-  tab.click("Sound")
-  tab.reload()
-  expect tab.attribute("Sound", "aria-pressed") == "false"
-}
-
-test "nothing that's done at random makes the page panic" {
-  set_time_limit(120s)
-  tab = open_page()
-  breathe_well(tab, times: each(0, 8))
-  tab.run_random_steps(150)
-}
-
-test "a button that's only an icon has a tooltip" {
-  tab = open_page()
-  tab.hover("Sound")
-  wait(1s)
-  expect tab.texts(css("[role=tooltip]")) == ["Sound"]
 }

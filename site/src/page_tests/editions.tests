@@ -1,11 +1,11 @@
 // Which list a game is played with, as the page shows it.
 import test_tabs { css }
-import ./journal { Journal }
-import ./test_helpers/browser_saves { saved_game, saved_key }
-import ./test_helpers/games { followed_by }
-import ./test_helpers/lists { words }
-import ./test_helpers/player { breathe, open_game, open_page, open_saved }
-import ./test_helpers/screen { endings, lengths, message }
+import ../journal { Journal }
+import ../test_helpers/browser_saves { saved_game, saved_key }
+import ../test_helpers/games { followed_by }
+import ../test_helpers/lists { words }
+import ../test_helpers/player { breathe, open_game, open_page, open_saved }
+import ../test_helpers/screen { endings, lengths, message }
 
 with test_tabs
 

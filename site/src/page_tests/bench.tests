@@ -1,9 +1,10 @@
+// What the bench keeps, and for how long.
 import test_tabs { BrowserTab, css }
-import ./journal { Journal }
-import ./test_helpers/browser_saves { bench_key, save_game }
-import ./test_helpers/games { followed_by, on_the_brink, out_of_breath }
-import ./test_helpers/player { breathe, open_game, open_page, type_ribs }
-import ./test_helpers/screen { on_bench }
+import ../journal { Journal }
+import ../test_helpers/browser_saves { bench_key, save_game }
+import ../test_helpers/games { followed_by, on_the_brink, out_of_breath }
+import ../test_helpers/player { breathe, open_game, open_page, type_ribs }
+import ../test_helpers/screen { on_bench }
 
 with test_tabs
 

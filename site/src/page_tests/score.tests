@@ -1,8 +1,8 @@
 // The score, as the page shows it.
 import test_tabs { css }
-import ./test_helpers/old_saves { old_elephant }
-import ./test_helpers/player { breathe, open_page, open_saved, type_ribs }
-import ./test_helpers/screen { marked, score }
+import ../test_helpers/old_saves { old_elephant }
+import ../test_helpers/player { breathe, open_page, open_saved, type_ribs }
+import ../test_helpers/screen { marked, score }
 
 with test_tabs
 

@@ -1,7 +1,8 @@
+// What the picture draws.
 import test_tabs { css, wait }
-import ./anatomy
-import ./test_helpers/player { breathe, breathe_well, cough, open_page, type_ribs }
-import ./test_helpers/screen { drawn_ribs, message }
+import ../anatomy
+import ../test_helpers/player { breathe, breathe_well, cough, open_page, type_ribs }
+import ../test_helpers/screen { drawn_ribs, message }
 
 with test_tabs
 

@@ -1,10 +1,10 @@
 // A key that's pressed twice acts on whatever the first press gave the focus to.
 import test_tabs { BrowserTab, css, role, wait }
-import ./journal { Journal }
-import ./test_helpers/browser_saves { muted_key, save_game, saved }
-import ./test_helpers/games { no_way_on, on_the_brink, out_of_breath }
-import ./test_helpers/player { breathe, open_game, open_page, start_at }
-import ./test_helpers/screen { word }
+import ../journal { Journal }
+import ../test_helpers/browser_saves { muted_key, save_game, saved }
+import ../test_helpers/games { no_way_on, on_the_brink, out_of_breath }
+import ../test_helpers/player { breathe, open_game, open_page, start_at }
+import ../test_helpers/screen { word }
 
 with test_tabs
 

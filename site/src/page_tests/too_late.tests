@@ -1,11 +1,11 @@
 // What the page says once no run could wake her.
 import test_tabs { BrowserTab, css }
-import ./breeds { Breed }
-import ./journal { Journal }
-import ./test_helpers/games { cut_to }
-import ./test_helpers/old_saves { old_sleepy_calf, read_journal }
-import ./test_helpers/player { breathe, breathe_well, cough, open_game }
-import ./test_helpers/screen { message }
+import ../breeds { Breed }
+import ../journal { Journal }
+import ../test_helpers/games { cut_to }
+import ../test_helpers/old_saves { old_sleepy_calf, read_journal }
+import ../test_helpers/player { breathe, breathe_well, cough, open_game }
+import ../test_helpers/screen { message }
 
 with test_tabs
 

@@ -1,15 +1,15 @@
 // What's in view without scrolling. These tests need layout, so they run in Chromium.
 import test_tabs { BoundingBox, BrowserTab, css, open_blank_tab }
-import ./breeds { Breed }
-import ./journal { Journal }
-import ./shape
-import ./test_helpers/browser_saves { muted_key, save_game, save_walk, showing_key }
-import ./test_helpers/games { cut_to, no_way_on }
-import ./test_helpers/lists { list_of, list_of_walks }
-import ./test_helpers/old_saves { old_sleepy_calf, read_journal }
-import ./test_helpers/player { breathe, breathe_well, cough, open_game, open_page, start_at }
-import ./test_helpers/walks { answered, january }
-import ./walk { Walk }
+import ../breeds { Breed }
+import ../journal { Journal }
+import ../shape
+import ../test_helpers/browser_saves { muted_key, save_game, save_walk, showing_key }
+import ../test_helpers/games { cut_to, no_way_on }
+import ../test_helpers/lists { list_of, list_of_walks }
+import ../test_helpers/old_saves { old_sleepy_calf, read_journal }
+import ../test_helpers/player { breathe, breathe_well, cough, open_game, open_page, start_at }
+import ../test_helpers/walks { answered, january }
+import ../walk { Walk }
 
 with test_tabs
 
@@ -86,6 +86,22 @@ test "on a small phone, each puppet's first and last breaths need no scrolling" 
     breathe_well(tab)
     expect_in_view(tab, width, height, ".finale")
   }
+}
+
+test "the widest chest fits a phone, and can be breathed without scrolling" {
+  set_time_limit(120s)
+  tab = open_page()
+  tab.resize(390, 800)
+  tab.click("New game")
+  tab.click("Mammoth, with 5 ribs")
+  breathe_well(tab, times: 9)
+  expect not tab.overflows_horizontally(css("html"))
+  for place in 1..=5 {
+    expect not tab.overflows_horizontally(css(".place:nth-child({place}) .basket"))
+  }
+
+  (top, button) = (tab.bounding_box(css("main")), tab.bounding_box("Breathe out"))
+  expect button.y + button.height - top.y <= 800.0
 }
 
 test "on a small phone, a mammoth's walk at her deepest shows its date and its score too" {
@@ -233,7 +249,7 @@ test "on a phone, no button covers the title, the score or the date" {
   }
 }
 
-test "nor does one in any window from 360x360 up" {
+test "in any window from 360x360 up, no button covers the title, the score or the date" {
   set_time_limit(120s)
   tab = open_free_game_or_walk()
 
