@@ -59,8 +59,6 @@ pub fn Lexicon.new(familiar: [Text], unfamiliar: [Text] = [], shunned: [Text] = 
 
 pub fn Lexicon.knows(self, word: Str) -> Bool { @known.has(word) }
 
-pub fn Lexicon.size(self) -> Int { @known.size }
-
 pub fn Lexicon.familiar(self, size: Int) -> [Text] { @familiar_by_size.get(size) else [] }
 
 pub fn Lexicon.familiar_starting(self, first: u8, size: Int) -> [Text] {

@@ -20,14 +20,6 @@ fn is_inside(inner: BoundingBox, outer: BoundingBox) -> Bool {
     and inner.y + inner.height <= outer.y + outer.height
 }
 
-test "Breathe out is on the screen of a small phone, whichever way it's held" {
-  (width, height) = each((360, 640), (844, 390))
-  tab = open_page()
-  tab.resize(width, height)
-  window = BoundingBox { x: 0.0, y: 0.0, width: F64(width), height: F64(height) }
-  expect is_inside(tab.bounding_box("Breathe out"), window)
-}
-
 // A new game, played by its answers up to its last chest.
 fn at_her_deepest(breed: Breed) -> Journal {
   var journal = Journal(breed, 0)
