@@ -1,5 +1,5 @@
 import ./test_helpers/lists { list_of_walks }
-import ./test_helpers/old_saves { old_fog_walk, old_walk_at_latex, read_walk }
+import ./test_helpers/old_saves { old_fog_walk, old_walk_at_latex, old_walk_taken_back, read_walk }
 import ./test_helpers/walks { answered, fog_walk, january }
 
 test "a walk is under way from when it's opened, and then has its score" {
@@ -31,6 +31,11 @@ test "what's kept of a breath that was taken back is saved with the walk, and se
   expect read_walk(text).journal(date) == journal
     and read_walk(text).noted_standing(date) == :under_way
   expect read_walk(text.replace(`"coughs":1`, `"coughs":0`)).noted_standing(date) is none
+}
+
+test "a saved walk that has a word given up still has its seal" {
+  walk = read_walk(old_walk_taken_back)
+  expect walk.seal == 3_920_666_062 and walk.noted_standing(january(9)) == :under_way
 }
 
 test "every walk of the first year reaches the sea by its answers" {

@@ -4,7 +4,7 @@ import ../journal { Journal }
 import ../test_helpers/browser_saves { bench_key, save_game }
 import ../test_helpers/games { followed_by, on_the_brink, out_of_breath }
 import ../test_helpers/player { breathe, open_game, open_page, type_ribs }
-import ../test_helpers/screen { on_bench }
+import ../test_helpers/screen { message, on_bench }
 
 with test_tabs
 
@@ -87,6 +87,16 @@ test "saved ribs that were damaged or edited leave a bench that works" {
   expect on_bench(tab) == shown
   breathe(tab, "tab undo sofa kit")
   expect tab.is_visible("1 of 4 in a row")
+}
+
+test "a field keeps the first twelve letters of what's pasted" {
+  tab = open_page()
+  tab.paste("Rib 1", "trumpetingelephants")
+  for _ in 0..2 {
+    expect tab.value("Rib 1") == "trumpetingel"
+    expect message(tab) == "TRUMPETINGEL is too long. Rib 1 needs 3 letters."
+    tab.reload()
+  }
 }
 
 test "a key that's held down doesn't push the message off the desk" {

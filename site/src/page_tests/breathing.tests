@@ -1,7 +1,8 @@
 // Filling the chest and breathing out, and what the page says of each mistake.
 import test_tabs { css }
-import ../test_helpers/player { breathe, open_page, type_ribs }
-import ../test_helpers/screen { endings, message }
+import ../test_helpers/browser_saves { saved }
+import ../test_helpers/player { breathe, open_page, start_at, type_ribs }
+import ../test_helpers/screen { endings, message, word }
 
 with test_tabs
 
@@ -11,6 +12,15 @@ test "the first chest shows each letter, with its length and its basket" {
   expect tab.texts(css(".need small")) == ["3 letters", "4 letters", "4 letters", "3 letters"]
   expect tab.texts(css(".place:first-child .choice")) == ["tab", "tee", "tag", "two", "tar"]
   expect endings(tab) == "----"
+}
+
+test "a new visitor is told to fill the chest, and then to breathe out" {
+  tab = open_page()
+  expect word(tab) == "TUSK"
+  expect message(tab)
+    == "Pick or type a rib for each letter, so that their last letters spell a new word."
+  type_ribs(tab, "tab undo sofa kit")
+  expect message(tab) == "If the last letters spell a word, breathe it out."
 }
 
 test "ribs that are picked from the baskets breathe out a new word" {
@@ -91,6 +101,14 @@ test "a rib from an earlier breath is refused, at no cost to the run" {
   breathe(tab, "bat opera again tab")
   expect message(tab) == "TAB was a rib in an earlier breath, and can't be used again."
   expect tab.is_visible("1 of 4 in a row")
+}
+
+test "a rib that's given twice in one breath is refused, and is no cough" {
+  tab = open_page()
+  start_at(tab, "dad")
+  breathe(tab, "dim area dim")
+  expect message(tab) == "DIM is already a rib in this breath."
+  expect word(tab) == "DAD" and saved(tab)?.exhales == [] and tab.count(css(".cough")) == 0
 }
 
 test "a word that she has already breathed is refused, at no cost to the run" {

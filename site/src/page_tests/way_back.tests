@@ -7,12 +7,14 @@ import ../test_helpers/games {
   calf, cut_to, followed_by, mammoth_from, no_way_on, on_the_brink, out_of_breath, replay_of,
 }
 import ../test_helpers/lists { list_of_walks }
-import ../test_helpers/old_saves { old_walk_at_latex }
+import ../test_helpers/old_saves { old_walk_at_latex, old_walk_taken_back }
 import ../test_helpers/player {
-  breathe, breathe_well, finish_by_hints, listed, open_game, open_page, open_walk, type_ribs,
+  breathe, breathe_well, finish_by_hints, listed, open_game, open_page, open_saved, open_walk,
+  type_ribs,
 }
 import ../test_helpers/screen {
-  chest_and_baskets, drawn_ribs, lengths, marked, message, on_bench, score, word,
+  chest_and_baskets, damage_notices, drawn_ribs, endings, lengths, marked, message, on_bench, score,
+  word,
 }
 import ../test_helpers/walks { january, noon_on }
 
@@ -139,14 +141,16 @@ test "taking a breath back leaves alone a game that has since taken its place" {
 
 // The way back from a chest with no way on.
 
-// The walk for the 9th, with the word and the score that each breath gives.
+const ways_out = "Take back her last breath, or try ribs of your own."
+
+// The walk for the 9th, with the word, the score and the news that each breath gives.
 const to_xerox = [
-  ("tao roux umbel nori kip", "OXLIP", 100),
-  ("okra xylem lanai ibis pas", "AMISS", 88),
-  ("aqua myself itself sari six", "AFFIX", 92),
-  ("apex facade falcon igloo xenon", "XENON", 92),
-  ("xylene eleven notepad obese naked", "ENDED", 91),
-  ("earwax native daughter embryo detox", "XEROX", 93),
+  ("tao roux umbel nori kip", "OXLIP", 100, "An ear twitches."),
+  ("okra xylem lanai ibis pas", "AMISS", 88, "Her trunk lifts from the ground."),
+  ("aqua myself itself sari six", "AFFIX", 92, "One eye opens a crack."),
+  ("apex facade falcon igloo xenon", "XENON", 92, "She's awake, and on her feet!"),
+  ("xylene eleven notepad obese naked", "ENDED", 91, "On she goes."),
+  ("earwax native daughter embryo detox", "XEROX", 93, ways_out),
 ]
 
 const on_from_ended = [
@@ -164,18 +168,25 @@ fn says_no_way_on(tab: BrowserTab) -> Bool {
   is_said
 }
 
-fn back_at_ended() -> BrowserTab {
-  tab = open_page()
+// Returns the chest and the baskets that she had at ENDED.
+fn walk_to_xerox(tab: BrowserTab) -> List<Text> {
   open_walk(tab, 9)
   var before = List<Text>()
-  for (ribs, new_word, points) in to_xerox {
+  for (ribs, new_word, points, news) in to_xerox {
     expect not says_no_way_on(tab)
     before = chest_and_baskets(tab)
     breathe(tab, ribs)
     expect word(tab) == new_word and score(tab) == points
+    expect message(tab) == "She breathes out {new_word}. {news}"
   }
 
   expect says_no_way_on(tab)
+  before
+}
+
+fn back_at_ended() -> BrowserTab {
+  tab = open_page()
+  before = walk_to_xerox(tab)
   tab.click(take_back)
   expect word(tab) == "ENDED" and chest_and_baskets(tab) == before
   tab
@@ -205,11 +216,77 @@ test "the hints lead away from XEROX once it's been taken back, even after a rel
   expect tab.is_visible("She reaches the sea") and not tab.has_text(css(".logbook"), "XEROX")
 }
 
-test "a walk that was saved past a chest with no way on gets back, and keeps its hint and its cough" {
+test "with no way on, a hint warns of a dead end, and the way back from both is saved as it was" {
   set_time_limit(120s)
   tab = open_page()
-  tab.store(:local, walk_key(january(9)), old_walk_at_latex)
+  _ = walk_to_xerox(tab)
+  type_ribs(tab, "xylitol echidna relevant oppose xerox")
+  tab.click("Hint")
+  expect message(tab) == "A puppeteer whispers: “That's a dead end. {ways_out}”"
+  expect on_bench(tab) == "xylitol,echidna,relevant,oppose,xerox" and marked(tab) == []
+
+  tab.click("Breathe out")
+  expect tab.is_visible(
+    "The baskets have no unused ribs that could grow LATEX into her next chest."
+  )
+  expect score(tab) == 85 and tab.texts(css("dd"))[..3] == ["7", "0", "0"]
+
+  tab.click(take_back)
+  expect message(tab) == ways_out
+  breathe(tab, "xylitol echidna relevant oblong xerox")
+  expect message(tab).starts_with("She coughs!")
+  tab.click("Hint")
+  expect message(tab) == "A puppeteer whispers: “Try OPPOSE for rib 4.”"
+  tab.click(take_back)
+  expect tab.stored(:local, walk_key(january(9))) == old_walk_taken_back
+}
+
+fn open_old_walk(text: Str) -> BrowserTab {
+  tab = open_page()
+  tab.store(:local, walk_key(january(9)), text)
   open_walk(tab, 9)
+  tab
+}
+
+test "a walk that was saved after going back opens at ENDED, with XEROX given up" {
+  set_time_limit(120s)
+  tab = open_old_walk(old_walk_taken_back)
+  expect word(tab) == "ENDED" and score(tab) == 86 and damage_notices(tab) == []
+
+  // A hint would leave these ribs alone, if their word hadn't been given up.
+  type_ribs(tab, "earwax native daughter embryo detox")
+  expect endings(tab) == "XEROX"
+  tab.click("Hint")
+  expect marked(tab).size == 1 and endings(tab) != "XEROX"
+}
+
+test "a walk's copied result has no row for a breath that was taken back" {
+  set_time_limit(120s)
+  tab = open_old_walk(old_walk_taken_back)
+  for ribs in on_from_ended { breathe(tab, ribs) }
+  expect tab.texts(css(".epilogue"))
+    == ["Her chest is as deep as it goes, and her last word, ALONE, drifts over the water."]
+
+  tab.click("Copy the result")
+  expect (tab.copied() else "").cut_last('\n').0 == """
+    🐘 The Breathing Elephant, 2027-01-09
+    She reaches the sea: 61 of 100
+    🟨🟨🟨🟨🟨
+    🟨🟦🟨🟦🟨
+    🟨🟨🟨🟨🟨
+    🟨🟨🟨🟨🟦
+    🟦🟨🟨🟨🟨
+    🟦🟦🟦🟦🟦
+    🟦🟦🟦🟦🟦
+    🟦🟦🟦🟦🟦
+    🟦🟦🟦🟦🟦
+    🟦🟦🟦🟦🟦
+    """
+}
+
+test "a walk that was saved past a chest with no way on gets back, and keeps its hint and its cough" {
+  set_time_limit(120s)
+  tab = open_old_walk(old_walk_at_latex)
   expect tab.is_visible("Out of breath") and score(tab) == 78
 
   tab.click(take_back)
@@ -259,8 +336,7 @@ test "a free game has the same way out, and its result keeps the cough and the h
   tab.click(take_back)
   expect word(tab) == "EXALT" and marked(tab) == [] and not says_no_way_on(tab)
   tab.click("Breathe out")
-  expect message(tab)
-    == "She breathes out XEROX. Take back her last breath, or try ribs of your own."
+  expect message(tab) == "She breathes out XEROX. {ways_out}"
   expect says_no_way_on(tab) and marked(tab) == [1]
 
   tab.click(take_back)
@@ -268,6 +344,27 @@ test "a free game has the same way out, and its result keeps the cough and the h
   tab.click("Copy the result")
   expect tab.texts(css("dd"))[1] == "1" and tab.copied()?.contains(" 1 cough, ") == true
   expect tab.count(css(".damage")) == 0
+}
+
+test "going back lays her down again, and a cough that came after doesn't break her run" {
+  set_time_limit(120s)
+  tab = open_saved(`{"breed":"mammoth","seed":204941,"edition":"second","own_word":"vixen"}`)
+  for ribs in no_way_on.exhales { breathe(tab, ribs.join(" ")) }
+  expect word(tab) == "XEROX" and says_no_way_on(tab) and score(tab) == 71
+  expect tab.count(css(".puppet.walking")) == 1
+  breathe(tab, "xylitol echidna ridicule offend xerox")
+  expect score(tab) == 66
+
+  tab.click(take_back)
+  expect word(tab) == "EXALT" and tab.is_visible("3 of 4 in a row") and score(tab) == 61
+  expect tab.count(css(".puppet.lying")) == 1
+  for rib in ["ELIXIR", "APPAREL", "LLAMA"] {
+    tab.click("Hint")
+    expect message(tab).starts_with("A puppeteer whispers: “Try {rib} for rib ")
+  }
+
+  tab.click("Breathe out")
+  expect message(tab) == "She breathes out RELAX. She's awake, and on her feet!"
 }
 
 test "she goes back as far as she has to, and no further" {

@@ -16,6 +16,10 @@ pub const old_fog_walk: Str = embed "../old_games/walk.json"
 // there, and then the breath that spells LATEX.
 pub const old_walk_at_latex: Str = embed "../old_games/walk_at_latex.json"
 
+// That walk, once LATEX and then XEROX had been taken back. It's byte for byte as the page wrote
+// it.
+pub const old_walk_taken_back: Str = embed "../old_games/walk_taken_back.json"
+
 pub fn read_journal(text: Str) -> Journal {
   json.try_decode<Journal>(text) else panic("The journal can't be read.")
 }
