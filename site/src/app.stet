@@ -33,7 +33,7 @@ view Page() {
     <Marquee/>
     <Scene/>
     <div class="notices">
-      if play.is_stuck { <NoWayOn key={play.game.chest.word}/> }
+      if play.has_no_way_on { <NoWayOn key={play.game.chest.word}/> }
       if @has_save_failed { <Notice text="This browser couldn't save your changes."/> }
       if links.refusal is some(text) { <Notice class="refusal" text={text}/> }
       if play.damage is some(text) {

@@ -6,7 +6,7 @@ import ./play
 import ./wording
 
 pub view Finale(on.restart) {
-  live is_stranded = play.game.stage() == :stranded
+  live is_out_of_breath = play.game.stage() == :out_of_breath
 
   <section class="finale">
     <h2 tabindex="-1" autofocus>{wording.headline(play.game)}</h2>
@@ -19,7 +19,7 @@ pub view Finale(on.restart) {
       <div><dt>"Your own ribs"</dt><dd>{play.own_ribs.size}</dd></div>
     </dl>
     <div class="buttons">
-      if @is_stranded {
+      if @is_out_of_breath {
         <button class="primary" on.click={play.take_back()}>
           <Icon name={icons.undo_2}/>
           "Take that breath back"
@@ -27,7 +27,7 @@ pub view Finale(on.restart) {
       } else {
         <button on.click={copy_story()}><Icon name={icons.share_2}/>"Copy the result"</button>
       }
-      <button class.primary={not @is_stranded} on.click={on.restart()}>"Wake another"</button>
+      <button class.primary={not @is_out_of_breath} on.click={on.restart()}>"Wake another"</button>
     </div>
   </section>
 }

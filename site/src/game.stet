@@ -182,15 +182,15 @@ pub fn Game.is_too_late(self) -> Bool {
 }
 
 // A game ends when no deeper chest can be filled. If that's because the chest is at its deepest,
-// she has either `arrived` or `overslept`. If it's for want of words, she's `stranded`.
-pub type Stage = asleep | walking | arrived | overslept | stranded
+// she has either `arrived` or `overslept`. If it's after a dead end, she's `out_of_breath`.
+pub type Stage = asleep | walking | arrived | overslept | out_of_breath
 
 pub fn Game.stage(self) -> Stage {
   claim (result is :asleep | :walking) == (@answer is not none)
   claim if result is :walking | :arrived { @is_awake }
   claim if result is :asleep | :overslept { not @is_awake }
   claim if result is :arrived | :overslept { is_deepest(@chest.shape) }
-  claim if result is :stranded {
+  claim if result is :out_of_breath {
     not is_deepest(@chest.shape) and not can_deepen(@lexicon, @chest)
   }
 
@@ -198,6 +198,6 @@ pub fn Game.stage(self) -> Stage {
     return if @is_awake { :walking } else { :asleep }
   }
 
-  if not deeper_shapes(@chest.shape).is_empty() { return :stranded }
+  if not deeper_shapes(@chest.shape).is_empty() { return :out_of_breath }
   if @is_awake { :arrived } else { :overslept }
 }

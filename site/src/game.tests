@@ -37,10 +37,10 @@ test "a good breath brings the new word, and a deeper chest" {
   expect game.run == 1 and game.stage() == :asleep
 }
 
-test "she's stranded if the words run out while the chest could still deepen" {
+test "she's out of breath if the words run out while the chest could still deepen" {
   var game = cat_on("cod also tug dog", 1)
   follow_answer(edit game)
-  expect game.stage() == :stranded
+  expect game.stage() == :out_of_breath
 }
 
 test "the fourth good breath in a row wakes her, and a cough starts the count again" {

@@ -1,4 +1,4 @@
-// What a puppeteer whispers to a player who's stuck. Throughout, `given_up` has the words that were
+// What a puppeteer whispers to a player who asks. Throughout, `given_up` has the words that were
 // taken back at this chest because there was no way on from them. They count as dead ends too.
 import ./baskets
 import ./chest
@@ -7,27 +7,27 @@ import ./planner { Answer }
 
 pub data Hint { place: Int, rib: Text }
 
-spec fn leads_nowhere(game: Game, given_up: [Text], breath: Answer) -> Bool {
+spec fn is_dead_end_or_given_up(game: Game, given_up: [Text], breath: Answer) -> Bool {
   breath.is_dead_end(game.lexicon, game.chest) or given_up.has(breath.word)
 }
 
-fn leads_on(game: Game, given_up: [Text], breath: Answer) -> Bool {
+fn is_way_on(game: Game, given_up: [Text], breath: Answer) -> Bool {
   require breath.word.size == game.chest.word.size
-  claim result == not leads_nowhere(game, given_up, breath)
+  claim result == not is_dead_end_or_given_up(game, given_up, breath)
 
-  breath.lets_her_go_on(game.lexicon, game.chest) and not given_up.has(breath.word)
+  breath.avoids_dead_end(game.lexicon, game.chest) and not given_up.has(breath.word)
 }
 
 // Whether these ribs are a good breath, and not a dead end.
-pub fn needs_no_help(game: Game, given_up: [Text], ribs: [Text]) -> Bool {
+pub fn ribs_are_way_on(game: Game, given_up: [Text], ribs: [Text]) -> Bool {
   require ribs.size == game.chest.word.size
   claim result == any word: Text {
     game.chest.is_good_breath(game.lexicon, ribs, word)
-      and not leads_nowhere(game, given_up, Answer { ribs, word })
+      and not is_dead_end_or_given_up(game, given_up, Answer { ribs, word })
   }
 
   :good(word) = game.chest.judge(game.lexicon, ribs) else return false
-  leads_on(game, given_up, Answer { ribs, word })
+  is_way_on(game, given_up, Answer { ribs, word })
 }
 
 // Whether each of these ribs is either already in its place on the bench, or in that place's
@@ -43,26 +43,26 @@ spec fn is_in_reach(game: Game, bench: [Text], breath: Answer) -> Bool {
 }
 
 // Whether the baskets alone can spell a familiar word that isn't a dead end.
-pub fn can_go_on(game: Game, given_up: [Text]) -> Bool {
+pub fn baskets_have_way_on(game: Game, given_up: [Text]) -> Bool {
   claim result
     == (game.answer is not none and any breath: Answer {
       game.chest.is_good_breath(game.lexicon, breath.ribs, breath.word)
         and game.lexicon.is_familiar(breath.word)
         and every place, rib in breath.ribs { baskets.deal(game)[place].has(rib) }
-        and not leads_nowhere(game, given_up, breath)
+        and not is_dead_end_or_given_up(game, given_up, breath)
     })
 
   // The game's own answer nearly always does, which saves going through the baskets.
   answer = game.answer else return false
-  leads_on(game, given_up, answer)
-    or breaths_in_reach(game, answer.ribs).any(breath => leads_on(game, given_up, breath))
+  is_way_on(game, given_up, answer)
+    or breaths_in_reach(game, answer.ribs).any(breath => is_way_on(game, given_up, breath))
 }
 
 // The dead ends are left out, unless every breath in reach is one.
 spec fn is_candidate(game: Game, given_up: [Text], bench: [Text], breath: Answer) -> Bool {
   is_in_reach(game, bench, breath)
-    and (not leads_nowhere(game, given_up, breath) or every other: Answer {
-      if is_in_reach(game, bench, other) { leads_nowhere(game, given_up, other) }
+    and (not is_dead_end_or_given_up(game, given_up, breath) or every other: Answer {
+      if is_in_reach(game, bench, other) { is_dead_end_or_given_up(game, given_up, other) }
     })
 }
 
@@ -116,12 +116,14 @@ pub fn next_hint(game: Game, given_up: [Text], bench: [Text]) -> Hint? {
 
   // Ribs that are ready to be breathed out are left alone, and any others get a hint.
   claim (result is none)
-    == (game.answer is none or needs_no_help(game, given_up, bench) or any word: Text {
+    == (game.answer is none or ribs_are_way_on(game, given_up, bench) or any word: Text {
       is_candidate(game, given_up, bench, Answer { ribs: bench, word })
     })
 
   // While there's a way on, the player is never left to breathe out a dead end.
-  claim if result is none and can_go_on(game, given_up) { needs_no_help(game, given_up, bench) }
+  claim if result is none and baskets_have_way_on(game, given_up) {
+    ribs_are_way_on(game, given_up, bench)
+  }
 
   // It's the first rib that differs, of a breath that keeps as many of the player's as any could.
   claim if result is some(hint) {
@@ -136,7 +138,7 @@ pub fn next_hint(game: Game, given_up: [Text], bench: [Text]) -> Hint? {
       and (not hint.spells_shunned(game, bench) or game.lexicon.shunned.size > 1)
   }
 
-  if game.answer is none or needs_no_help(game, given_up, bench) { return none }
+  if game.answer is none or ribs_are_way_on(game, given_up, bench) { return none }
   aim = best_breath(game, given_up, bench)
   prove every place, rib in aim.ribs { rib == bench[place] or game.lexicon.is_familiar(rib) }
   first_change(game, bench, aim)
@@ -201,13 +203,13 @@ fn best_breath(game: Game, given_up: [Text], bench: [Text]) -> Answer {
 
   prove every breath: Answer { ranked.has(breath) == is_in_reach(game, bench, breath) }
   for at, breath in ranked {
-    invariant every tried in ranked[..at] { leads_nowhere(game, given_up, tried) }
+    invariant every tried in ranked[..at] { is_dead_end_or_given_up(game, given_up, tried) }
 
-    if leads_on(game, given_up, breath) { return breath }
+    if is_way_on(game, given_up, breath) { return breath }
   }
 
   prove every breath: Answer {
-    if is_in_reach(game, bench, breath) { leads_nowhere(game, given_up, breath) }
+    if is_in_reach(game, bench, breath) { is_dead_end_or_given_up(game, given_up, breath) }
   }
 
   // The game's own answer is always in the baskets.

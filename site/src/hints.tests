@@ -31,8 +31,10 @@ test "a hint leads away from a word that was given up, even the game's own answe
 
 test "there's a way on until every word in the baskets is a dead end or given up" (seed: u16) {
   game = cat_on(one_way_on, seed)
-  expect can_go_on(game, []) and can_go_on(game, ["dog"]) and not can_go_on(game, ["dot"])
-  expect not can_go_on(cat_on("cod also tug tot dog dot", seed), [])
+  expect baskets_have_way_on(game, [])
+    and baskets_have_way_on(game, ["dog"])
+    and not baskets_have_way_on(game, ["dot"])
+  expect not baskets_have_way_on(cat_on("cod also tug tot dog dot", seed), [])
 }
 
 // Each place is empty, or has a rib from its basket, one that fits, a used one or a misspelling.
@@ -65,7 +67,7 @@ fn fewest_changes(game: Game, ribs: [Text]) -> Int {
 
     if changes < fewest
         and game.chest.judge(game.lexicon, breath) == :good(word)
-        and Answer { ribs: breath, word }.lets_her_go_on(game.lexicon, game.chest) {
+        and Answer { ribs: breath, word }.avoids_dead_end(game.lexicon, game.chest) {
       fewest = changes
     }
   }

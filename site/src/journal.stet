@@ -6,15 +6,15 @@ import ./breeds { Breed }
 import ./chest { Chest }
 import ./english { Edition, newest_edition }
 import ./game { Breath, Game }
-import ./hints { can_go_on }
+import ./hints { baskets_have_way_on }
 import ./lexicon { Lexicon }
 import ./score { HintedPlace, Scorecard }
 
 // What's kept of a breath that was taken back from `word`, whose chest had no way on. `chest` is
 // the one that it was made at. `coughs` were made at `word`, and `hints_so_far` is how many places
 // the whole game had hinted by then.
-pub data Retreat { chest: Chest, word: Text, coughs: u32, hints_so_far: u32 }
-Retreat is Json
+pub data GivenUpWord { chest: Chest, word: Text, coughs: u32, hints_so_far: u32 }
+GivenUpWord is Json
 
 // `exhales` has the ribs of each good breath and each cough. A game that names no `edition` of the
 // list was saved when there was only one. `hinted` has the place of each hint, apart from any that
@@ -27,10 +27,10 @@ pub data Journal {
   edition: Edition = :first,
   hinted: List<HintedPlace> = [],
   own_word: Text? = none,
-  retreats: List<Retreat> = [],
+  given_up: List<GivenUpWord> = [],
 }
 
-Journal is Json
+Journal is Json { given_up as "retreats" }
 
 pub fn Journal.new(breed: Breed, seed: u32) -> Journal {
   Journal { breed, seed, edition: newest_edition }
@@ -45,7 +45,7 @@ pub fn Journal.has_same_game(self, other: Journal) -> Bool {
     and @edition == other.edition
     and @own_word == other.own_word
     and @exhales == other.exhales
-    and @retreats == other.retreats
+    and @given_up == other.given_up
 }
 
 // Makes the move, unless this is no longer the game that the player saw.
@@ -68,18 +68,18 @@ pub fn Journal.add_hint(edit self, hinted: HintedPlace) {
 
 // A hint that's been damaged would otherwise just stop costing anything.
 pub fn Journal.do_hints_fit(self, game: Game) -> Bool {
-  reached = game.chest.said + @retreats.map(retreat => copy retreat.word)
+  reached = game.chest.said + @given_up.map(it => copy it.word)
   @hinted.all(hint => reached.has(hint.word) and 0 <= hint.place < hint.word.size)
 }
 
 // The hinted places of this game's chests. A hint at a chest that she was taken back from only
 // counts again if she returns to it by the same words.
 pub fn Journal.hinted_in(self, game: Game) -> List<HintedPlace> {
-  claim if @retreats.is_empty() { result == @hinted }
+  claim if @given_up.is_empty() { result == @hinted }
 
   var places = List<HintedPlace>()
   for at, hint in @hinted {
-    if @retreats.first_where(it => it.word == hint.word and at < it.hints_so_far) is some(left) {
+    if @given_up.first_where(it => it.word == hint.word and at < it.hints_so_far) is some(left) {
       if not game.chest.said.starts_with(left.chest.said + [left.word]) { continue }
     }
 
@@ -91,29 +91,33 @@ pub fn Journal.hinted_in(self, game: Game) -> List<HintedPlace> {
 
 // Every cough that counts, with those at chests that she has been taken back from.
 pub fn Journal.coughs_in(self, game: Game) -> Int {
-  game.coughs + @retreats.sum(retreat => Int(retreat.coughs))
+  game.coughs + @given_up.sum(it => Int(it.coughs))
 }
 
 // The words that were taken back at this game's chest. There's no way back from the first chest, so
 // they don't count there if they'd leave no way on.
-pub fn Journal.given_up(self, game: Game) -> List<Text> {
+pub fn Journal.words_given_up(self, game: Game) -> List<Text> {
   claim every word in result {
-    any it in @retreats { it.chest == game.chest and it.word == word }
+    any it in @given_up { it.chest == game.chest and it.word == word }
   }
 
-  claim every it in @retreats {
+  claim every it in @given_up {
     if it.chest == game.chest and not game.breaths.is_empty() { result.has(it.word) }
   }
 
-  claim if game.breaths.is_empty() and can_go_on(game, []) { can_go_on(game, result) }
+  claim if game.breaths.is_empty() and baskets_have_way_on(game, []) {
+    baskets_have_way_on(game, result)
+  }
 
-  words = @retreats.filter(it => it.chest == game.chest).map(it => copy it.word)
-  if game.breaths.is_empty() and not can_go_on(game, words) { [] } else { words }
+  words = @given_up.filter(it => it.chest == game.chest).map(it => copy it.word)
+  if game.breaths.is_empty() and not baskets_have_way_on(game, words) { [] } else { words }
 }
 
 // Whether a breath has led to a chest whose baskets offer nothing but dead ends.
-pub fn Journal.is_stuck(self, game: Game) -> Bool {
-  game.answer is not none and not game.breaths.is_empty() and not can_go_on(game, @given_up(game))
+pub fn Journal.has_no_way_on(self, game: Game) -> Bool {
+  game.answer is not none
+    and not game.breaths.is_empty()
+    and not baskets_have_way_on(game, @words_given_up(game))
 }
 
 // There's none if some hint's place is unknown.
@@ -242,7 +246,7 @@ pub fn Journal.replay(self, lexicon: Frozen<Lexicon>) -> Replay {
 // they'd now be played. Returns that breath.
 pub fn Journal.take_back(edit self, lexicon: Frozen<Lexicon>) -> Breath? {
   spec ended = (old self).game_after(lexicon, old @exhales.size)
-  claim if ended.stage() == :stranded or (old self).is_stuck(ended) {
+  claim if ended.stage() == :out_of_breath or (old self).has_no_way_on(ended) {
     result is not none and result == ended.breaths.last()
   } else {
     result is none and identical(self, old self)
@@ -250,7 +254,7 @@ pub fn Journal.take_back(edit self, lexicon: Frozen<Lexicon>) -> Breath? {
 
   // No breath leaves the player with no way on and no way back.
   claim result is not none
-    or can_go_on(ended, (old self).given_up(ended))
+    or baskets_have_way_on(ended, (old self).words_given_up(ended))
     or ended.stage() is :arrived | :overslept
     or ended.breaths.is_empty()
 
@@ -263,31 +267,32 @@ pub fn Journal.take_back(edit self, lexicon: Frozen<Lexicon>) -> Breath? {
     if result is not none
         and (old self).game_after(lexicon, n).breaths.size < ended.breaths.size
         and (old self).game_after(lexicon, n + 1).breaths.size == ended.breaths.size {
-      self == Journal { ..old self, exhales: old @exhales[..n], retreats: @retreats }
+      self == Journal { ..old self, exhales: old @exhales[..n], given_up: @given_up }
     }
   }
 
-  // If she was stuck, that word is given up at the chest that she's back at. Nothing else ever is.
-  claim if (old self).is_stuck(ended) {
-    @retreats.size == old @retreats.size + 1
-      and @retreats[..old @retreats.size] == old @retreats
-      and @retreats.last()?.chest == @game_after(lexicon, @exhales.size).chest
-      and @retreats.last()?.word == ended.chest.word
+  // If there was no way on, that word is given up at the chest that she's back at. Nothing else
+  // ever is.
+  claim if (old self).has_no_way_on(ended) {
+    @given_up.size == old @given_up.size + 1
+      and @given_up[..old @given_up.size] == old @given_up
+      and @given_up.last()?.chest == @game_after(lexicon, @exhales.size).chest
+      and @given_up.last()?.word == ended.chest.word
   } else {
-    @retreats == old @retreats
+    @given_up == old @given_up
   }
 
   Replay { game, moves, .. } = @replay(lexicon)
-  is_stuck = @is_stuck(game)
-  if game.stage() != :stranded and not is_stuck { return none }
+  has_no_way_on = @has_no_way_on(game)
+  if game.stage() != :out_of_breath and not has_no_way_on { return none }
 
   // The move that led here was a good breath, so only later moves can take coughs with them.
   spec whole = self
   @exhales.truncate(moves - 1)
   prove @exhales[..moves - 1] == whole.exhales[..moves - 1]
-  if is_stuck {
+  if has_no_way_on {
     before = @replay(lexicon).game
-    @retreats.push(Retreat {
+    @given_up.push(GivenUpWord {
       chest: before.chest,
       word: game.chest.word,
       coughs: u32(game.coughs - before.coughs),

@@ -39,7 +39,7 @@ test "every listed word of three to five letters starts, apart from 180 with no 
 
     game = journal.first_game(lexicon)
     expect game.chest.said == [word]
-    expect game.answer is some(answer) and answer.lets_her_go_on(lexicon, game.chest)
+    expect game.answer is some(answer) and answer.avoids_dead_end(lexicon, game.chest)
     started += 1
   }
 

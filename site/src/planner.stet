@@ -29,7 +29,7 @@ pub spec fn can_deepen(lexicon: Lexicon, chest: Chest) -> Bool {
   any next: Shape { is_option(lexicon, chest, next) }
 }
 
-// Whether this breath would leave her short of the deepest chest, with no next one to take.
+// A dead end is a breath that leaves her short of the deepest chest, with no next one to take.
 pub spec fn Answer.is_dead_end(self, lexicon: Lexicon, chest: Chest) -> Bool {
   any next: Shape { can_follow(next, chest.shape) }
     and not can_deepen(lexicon, chest.after(@ribs, @word))
@@ -38,11 +38,12 @@ pub spec fn Answer.is_dead_end(self, lexicon: Lexicon, chest: Chest) -> Bool {
 // An answer may be a dead end only if no word is sure to avoid one, whichever ribs spell it.
 pub spec fn Answer.is_safest(self, lexicon: Lexicon, chest: Chest) -> Bool {
   not @is_dead_end(lexicon, chest) or every other: Answer {
-    if other.fills(lexicon, chest) { can_strand(lexicon, chest, other.word) }
+    if other.fills(lexicon, chest) { can_be_dead_end(lexicon, chest, other.word) }
   }
 }
 
-spec fn can_strand(lexicon: Lexicon, chest: Chest, word: Str) -> Bool {
+// Whether some familiar ribs that spell this word are a dead end.
+spec fn can_be_dead_end(lexicon: Lexicon, chest: Chest, word: Str) -> Bool {
   any answer: Answer {
     answer.word == word and answer.fills(lexicon, chest) and answer.is_dead_end(lexicon, chest)
   }
@@ -97,19 +98,19 @@ pub fn fill(lexicon: Lexicon, chest: Chest, edit rng: Rng) -> Answer? {
   for at, word in words {
     invariant every other: Answer {
       if other.fills(lexicon, chest) and words[..at].has(other.word) {
-        dead_end is not none and can_strand(lexicon, chest, other.word)
+        dead_end is not none and can_be_dead_end(lexicon, chest, other.word)
       }
     }
 
     answer = spell(lexicon, chest, word, edit rng) else continue
-    if answer.lets_her_go_on(lexicon, chest) { return answer }
+    if answer.avoids_dead_end(lexicon, chest) { return answer }
     if dead_end is none { dead_end = answer }
   }
 
   dead_end
 }
 
-pub fn Answer.lets_her_go_on(self, lexicon: Lexicon, chest: Chest) -> Bool {
+pub fn Answer.avoids_dead_end(self, lexicon: Lexicon, chest: Chest) -> Bool {
   require @word.size == chest.word.size
   claim result == not @is_dead_end(lexicon, chest)
 

@@ -61,7 +61,7 @@ fn can_be_filled_by_trying_all(list: [Text], chest: Chest) -> Bool {
   list.any(a => list.any(b => list.any(c => chest.judge(lexicon, [a, b, c]) is :good(_))))
 }
 
-test "a chest is only given up on when trying every choice of ribs fails too" (seed: u16) {
+test "a chest only fails to deepen when trying every choice of ribs fails too" (seed: u16) {
   var rng = random.new(seed)
   list = tiny_list(edit rng)
   chest = Chest { word: "aba", shape: [3, 4, 3], used: rng.sample(list, 2), said: ["aba"] }

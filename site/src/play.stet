@@ -7,7 +7,7 @@ import ./daily { WalkDate }
 import ./draft { Draft }
 import ./english { newest_edition }
 import ./game { Breath }
-import ./hints { Hint, needs_no_help, next_hint }
+import ./hints { Hint, ribs_are_way_on, next_hint }
 import ./journal { Journal }
 import ./own_word
 import ./route
@@ -33,10 +33,10 @@ pub live own_ribs = @replay.own_ribs
 pub live scorecard = @games.journal.scorecard(@replay)
 pub live points = @scorecard?.score()
 pub live is_over = @game.answer is none
-pub live is_stuck = @games.journal.is_stuck(@game)
+pub live has_no_way_on = @games.journal.has_no_way_on(@game)
 pub live country = route.country(@game, @replay.strides)
 pub live dealt = baskets.deal(@game)
-live given_up = @games.journal.given_up(@game)
+live given_up = @games.journal.words_given_up(@game)
 live hinted_places = @games.journal.hinted_in(@game)
 
 // What the player is told, if their saved game isn't all there.
@@ -60,7 +60,7 @@ pub live is_free_game_under_way = {
   match free.stage() {
     :asleep | :walking =>
       not free.breaths.is_empty() or @games.draft_of(none).ribs_for(free).any(rib => rib != "")
-    :stranded => true
+    :out_of_breath => true
     :arrived | :overslept => false
   }
 }
@@ -91,7 +91,7 @@ fn trouble_with(place: Int) -> Text? {
 pub fn explain(place: Int) { @notice = trouble_with(place) }
 
 fn advice() -> Text {
-  if @is_stuck { return wording.ways_out }
+  if @has_no_way_on { return wording.ways_out }
   if @flaws.all(flaw => flaw is none) { return "If the last letters spell a word, breathe it out." }
   "Pick or type a rib for each letter, so that their last letters spell a new word."
 }
@@ -119,8 +119,8 @@ pub fn hint() {
 }
 
 fn instead_of_a_hint() -> Text {
-  if not @is_stuck { return "That's all of them. Let her breathe out." }
-  if needs_no_help(@game, @given_up, @ribs) { return "You've found a way that I didn't know." }
+  if not @has_no_way_on { return "That's all of them. Let her breathe out." }
+  if ribs_are_way_on(@game, @given_up, @ribs) { return "You've found a way that I didn't know." }
   "That's a dead end. {wording.ways_out}"
 }
 
@@ -143,7 +143,7 @@ pub fn exhale() {
     :flawed(_, _) | :already_said(_) => {}
   }
 
-  @notice = wording.about_verdict(before, @game, tried, verdict, @is_stuck)
+  @notice = wording.about_verdict(before, @game, tried, verdict, @has_no_way_on)
 }
 
 fn breathe(was_awake: Bool) {
@@ -164,7 +164,7 @@ pub fn take_back() {
   if not save(@date, it => _ = it.take_back(list)) { return }
   forget_last_move()
   put_on_bench(last.ribs)
-  if @is_stuck { return }
+  if @has_no_way_on { return }
   @notice = "Change a rib, so that she breathes out something other than {capitals(last.new_word)}."
 }
 

@@ -16,7 +16,7 @@ pub view Progress() {
         }
       </span>
       <span>
-        if play.game.stage() == :stranded and play.game.is_awake {
+        if play.game.stage() == :out_of_breath and play.game.is_awake {
           "Awake"
         } else if play.game.is_awake {
           {play.country.caption}

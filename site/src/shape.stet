@@ -77,7 +77,7 @@ pub fn deeper_shapes(shape: [RibLength]) -> List<Shape> {
     if can_follow(next, shape) { result.has(next) }
   }
 
-  // Only the deepest chest has nothing after it, so no shape is a dead end in itself.
+  // Only the deepest chest has nothing after it, so only a want of words can end a game sooner.
   claim if is_rounded(shape) { result.is_empty() == is_deepest(shape) }
 
   proof if is_rounded(shape) and not is_deepest(shape) { swelling_can_follow(shape) }

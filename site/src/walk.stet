@@ -4,7 +4,7 @@ import crc
 import json { Json }
 import time { Date }
 import ./daily { Standing, journal_on }
-import ./journal { Journal, Retreat }
+import ./journal { GivenUpWord, Journal }
 import ./lexicon { Lexicon }
 import ./score { HintedPlace }
 
@@ -16,10 +16,13 @@ pub data Walk {
   hinted: List<HintedPlace>,
   standing: Standing,
   seal: u32,
-  retreats: List<Retreat> = [],
+  given_up: List<GivenUpWord> = [],
 }
 
-Walk is Json { is_saved = true }
+Walk is Json {
+  is_saved = true
+  given_up as "retreats"
+}
 
 // A walk that's opened today for the first time.
 pub fn Walk.new(date: Date, today: Date) -> Walk {
@@ -34,21 +37,21 @@ pub fn Walk.journal(self, date: Date) -> Journal {
     exhales: @exhales,
     hints: u32(@hinted.size),
     hinted: @hinted,
-    retreats: @retreats,
+    given_up: @given_up,
   }
 }
 
 // The walk with this journal's moves in place of its own.
 pub fn Walk.with_moves(self, date: Date, journal: Journal, lexicon: Frozen<Lexicon>) -> Walk {
   claim result.exhales == journal.exhales and result.hinted == journal.hinted
-  claim result.retreats == journal.retreats and result.first_opened == @first_opened
+  claim result.given_up == journal.given_up and result.first_opened == @first_opened
   claim result.noted_standing(date) == result.replayed_standing(date, lexicon)
 
   moved = Walk {
     ..self,
     exhales: journal.exhales,
     hinted: journal.hinted,
-    retreats: journal.retreats,
+    given_up: journal.given_up,
   }
 
   Walk { ..moved, standing: moved.replayed_standing(date, lexicon) }.sealed(date)
@@ -70,7 +73,7 @@ pub fn Walk.replayed_standing(self, date: Date, lexicon: Frozen<Lexicon>) -> Sta
   match replay.game.stage() {
     :arrived => :arrived(points)
     :overslept => :overslept(points)
-    :asleep | :walking | :stranded => :under_way
+    :asleep | :walking | :out_of_breath => :under_way
   }
 }
 
@@ -79,6 +82,6 @@ fn Walk.sealed(take self, date: Date) -> Walk { Walk { ..self, seal: @checksum(d
 // Changing this would unseal every saved walk, and they'd all be replayed whenever they're listed.
 fn Walk.checksum(self, date: Date) -> u32 {
   moves = "{json.encode(@exhales)}{json.encode(@hinted)}"
-  retreats = @retreats.map(retreat => json.encode(retreat)).join("")
-  crc.crc32(0, "{date}{moves}{json.encode(@standing)}{retreats}")
+  given_up = @given_up.map(it => json.encode(it)).join("")
+  crc.crc32(0, "{date}{moves}{json.encode(@standing)}{given_up}")
 }

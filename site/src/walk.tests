@@ -22,12 +22,12 @@ test "the note isn't trusted once it or the moves are damaged, or on another dat
 }
 
 test "what's kept of a breath that was taken back is saved with the walk, and sealed" {
-  (date, stuck) = (january(9), read_walk(old_walk_at_latex))
-  expect stuck.noted_standing(date) == :under_way
-  var journal = stuck.journal(date)
+  (date, at_latex) = (january(9), read_walk(old_walk_at_latex))
+  expect at_latex.noted_standing(date) == :under_way
+  var journal = at_latex.journal(date)
   for _ in 0..2 { expect journal.take_back(list_of_walks()) is not none }
 
-  text = json.encode(stuck.with_moves(date, journal, list_of_walks()))
+  text = json.encode(at_latex.with_moves(date, journal, list_of_walks()))
   expect read_walk(text).journal(date) == journal
     and read_walk(text).noted_standing(date) == :under_way
   expect read_walk(text.replace(`"coughs":1`, `"coughs":0`)).noted_standing(date) is none

@@ -30,7 +30,7 @@ fn offers_a_way_on(game: Game, given_up: [(Chest, Text)]) -> Bool {
   basket_picks(game).any(ribs => {
     var next = copy game
     next.exhale(ribs) is :good(word)
-      and next.stage() != :stranded
+      and next.stage() != :out_of_breath
       and not given_up.has((game.chest, word))
   })
 }
@@ -59,7 +59,7 @@ fn play_out(seed: Int) -> Int {
       == hints.filter(((said, _)) => game.chest.said.starts_with(said)).map(it => copy it.1)
 
     if game.answer is none {
-      expect game.stage() != :stranded and journal.take_back(lexicon) is none
+      expect game.stage() != :out_of_breath and journal.take_back(lexicon) is none
       return most_in_a_row
     }
 
@@ -71,7 +71,7 @@ fn play_out(seed: Int) -> Int {
     }
 
     var bench = List.filled(3, Text(""))
-    while next_hint(game, journal.given_up(game), bench) is some(hint) {
+    while next_hint(game, journal.words_given_up(game), bench) is some(hint) {
       bench[hint.place] = hint.rib
       hinted = HintedPlace { word: game.chest.word, place: hint.place }
       journal.add_hint(hinted)
@@ -88,7 +88,7 @@ fn play_out(seed: Int) -> Int {
 
     // There's nothing before the first chest, so its words can be tried again.
     before = passed.pop() else {
-      expect journal.take_back(lexicon) is none and journal.given_up(game) == []
+      expect journal.take_back(lexicon) is none and journal.words_given_up(game) == []
       return most_in_a_row
     }
 

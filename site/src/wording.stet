@@ -28,16 +28,16 @@ pub fn about_flaw(chest: Chest, rib: Str, place: Int, flaw: Flaw) -> Text {
 }
 
 // `before` is the game as it was when she was asked to breathe out these ribs, and `after` is
-// what they left, which `is_stuck` if its baskets have no way on.
+// what they left, which `has_no_way_on` if its baskets have no way on.
 pub fn about_verdict(
   before: Game,
   after: Game,
   ribs: [Text],
   verdict: Verdict,
-  is_stuck: Bool,
+  has_no_way_on: Bool,
 ) -> Text {
   match verdict {
-    :good(word) if is_stuck => "She breathes out {capitals(word)}. {ways_out}"
+    :good(word) if has_no_way_on => "She breathes out {capitals(word)}. {ways_out}"
     :good(word) => "She breathes out {capitals(word)}. {stirring(before)}"
     :flawed(place, flaw) => about_flaw(before.chest, ribs[place], place, flaw)
     :already_said(word) => "She has already breathed {capitals(word)}. It has to be a new word."
@@ -73,7 +73,7 @@ pub fn headline(game: Game) -> Str {
   match game.stage() {
     :arrived => "She reaches the sea"
     :overslept => "She sleeps on"
-    :stranded => "Out of breath"
+    :out_of_breath => "Out of breath"
     :asleep => "She's asleep"
     :walking => "She's walking"
   }
@@ -85,7 +85,7 @@ pub fn epilogue(game: Game) -> Text {
     :arrived => "Her chest is as deep as it goes, and her last word, {word}, drifts over the water."
     :overslept =>
       "Her chest is as deep as it goes, but she never had {run_to_wake} good breaths in a row."
-    :stranded => "The baskets have no unused ribs that could grow {word} into her next chest."
+    :out_of_breath => "The baskets have no unused ribs that could grow {word} into her next chest."
     :asleep | :walking => ""
   }
 }

@@ -32,13 +32,13 @@ test "a new game warns that it ends one whose last breath can still be taken bac
 }
 
 fn open_at(stage: Stage) -> BrowserTab {
-  tab = if stage == :stranded { open_game(out_of_breath) } else { open_page() }
+  tab = if stage == :out_of_breath { open_game(out_of_breath) } else { open_page() }
   match stage {
     :asleep => breathe_well(tab)
     :walking => breathe_well(tab, times: 4)
     :arrived => breathe_well(tab, times: 9)
     :overslept => oversleep(tab)
-    :stranded => {}
+    :out_of_breath => {}
   }
 
   expect saved_game(tab).stage() == stage

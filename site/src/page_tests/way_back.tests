@@ -1,6 +1,6 @@
 // Taking a breath back, when she's out of breath or there's no way on.
 import test_tabs { BrowserTab, css }
-import ../journal { Journal, Retreat }
+import ../journal { GivenUpWord, Journal }
 import ../planner
 import ../test_helpers/browser_saves { save_game, saved, saved_game, walk_key }
 import ../test_helpers/games {
@@ -76,7 +76,7 @@ const awake_after_a_cough = calf(3, [
 ])
 
 test "taking a breath back restores the chest, the baskets, the run and the coughs" {
-  (journal, ribs, before, stranded, coughs) = each(
+  (journal, ribs, before, after, coughs) = each(
     (on_the_brink, "dahlia equinox native", "3 of 4 in a row", "Awake", "0"),
     (on_a_second_run, "trauma equinox empire", "3 of 4 in a row", "Awake", "1"),
     (one_into_a_third_run, "trauma appendix native", "1 of 4 in a row", "2 of 4 in a row", "2"),
@@ -87,7 +87,7 @@ test "taking a breath back restores the chest, the baskets, the run and the coug
   dealt = chest_and_baskets(tab)
   expect dealt.size > 7 and tab.texts(css(".run")) == [before]
   breathe(tab, ribs)
-  expect tab.is_visible("Out of breath") and tab.texts(css(".run")) == [stranded]
+  expect tab.is_visible("Out of breath") and tab.texts(css(".run")) == [after]
   expect tab.texts(css("dd"))[1] == coughs
 
   tab.click(take_back)
@@ -373,8 +373,8 @@ test "she goes back as far as she has to, and no further" {
   // RELAX is the only familiar word in EXALT's baskets.
   at_exalt = cut_to(no_way_on, 3)
   chest = replay_of(at_exalt).game.chest
-  retreats = [Retreat { chest, word: "relax", coughs: 0, hints_so_far: 0 }]
-  tab = open_game(Journal { ..no_way_on, retreats })
+  given_up = [GivenUpWord { chest, word: "relax", coughs: 0, hints_so_far: 0 }]
+  tab = open_game(Journal { ..no_way_on, given_up })
   tab.click(take_back)
   expect word(tab) == "EXALT" and says_no_way_on(tab) and not message(tab).contains("Change a rib")
 
