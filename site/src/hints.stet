@@ -1,64 +1,14 @@
-// What a puppeteer whispers to a player who asks. Throughout, `given_up` has the words that were
-// taken back at this chest because there was no way on from them. They count as dead ends too.
-import ./baskets
+// What a puppeteer whispers to a player who asks for a hint. Throughout, `given_up` has the words
+// that have been given up at this chest, which a hint keeps away from as it does from dead ends.
 import ./chest
 import ./game { Game }
 import ./planner { Answer }
+import ./reach { breaths_in_reach, is_in_reach }
+import ./way_on { baskets_have_way_on, is_dead_end_or_given_up, is_way_on, ribs_are_way_on }
 
 pub data Hint { place: Int, rib: Text }
 
-spec fn is_dead_end_or_given_up(game: Game, given_up: [Text], breath: Answer) -> Bool {
-  breath.is_dead_end(game.lexicon, game.chest) or given_up.has(breath.word)
-}
-
-fn is_way_on(game: Game, given_up: [Text], breath: Answer) -> Bool {
-  require breath.word.size == game.chest.word.size
-  claim result == not is_dead_end_or_given_up(game, given_up, breath)
-
-  breath.avoids_dead_end(game.lexicon, game.chest) and not given_up.has(breath.word)
-}
-
-// Whether these ribs are a good breath, and not a dead end.
-pub fn ribs_are_way_on(game: Game, given_up: [Text], ribs: [Text]) -> Bool {
-  require ribs.size == game.chest.word.size
-  claim result == any word: Text {
-    game.chest.is_good_breath(game.lexicon, ribs, word)
-      and not is_dead_end_or_given_up(game, given_up, Answer { ribs, word })
-  }
-
-  :good(word) = game.chest.judge(game.lexicon, ribs) else return false
-  is_way_on(game, given_up, Answer { ribs, word })
-}
-
-// Whether each of these ribs is either already in its place on the bench, or in that place's
-// basket.
-spec fn is_picked(ribs: [Text], bench: [Text], dealt: [List<Text>]) -> Bool {
-  every place, rib in ribs { rib == bench[place] or dealt[place].has(rib) }
-}
-
-spec fn is_in_reach(game: Game, bench: [Text], breath: Answer) -> Bool {
-  game.chest.is_good_breath(game.lexicon, breath.ribs, breath.word)
-    and game.lexicon.is_familiar(breath.word)
-    and is_picked(breath.ribs, bench, baskets.deal(game))
-}
-
-// Whether the baskets alone can spell a familiar word that isn't a dead end.
-pub fn baskets_have_way_on(game: Game, given_up: [Text]) -> Bool {
-  claim result
-    == (game.answer is not none and any breath: Answer {
-      game.chest.is_good_breath(game.lexicon, breath.ribs, breath.word)
-        and game.lexicon.is_familiar(breath.word)
-        and every place, rib in breath.ribs { baskets.deal(game)[place].has(rib) }
-        and not is_dead_end_or_given_up(game, given_up, breath)
-    })
-
-  // The game's own answer nearly always does, which saves going through the baskets.
-  answer = game.answer else return false
-  is_way_on(game, given_up, answer)
-    or breaths_in_reach(game, answer.ribs).any(breath => is_way_on(game, given_up, breath))
-}
-
-// The dead ends are left out, unless every breath in reach is one.
+// A hint aims for a way on, unless there's none in reach.
 spec fn is_candidate(game: Game, given_up: [Text], bench: [Text], breath: Answer) -> Bool {
   is_in_reach(game, bench, breath)
     and (not is_dead_end_or_given_up(game, given_up, breath) or every other: Answer {
@@ -215,45 +165,6 @@ fn best_breath(game: Game, given_up: [Text], bench: [Text]) -> Answer {
   // The game's own answer is always in the baskets.
   prove if game.answer is some(answer) { ranked.has(answer) }
   ranked[0]
-}
-
-fn breaths_in_reach(game: Game, bench: [Text]) -> List<Answer> {
-  proved require game.answer is not none and bench.size == game.chest.word.size
-  claim every breath: Answer { result.has(breath) == is_in_reach(game, bench, breath) }
-
-  var breaths = List<Answer>()
-  tries = picks(bench, baskets.deal(game))
-  for at, ribs in tries {
-    invariant every breath: Answer {
-      breaths.has(breath) == (is_in_reach(game, bench, breath) and tries[..at].has(breath.ribs))
-    }
-
-    :good(word) = game.chest.judge(game.lexicon, ribs) else continue
-    if game.lexicon.familiar(word.size).has(word) { breaths.push(Answer { ribs, word }) }
-  }
-
-  breaths
-}
-
-// Every way to fill the places, each with the rib that it has or one from its basket.
-fn picks(bench: [Text], dealt: [List<Text>]) -> List<List<Text>> {
-  proved require bench.size == dealt.size
-  claim every ribs: List<Text> {
-    result.has(ribs) == (ribs.size == bench.size and is_picked(ribs, bench, dealt))
-  }
-
-  var starts: List<List<Text>> = [[]]
-  for place, basket in dealt {
-    invariant every start in starts { start.size == place and is_picked(start, bench, dealt) }
-    invariant every ribs: List<Text> {
-      if ribs.size == bench.size and is_picked(ribs, bench, dealt) { starts.has(ribs[..place]) }
-    }
-
-    choices = basket + [bench[place]]
-    starts = starts.flat_map(start => choices.map(rib => start + [rib]))
-  }
-
-  starts
 }
 
 // After a hint, the best breath keeps one more rib, and the hint's is among them. So no hint undoes

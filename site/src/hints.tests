@@ -1,10 +1,8 @@
 import random { Rng }
+import ./baskets
 import ./breeds { Breed }
-import ./test_helpers/games { cat_on }
+import ./test_helpers/games { cat_on, one_way_on }
 import ./test_helpers/lists { each_list, newest_list, words }
-
-// CAT can be breathed out as DOG or DOT, and only DOT can be breathed in turn.
-const one_way_on = "cod also tug tot dog dot den drip opera tan pan"
 
 test "a hint gives up a rib sooner than lead to a dead end" (seed: u16) {
   game = cat_on(one_way_on, seed)
@@ -27,14 +25,6 @@ test "a hint leads away from a word that was given up, even the game's own answe
     expect next_hint(game, [], ["cod", "also", last]) is none
     expect next_hint(game, [word], ["cod", "also", last]) == Hint { place: 2, rib: other }
   }
-}
-
-test "there's a way on until every word in the baskets is a dead end or given up" (seed: u16) {
-  game = cat_on(one_way_on, seed)
-  expect baskets_have_way_on(game, [])
-    and baskets_have_way_on(game, ["dog"])
-    and not baskets_have_way_on(game, ["dot"])
-  expect not baskets_have_way_on(cat_on("cod also tug tot dog dot", seed), [])
 }
 
 // Each place is empty, or has a rib from its basket, one that fits, a used one or a misspelling.

@@ -5,8 +5,7 @@ import ./baskets
 import ./breeds { Breed }
 import ./chest { Chest }
 import ./english { Edition, newest_edition }
-import ./game { Breath, Game }
-import ./hints { baskets_have_way_on }
+import ./game { Game }
 import ./lexicon { Lexicon }
 import ./score { HintedPlace, Scorecard }
 
@@ -92,32 +91,6 @@ pub fn Journal.hinted_in(self, game: Game) -> List<HintedPlace> {
 // Every cough that counts, with those at chests that she has been taken back from.
 pub fn Journal.coughs_in(self, game: Game) -> Int {
   game.coughs + @given_up.sum(it => Int(it.coughs))
-}
-
-// The words that were taken back at this game's chest. There's no way back from the first chest, so
-// they don't count there if they'd leave no way on.
-pub fn Journal.words_given_up(self, game: Game) -> List<Text> {
-  claim every word in result {
-    any it in @given_up { it.chest == game.chest and it.word == word }
-  }
-
-  claim every it in @given_up {
-    if it.chest == game.chest and not game.breaths.is_empty() { result.has(it.word) }
-  }
-
-  claim if game.breaths.is_empty() and baskets_have_way_on(game, []) {
-    baskets_have_way_on(game, result)
-  }
-
-  words = @given_up.filter(it => it.chest == game.chest).map(it => copy it.word)
-  if game.breaths.is_empty() and not baskets_have_way_on(game, words) { [] } else { words }
-}
-
-// Whether a breath has led to a chest whose baskets offer nothing but dead ends.
-pub fn Journal.has_no_way_on(self, game: Game) -> Bool {
-  game.answer is not none
-    and not game.breaths.is_empty()
-    and not baskets_have_way_on(game, @words_given_up(game))
 }
 
 // There's none if some hint's place is unknown.
@@ -239,66 +212,4 @@ pub fn Journal.replay(self, lexicon: Frozen<Lexicon>) -> Replay {
 
   is_whole = is_word_kept and game.breaths.size + game.coughs == @exhales.size
   Replay { game, own_ribs, strides, moves, is_whole }
-}
-
-// A dead end can't be seen coming, and nor can a chest that offers nothing else, so the breath that
-// led to either is the one move that can be undone. Any moves that were saved after it go too, or
-// they'd now be played. Returns that breath.
-pub fn Journal.take_back(edit self, lexicon: Frozen<Lexicon>) -> Breath? {
-  spec ended = (old self).game_after(lexicon, old @exhales.size)
-  claim if ended.stage() == :out_of_breath or (old self).has_no_way_on(ended) {
-    result is not none and result == ended.breaths.last()
-  } else {
-    result is none and identical(self, old self)
-  }
-
-  // No breath leaves the player with no way on and no way back.
-  claim result is not none
-    or baskets_have_way_on(ended, (old self).words_given_up(ended))
-    or ended.stage() is :arrived | :overslept
-    or ended.breaths.is_empty()
-
-  // It never erases a hint or a cough.
-  claim @hints == old @hints and @hinted == old @hinted
-  claim @coughs_in(@game_after(lexicon, @exhales.size)) == (old self).coughs_in(ended)
-
-  // The moves are just as they were before that breath, and so the game is too.
-  claim every n in 0..old @exhales.size {
-    if result is not none
-        and (old self).game_after(lexicon, n).breaths.size < ended.breaths.size
-        and (old self).game_after(lexicon, n + 1).breaths.size == ended.breaths.size {
-      self == Journal { ..old self, exhales: old @exhales[..n], given_up: @given_up }
-    }
-  }
-
-  // If there was no way on, that word is given up at the chest that she's back at. Nothing else
-  // ever is.
-  claim if (old self).has_no_way_on(ended) {
-    @given_up.size == old @given_up.size + 1
-      and @given_up[..old @given_up.size] == old @given_up
-      and @given_up.last()?.chest == @game_after(lexicon, @exhales.size).chest
-      and @given_up.last()?.word == ended.chest.word
-  } else {
-    @given_up == old @given_up
-  }
-
-  Replay { game, moves, .. } = @replay(lexicon)
-  has_no_way_on = @has_no_way_on(game)
-  if game.stage() != :out_of_breath and not has_no_way_on { return none }
-
-  // The move that led here was a good breath, so only later moves can take coughs with them.
-  spec whole = self
-  @exhales.truncate(moves - 1)
-  prove @exhales[..moves - 1] == whole.exhales[..moves - 1]
-  if has_no_way_on {
-    before = @replay(lexicon).game
-    @given_up.push(GivenUpWord {
-      chest: before.chest,
-      word: game.chest.word,
-      coughs: u32(game.coughs - before.coughs),
-      hints_so_far: u32(@hinted.size),
-    })
-  }
-
-  game.breaths.last()
 }

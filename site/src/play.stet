@@ -7,13 +7,15 @@ import ./daily { WalkDate }
 import ./draft { Draft }
 import ./english { newest_edition }
 import ./game { Breath }
-import ./hints { Hint, ribs_are_way_on, next_hint }
+import ./hints { Hint, next_hint }
 import ./journal { Journal }
 import ./own_word
 import ./route
 import ./saves { list_of, saved_games }
 import ./score { HintedPlace }
 import ./sound
+import ./way_back
+import ./way_on { ribs_are_way_on }
 import ./wording { capitals }
 
 live games = saved_games(on.game_change: forget_last_move(), on.bench_change: @notice = none)
@@ -33,10 +35,10 @@ pub live own_ribs = @replay.own_ribs
 pub live scorecard = @games.journal.scorecard(@replay)
 pub live points = @scorecard?.score()
 pub live is_over = @game.answer is none
-pub live has_no_way_on = @games.journal.has_no_way_on(@game)
+pub live has_no_way_on = way_on.has_no_way_on(@games.journal, @game)
 pub live country = route.country(@game, @replay.strides)
 pub live dealt = baskets.deal(@game)
-live given_up = @games.journal.words_given_up(@game)
+live given_up = way_on.words_given_up(@games.journal, @game)
 live hinted_places = @games.journal.hinted_in(@game)
 
 // What the player is told, if their saved game isn't all there.
@@ -161,7 +163,7 @@ fn cough(letters: Str) {
 pub fn take_back() {
   list = copy @lexicon
   last = copy @game.breaths.last() else panic("Only a breath can leave her with no way on.")
-  if not save(@date, it => _ = it.take_back(list)) { return }
+  if not save(@date, it => _ = way_back.take_back(edit it, list)) { return }
   forget_last_move()
   put_on_bench(last.ribs)
   if @has_no_way_on { return }

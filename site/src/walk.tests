@@ -1,6 +1,7 @@
 import ./test_helpers/lists { list_of_walks }
 import ./test_helpers/old_saves { old_fog_walk, old_walk_at_latex, old_walk_taken_back, read_walk }
 import ./test_helpers/walks { answered, fog_walk, january }
+import ./way_back
 
 test "a walk is under way from when it's opened, and then has its score" {
   date = january(11)
@@ -25,7 +26,9 @@ test "what's kept of a breath that was taken back is saved with the walk, and se
   (date, at_latex) = (january(9), read_walk(old_walk_at_latex))
   expect at_latex.noted_standing(date) == :under_way
   var journal = at_latex.journal(date)
-  for _ in 0..2 { expect journal.take_back(list_of_walks()) is not none }
+  for _ in 0..2 {
+    expect way_back.take_back(edit journal, list_of_walks()) is not none
+  }
 
   text = json.encode(at_latex.with_moves(date, journal, list_of_walks()))
   expect read_walk(text).journal(date) == journal

@@ -5,8 +5,6 @@ import ./baskets
 import ./chest { Chest }
 import ./game { Game }
 import ./hints { next_hint }
-import ./journal { Journal }
-import ./lexicon { Lexicon }
 import ./score { HintedPlace }
 import ./test_helpers/games { basket_picks }
 
@@ -59,7 +57,7 @@ fn play_out(seed: Int) -> Int {
       == hints.filter(((said, _)) => game.chest.said.starts_with(said)).map(it => copy it.1)
 
     if game.answer is none {
-      expect game.stage() != :out_of_breath and journal.take_back(lexicon) is none
+      expect game.stage() != :out_of_breath and take_back(edit journal, lexicon) is none
       return most_in_a_row
     }
 
@@ -71,7 +69,7 @@ fn play_out(seed: Int) -> Int {
     }
 
     var bench = List.filled(3, Text(""))
-    while next_hint(game, journal.words_given_up(game), bench) is some(hint) {
+    while next_hint(game, words_given_up(journal, game), bench) is some(hint) {
       bench[hint.place] = hint.rib
       hinted = HintedPlace { word: game.chest.word, place: hint.place }
       journal.add_hint(hinted)
@@ -79,7 +77,7 @@ fn play_out(seed: Int) -> Int {
     }
 
     if offers_a_way_on(game, given_up) {
-      expect journal.take_back(lexicon) is none
+      expect take_back(edit journal, lexicon) is none
       journal.exhales.push(bench)
       passed.push(game)
       in_a_row = 0
@@ -88,11 +86,11 @@ fn play_out(seed: Int) -> Int {
 
     // There's nothing before the first chest, so its words can be tried again.
     before = passed.pop() else {
-      expect journal.take_back(lexicon) is none and journal.words_given_up(game) == []
+      expect take_back(edit journal, lexicon) is none and words_given_up(journal, game) == []
       return most_in_a_row
     }
 
-    expect journal.take_back(lexicon) == game.breaths.last()
+    expect take_back(edit journal, lexicon) == game.breaths.last()
     expect standing(journal.replay(lexicon).game) == standing(before)
     given_up.push((before.chest, game.chest.word))
     in_a_row += 1

@@ -17,6 +17,7 @@ import ../test_helpers/screen {
   word,
 }
 import ../test_helpers/walks { january, noon_on }
+import ../way_back
 
 with test_tabs, Clock = noon_on(january(9))
 
@@ -387,7 +388,7 @@ test "she goes back as far as she has to, and no further" {
 test "a tab that's behind takes back no second breath" {
   tab = open_game(no_way_on)
   var newest = no_way_on
-  _ = newest.take_back(list_of_walks())
+  _ = way_back.take_back(edit newest, list_of_walks())
   if each(false, true) { newest.exhales = no_way_on.exhales }
   save_game(tab, newest, is_heard: false)
   tab.click(take_back)

@@ -22,6 +22,9 @@ pub fn cat_on(list: Str, seed: Int) -> Game {
   Game.start(Frozen.of(lexicon_of(list)), "cat", [3, 4, 3], seed) else panic("It can't start.")
 }
 
+// With this list, CAT can be breathed out as DOG or DOT, and only DOT can be breathed in turn.
+pub const one_way_on = "cod also tug tot dog dot den drip opera tan pan"
+
 // Every way to fill the chest from its baskets.
 pub fn basket_picks(game: Game) -> List<List<Text>> {
   var picks: List<List<Text>> = [[]]
