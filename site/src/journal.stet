@@ -1,12 +1,10 @@
-// What's saved of a game is the moves that were made. They're played again through the rules, so
-// saved text that has been damaged or edited can't give a game that breaks them.
+// What's saved of a game: how it began, and the moves that were made. replay.stet plays them again.
 import json { Json }
-import ./baskets
 import ./breeds { Breed }
 import ./chest { Chest }
 import ./english { Edition, newest_edition }
 import ./game { Game }
-import ./lexicon { Lexicon }
+import ./replay { Replay }
 import ./score { HintedPlace, Scorecard }
 
 // What's kept of a breath that was taken back from `word`, whose chest had no way on. `chest` is
@@ -100,116 +98,4 @@ pub fn Journal.scorecard(self, replay: Replay) -> Scorecard? {
 
   if @hinted.size < @hints { return none }
   Scorecard(replay.game, replay.own_ribs, @hinted_in(replay.game), @coughs_in(replay.game))
-}
-
-// `own_ribs` are those that the player thought of, and didn't find in a basket. `strides`
-// counts the good breaths since she woke. `moves` counts the exhales up to her last good breath,
-// and `is_whole` is false if the player's own word or any exhale had to be skipped.
-pub data Replay { game: Game, own_ribs: List<Text>, strides: Int, moves: Int, is_whole: Bool }
-
-// The game before any move. A saved word that can't start it gives way to the seed's.
-pub fn Journal.first_game(self, lexicon: Frozen<Lexicon>) -> Game {
-  claim result.answer is not none and result.breaths.is_empty() and result.coughs == 0
-  claim if @own_word is some(word) and @breed.can_start_at(lexicon, word) {
-    result.chest == Chest { word, shape: @breed.first_shape, said: [word] }
-      and result.seed == @seed
-      and identical(result.lexicon, lexicon)
-  } else {
-    identical(result, @breed.start(lexicon, @seed))
-  }
-
-  if @own_word is some(word) and @breed.start_at(lexicon, word, @seed) is some(game) { return game }
-  @breed.start(lexicon, @seed)
-}
-
-// The game as it stood after its first few moves.
-pub spec fn Journal.game_after(self, lexicon: Frozen<Lexicon>, moves: Int) -> Game {
-  played(@first_game(lexicon), @exhales[..moves])
-}
-
-spec fn played(start: Game, exhales: [List<Text>]) -> Game {
-  ribs = exhales.last() else return start
-  after_move(played(start, exhales[..exhales.size - 1]), ribs)
-}
-
-// This is only for the claims, and `replay` is proved to agree with it.
-fn after_move(take game: Game, ribs: [Text]) -> Game {
-  if game.answer is not none and ribs.size == game.chest.word.size { _ = game.exhale(ribs) }
-  game
-}
-
-// Whether these ribs are a good breath or a cough, which are the only moves that the page saves.
-spec fn fits(game: Game, ribs: [Text]) -> Bool {
-  game.answer is not none
-    and ribs.size == game.chest.word.size
-    and game.chest.judge(game.lexicon, ribs) is :good(_) | :not_a_word(_)
-}
-
-// A move that the rules refuse is skipped, so that the ones made after it still count.
-pub fn Journal.replay(self, lexicon: Frozen<Lexicon>) -> Replay {
-  claim identical(result.game, @game_after(lexicon, @exhales.size))
-  claim 0 <= result.moves <= @exhales.size and (result.moves == 0) == result.game.breaths.is_empty()
-  claim every n in 0..result.moves {
-    @game_after(lexicon, n).answer is not none
-      and @game_after(lexicon, n).breaths.size < result.game.breaths.size
-  }
-
-  claim every n in result.moves..=@exhales.size {
-    @game_after(lexicon, n).breaths == result.game.breaths
-      and @game_after(lexicon, n).coughs <= result.game.coughs
-      and (result.game.answer is not none or identical(@game_after(lexicon, n), result.game))
-  }
-
-  claim if result.moves > 0 {
-    @game_after(lexicon, result.moves - 1).coughs == @game_after(lexicon, result.moves).coughs
-  }
-
-  claim result.game.chest.said.first() == @first_game(lexicon).chest.word
-  claim result.is_whole
-    == ((@own_word is none or @own_word == @first_game(lexicon).chest.word)
-      and every n, ribs in @exhales { fits(@game_after(lexicon, n), ribs) })
-
-  var game = @first_game(lexicon)
-  is_word_kept = @own_word is none or @own_word == game.chest.word
-  var own_ribs = List<Text>(), strides = 0, moves = 0
-  for at, ribs in @exhales {
-    invariant identical(game, @game_after(lexicon, at))
-    invariant game.chest.said.first() == @first_game(lexicon).chest.word
-    invariant 0 <= moves <= at and (moves == 0) == game.breaths.is_empty()
-    invariant every n in 0..moves {
-      @game_after(lexicon, n).answer is not none
-        and @game_after(lexicon, n).breaths.size < game.breaths.size
-    }
-
-    invariant every n in moves..=at {
-      @game_after(lexicon, n).breaths == game.breaths
-        and @game_after(lexicon, n).coughs <= game.coughs
-        and if game.answer is none {
-          identical(@game_after(lexicon, n), game)
-        } else {
-          @game_after(lexicon, n).answer is not none
-        }
-    }
-
-    invariant if moves > 0 {
-      @game_after(lexicon, moves - 1).coughs == @game_after(lexicon, moves).coughs
-    }
-
-    invariant game.breaths.size + game.coughs <= at
-    invariant (game.breaths.size + game.coughs == at)
-      == every n in 0..at { fits(@game_after(lexicon, n), @exhales[n]) }
-
-    if game.answer is none or ribs.size != game.chest.word.size { continue }
-    dealt = baskets.deal(game)
-    was_awake = game.is_awake
-    if game.exhale(ribs) is not :good(_) { continue }
-    moves = at + 1
-    if was_awake { strides += 1 }
-    for place, rib in ribs {
-      if not dealt[place].has(rib) { own_ribs.push(rib) }
-    }
-  }
-
-  is_whole = is_word_kept and game.breaths.size + game.coughs == @exhales.size
-  Replay { game, own_ribs, strides, moves, is_whole }
 }

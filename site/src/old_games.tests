@@ -5,7 +5,7 @@ import sha256 { sha256 }
 import ./baskets
 import ./breeds { Breed }
 import ./english { Edition }
-import ./journal { Replay }
+import ./replay { Replay }
 import ./test_helpers/games { replay_of }
 import ./test_helpers/lists { list_of }
 import ./test_helpers/old_saves {

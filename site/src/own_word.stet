@@ -4,6 +4,7 @@ import ./breeds { Breed }
 import ./english { newest_edition }
 import ./journal { Journal }
 import ./lexicon { Lexicon }
+import ./replay { Replay }
 
 // A word has `no_answer` if it's in the list, but familiar words can't fill its first chest.
 pub type Refusal = wrong_length | unknown | no_answer
@@ -22,7 +23,7 @@ pub fn journal_for(typed: Str, lexicon: Frozen<Lexicon>, seed: u32) -> Journal {
 
   // The player is never given some other word, or a new game that's said to be damaged.
   claim if succeeds {
-    if result.replay(lexicon) returns replay {
+    if Replay(result, lexicon) returns replay {
       replay.game.chest.word == wanted and replay.is_whole
     }
   }

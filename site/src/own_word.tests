@@ -1,3 +1,4 @@
+import ./replay { first_game }
 import ./test_helpers/lists { newest_list }
 
 test "a word's length picks the puppet, whatever its capitals and the spaces around it" {
@@ -37,7 +38,7 @@ test "every listed word of three to five letters starts, apart from 180 with no 
       continue
     }
 
-    game = journal.first_game(lexicon)
+    game = first_game(journal, lexicon)
     expect game.chest.said == [word]
     expect game.answer is some(answer) and answer.avoids_dead_end(lexicon, game.chest)
     started += 1

@@ -10,6 +10,7 @@ import ./game { Breath }
 import ./hints { Hint, next_hint }
 import ./journal { Journal }
 import ./own_word
+import ./replay { Replay }
 import ./route
 import ./saves { list_of, saved_games }
 import ./score { HintedPlace }
@@ -26,7 +27,7 @@ pub live outings = @games.outings
 pub live has_save_failed = @games.has_failed
 
 live lexicon = list_of(@games.journal.edition)
-live replay = @games.journal.replay(@lexicon)
+live replay = Replay(@games.journal, @lexicon)
 pub live game = @replay.game
 pub live breed = @games.journal.breed
 pub live hints = @games.journal.hints
@@ -58,7 +59,7 @@ live is_bench_empty = @ribs.all(rib => rib.is_empty())
 // Whether a new game would throw away something that the player could carry on with.
 pub live is_free_game_under_way = {
   journal = @games.journal_of(none)
-  free = if @date is none { @game } else { journal.replay(list_of(journal.edition)).game }
+  free = if @date is none { @game } else { Replay(journal, list_of(journal.edition)).game }
   match free.stage() {
     :asleep | :walking =>
       not free.breaths.is_empty() or @games.draft_of(none).ribs_for(free).any(rib => rib != "")

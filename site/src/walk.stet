@@ -6,6 +6,7 @@ import time { Date }
 import ./daily { Standing, journal_on }
 import ./journal { GivenUpWord, Journal }
 import ./lexicon { Lexicon }
+import ./replay { Replay, game_after }
 import ./score { HintedPlace }
 
 // A year of walks would be slow to replay, so each has a note of its `standing`. The `seal` is a
@@ -63,12 +64,12 @@ pub fn Walk.noted_standing(self, date: Date) -> Standing? {
 }
 
 pub fn Walk.replayed_standing(self, date: Date, lexicon: Frozen<Lexicon>) -> Standing {
-  spec ended = @journal(date).game_after(lexicon, @exhales.size)
+  spec ended = game_after(@journal(date), lexicon, @exhales.size)
   claim (result is :arrived(_)) == (ended.stage() == :arrived)
   claim (result is :overslept(_)) == (ended.stage() == :overslept)
 
   journal = @journal(date)
-  replay = journal.replay(lexicon)
+  replay = Replay(journal, lexicon)
   points = journal.scorecard(replay)?.score() else panic("Every walk has a score.")
   match replay.game.stage() {
     :arrived => :arrived(points)

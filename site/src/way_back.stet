@@ -1,14 +1,15 @@
 // Taking a breath back, when she's out of breath or there's no way on.
 import ./game { Breath }
-import ./journal { GivenUpWord, Journal, Replay }
+import ./journal { GivenUpWord, Journal }
 import ./lexicon { Lexicon }
+import ./replay { Replay, game_after }
 import ./way_on { baskets_have_way_on, has_no_way_on, words_given_up }
 
-// A dead end can't be seen coming, and nor can a chest with no way on, so the breath that
-// led to either is the one move that can be undone. Any moves that were saved after it go too, or
-// they'd now be played. Returns that breath.
+// A dead end can't be seen coming, and nor can a chest with no way on, so the breath that led to
+// either is the one move that can be undone. Any exhales that were saved after it go too, or they'd
+// now be played. Returns that breath.
 pub fn take_back(edit journal: Journal, lexicon: Frozen<Lexicon>) -> Breath? {
-  spec ended = (old journal).game_after(lexicon, old journal.exhales.size)
+  spec ended = game_after(old journal, lexicon, old journal.exhales.size)
   claim if ended.stage() == :out_of_breath or has_no_way_on(old journal, ended) {
     result is not none and result == ended.breaths.last()
   } else {
@@ -23,14 +24,14 @@ pub fn take_back(edit journal: Journal, lexicon: Frozen<Lexicon>) -> Breath? {
 
   // It never erases a hint or a cough.
   claim journal.hints == old journal.hints and journal.hinted == old journal.hinted
-  claim journal.coughs_in(journal.game_after(lexicon, journal.exhales.size))
+  claim journal.coughs_in(game_after(journal, lexicon, journal.exhales.size))
     == (old journal).coughs_in(ended)
 
   // The moves are just as they were before that breath, and so the game is too.
   claim every n in 0..old journal.exhales.size {
     if result is not none
-        and (old journal).game_after(lexicon, n).breaths.size < ended.breaths.size
-        and (old journal).game_after(lexicon, n + 1).breaths.size == ended.breaths.size {
+        and game_after(old journal, lexicon, n).breaths.size < ended.breaths.size
+        and game_after(old journal, lexicon, n + 1).breaths.size == ended.breaths.size {
       journal
         == Journal { ..old journal, exhales: old journal.exhales[..n], given_up: journal.given_up }
     }
@@ -41,22 +42,22 @@ pub fn take_back(edit journal: Journal, lexicon: Frozen<Lexicon>) -> Breath? {
   claim if has_no_way_on(old journal, ended) {
     journal.given_up.size == old journal.given_up.size + 1
       and journal.given_up[..old journal.given_up.size] == old journal.given_up
-      and journal.given_up.last()?.chest == journal.game_after(lexicon, journal.exhales.size).chest
+      and journal.given_up.last()?.chest == game_after(journal, lexicon, journal.exhales.size).chest
       and journal.given_up.last()?.word == ended.chest.word
   } else {
     journal.given_up == old journal.given_up
   }
 
-  Replay { game, moves, .. } = journal.replay(lexicon)
+  Replay { game, to_last_breath, .. } = Replay(journal, lexicon)
   gives_up_word = has_no_way_on(journal, game)
   if game.stage() != :out_of_breath and not gives_up_word { return none }
 
   // The move that led here was a good breath, so only later moves can take coughs with them.
   spec whole = journal
-  journal.exhales.truncate(moves - 1)
-  prove journal.exhales[..moves - 1] == whole.exhales[..moves - 1]
+  journal.exhales.truncate(to_last_breath - 1)
+  prove journal.exhales[..to_last_breath - 1] == whole.exhales[..to_last_breath - 1]
   if gives_up_word {
-    before = journal.replay(lexicon).game
+    before = Replay(journal, lexicon).game
     journal.given_up.push(GivenUpWord {
       chest: before.chest,
       word: game.chest.word,

@@ -49,7 +49,7 @@ fn play_out(seed: Int) -> Int {
   var hints = List<(List<Text>, HintedPlace)>()
   var coughs = 0, in_a_row = 0, most_in_a_row = 0
   for _ in 0..2000 {
-    replay = journal.replay(lexicon)
+    replay = Replay(journal, lexicon)
     game = replay.game
     expect replay.is_whole and journal.do_hints_fit(game)
     expect journal.scorecard(replay)?.coughs == coughs and journal.hints == hints.size
@@ -91,7 +91,7 @@ fn play_out(seed: Int) -> Int {
     }
 
     expect take_back(edit journal, lexicon) == game.breaths.last()
-    expect standing(journal.replay(lexicon).game) == standing(before)
+    expect standing(Replay(journal, lexicon).game) == standing(before)
     given_up.push((before.chest, game.chest.word))
     in_a_row += 1
     most_in_a_row = max(most_in_a_row, in_a_row)

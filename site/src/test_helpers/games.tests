@@ -1,7 +1,8 @@
 // Free games for tests to start from, and ways to make others.
 import ../baskets
 import ../game { Game }
-import ../journal { Journal, Replay }
+import ../journal { Journal }
+import ../replay { Replay }
 import ./lists { lexicon_of, list_of, words }
 
 // The journal with these exhales after its own. Each is written as "tab undo sofa kit".
@@ -15,7 +16,7 @@ pub fn cut_to(journal: Journal, exhales: Int) -> Journal {
 }
 
 // Plays the journal again, with its own edition of the list.
-pub fn replay_of(journal: Journal) -> Replay { journal.replay(list_of(journal.edition)) }
+pub fn replay_of(journal: Journal) -> Replay { Replay(journal, list_of(journal.edition)) }
 
 // A calf at CAT, who knows only the words in `list`.
 pub fn cat_on(list: Str, seed: Int) -> Game {
