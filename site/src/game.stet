@@ -23,7 +23,8 @@ pub type Breath {
   }
 
 // `answer` is one way to fill the chest, and is none once the game is over. `run` counts the good
-// breaths since the last cough.
+// breaths since the last cough. `felt_coughs` are those that break her run and slow her chest. That
+// leaves out any at a chest that she was taken back from, so the player's count is in tally.stet.
 pub type Game {
   pub readonly lexicon: Frozen<Lexicon>,
   pub readonly seed: Int,
@@ -31,7 +32,7 @@ pub type Game {
   pub readonly answer: Answer?,
   pub readonly breaths: List<Breath> = [],
   pub readonly run: Int = 0,
-  pub readonly coughs: Int = 0,
+  pub readonly felt_coughs: Int = 0,
   pub readonly is_awake: Bool = false,
 }
   // Every rib and every new word is in the list.
@@ -81,7 +82,7 @@ pub type Game {
   // The game never ends while there's a next chest that they can.
   claim if @answer is none { not @breaths.is_empty() and not can_deepen(@lexicon, @chest) }
   // She's awake after a full run, and never before there could have been one.
-  claim 0 <= @run <= @breaths.size and @coughs >= 0
+  claim 0 <= @run <= @breaths.size and @felt_coughs >= 0
   claim if @run >= run_to_wake { @is_awake }
   claim if @is_awake { @breaths.size >= run_to_wake }
 
@@ -114,9 +115,10 @@ pub fn Game.exhale(edit self, ribs: [Text]) -> Verdict {
       and @breaths.last()?.shape == old @chest.shape
       and @chest.word == word
       and @run == old @run + 1
-      and @coughs == old @coughs
+      and @felt_coughs == old @felt_coughs
       and @is_awake == (old @is_awake or @run >= 4)
-    :not_a_word(_) => identical(self, Game { ..old self, run: 0, coughs: old @coughs + 1 })
+    :not_a_word(_) =>
+      identical(self, Game { ..old self, run: 0, felt_coughs: old @felt_coughs + 1 })
     :flawed(_, _) | :already_said(_) => identical(self, old self)
   }
 
@@ -129,7 +131,7 @@ pub fn Game.exhale(edit self, ribs: [Text]) -> Verdict {
       @lexicon,
       Chest { ..@chest, shape: old @chest.shape },
       @chest.shape,
-      if @is_awake or @coughs == 0 { 2 } else { 1 },
+      if @is_awake or @felt_coughs == 0 { 2 } else { 1 },
     )
   }
 
@@ -141,7 +143,7 @@ pub fn Game.exhale(edit self, ribs: [Text]) -> Verdict {
   if verdict is :good(word) { @breathe(ribs, word) }
   if verdict is :not_a_word(_) {
     @run = 0
-    @coughs += 1
+    @felt_coughs += 1
   }
 
   verdict
@@ -155,7 +157,7 @@ fn Game.breathe(edit self, ribs: [Text], word: Str) {
   if @run >= run_to_wake { @is_awake = true }
 
   // A sleeper who has coughed deepens slowly, which leaves room for another run.
-  growth = if @coughs > 0 and not @is_awake { 1 } else { 2 }
+  growth = if @felt_coughs > 0 and not @is_awake { 1 } else { 2 }
   var rng = random.stream(@seed, @breaths.size)
   @chest = @chest.after(ribs, word)
   @answer = none

@@ -47,7 +47,7 @@ test "the fourth good breath in a row wakes her, and a cough starts the count ag
   var game = real_game(:elephant, 0)
   for _ in 0..3 { follow_answer(edit game) }
   cough(edit game)
-  expect game.run == 0 and game.coughs == 1 and game.breaths.size == 3
+  expect game.run == 0 and game.felt_coughs == 1 and game.breaths.size == 3
   for _ in 0..3 { follow_answer(edit game) }
   expect game.stage() == :asleep
   follow_answer(edit game)

@@ -4,8 +4,7 @@ import ./breeds { Breed }
 import ./chest { Chest }
 import ./english { Edition, newest_edition }
 import ./game { Game }
-import ./replay { Replay }
-import ./score { HintedPlace, Scorecard }
+import ./score { HintedPlace }
 
 // What's kept of a breath that was taken back from `word`, whose chest had no way on. `chest` is
 // the one that it was made at. `coughs` were made at `word`, and `hints_so_far` is how many places
@@ -67,35 +66,4 @@ pub fn Journal.add_hint(edit self, hinted: HintedPlace) {
 pub fn Journal.do_hints_fit(self, game: Game) -> Bool {
   reached = game.chest.said + @given_up.map(it => copy it.word)
   @hinted.all(hint => reached.has(hint.word) and 0 <= hint.place < hint.word.size)
-}
-
-// The hinted places of this game's chests. A hint at a chest that she was taken back from only
-// counts again if she returns to it by the same words.
-pub fn Journal.hinted_in(self, game: Game) -> List<HintedPlace> {
-  claim if @given_up.is_empty() { result == @hinted }
-
-  var places = List<HintedPlace>()
-  for at, hint in @hinted {
-    if @given_up.first_where(it => it.word == hint.word and at < it.hints_so_far) is some(left) {
-      if not game.chest.said.starts_with(left.chest.said + [left.word]) { continue }
-    }
-
-    places.push(hint)
-  }
-
-  places
-}
-
-// Every cough that counts, with those at chests that she has been taken back from.
-pub fn Journal.coughs_in(self, game: Game) -> Int {
-  game.coughs + @given_up.sum(it => Int(it.coughs))
-}
-
-// There's none if some hint's place is unknown.
-pub fn Journal.scorecard(self, replay: Replay) -> Scorecard? {
-  claim (result is none) == (@hinted.size < @hints)
-  claim if result is some(card) { card.coughs == @coughs_in(replay.game) }
-
-  if @hinted.size < @hints { return none }
-  Scorecard(replay.game, replay.own_ribs, @hinted_in(replay.game), @coughs_in(replay.game))
 }

@@ -15,7 +15,7 @@ import ./test_helpers/old_saves {
 fn replayed(saved: Str) -> Replay {
   journal = read_journal(saved)
   replay = replay_of(journal)
-  expect replay.game.breaths.size + replay.game.coughs == journal.exhales.size
+  expect replay.game.breaths.size + replay.game.felt_coughs == journal.exhales.size
   replay
 }
 
@@ -27,7 +27,7 @@ test "a saved calf, who coughed just before she'd have woken, still reaches the 
   replay = replayed(old_calf)
   expect replay.game.chest.said.join(" ") == "rib mar tab gas him car res lag try elm"
   expect chests(replay) == "343 453 464 565 575 576 676 786 787"
-  expect replay.game.stage() == :arrived and replay.game.coughs == 1 and replay.strides == 2
+  expect replay.game.stage() == :arrived and replay.game.felt_coughs == 1 and replay.strides == 2
   expect replay.own_ribs == ["bays", "ridges"]
 }
 
@@ -36,7 +36,7 @@ test "a saved calf, whose every run was broken, still sleeps on" {
   expect replay.game.chest.said.join(" ")
     == "mud too wee tin not ens mar cap bat hem don sew gel rag"
   expect chests(replay) == "343 353 354 454 464 465 565 575 675 676 686 786 787"
-  expect replay.game.stage() == :overslept and replay.game.coughs == 5 and replay.strides == 0
+  expect replay.game.stage() == :overslept and replay.game.felt_coughs == 5 and replay.strides == 0
   expect replay.own_ribs == ["tubs"]
 }
 
@@ -44,7 +44,7 @@ test "a saved elephant, who coughed on the road, still reaches the sea" {
   replay = replayed(old_elephant)
   expect replay.game.chest.said.join(" ") == "tusk best neep sack kiss gold sore bead sect last"
   expect chests(replay) == "3443 3553 4554 4655 4675 5775 6776 7876 7887"
-  expect replay.game.stage() == :arrived and replay.game.coughs == 1 and replay.strides == 5
+  expect replay.game.stage() == :arrived and replay.game.felt_coughs == 1 and replay.strides == 5
   expect replay.own_ribs == ["kinds"]
 }
 
@@ -53,7 +53,7 @@ test "a saved mammoth, who coughed asleep and awake, still reaches the sea" {
   expect replay.game.chest.said.join(" ")
     == "plain plead tangy soles aster rants poker alder glens angle strap smart grass"
   expect chests(replay) == "34543 35544 45544 45644 46644 46754 46864 66864 77864 77875 77877 78887"
-  expect replay.game.stage() == :arrived and replay.game.coughs == 2 and replay.strides == 7
+  expect replay.game.stage() == :arrived and replay.game.felt_coughs == 2 and replay.strides == 7
   expect replay.own_ribs == ["yams", "rams", "rims"]
 }
 

@@ -15,6 +15,7 @@ import ./route
 import ./saves { list_of, saved_games }
 import ./score { HintedPlace }
 import ./sound
+import ./tally
 import ./way_back
 import ./way_on { ribs_are_way_on }
 import ./wording { capitals }
@@ -31,16 +32,16 @@ live replay = Replay(@games.journal, @lexicon)
 pub live game = @replay.game
 pub live breed = @games.journal.breed
 pub live hints = @games.journal.hints
-pub live coughs = @games.journal.coughs_in(@game)
+pub live coughs = tally.coughs(@games.journal, @game)
 pub live own_ribs = @replay.own_ribs
-pub live scorecard = @games.journal.scorecard(@replay)
+pub live scorecard = tally.scorecard(@games.journal, @replay)
 pub live points = @scorecard?.score()
 pub live is_over = @game.answer is none
 pub live has_no_way_on = way_on.has_no_way_on(@games.journal, @game)
 pub live country = route.country(@game, @replay.strides)
 pub live dealt = baskets.deal(@game)
 live given_up = way_on.words_given_up(@games.journal, @game)
-live hinted_places = @games.journal.hinted_in(@game)
+live hinted_places = tally.hinted_places(@games.journal, @game)
 
 // What the player is told, if their saved game isn't all there.
 pub live damage: Text? = if @games.is_unreadable {

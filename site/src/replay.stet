@@ -20,7 +20,7 @@ pub data Replay {
 
 // The game before any move. A saved word that can't start it gives way to the seed's.
 pub fn first_game(journal: Journal, lexicon: Frozen<Lexicon>) -> Game {
-  claim result.answer is not none and result.breaths.is_empty() and result.coughs == 0
+  claim result.answer is not none and result.breaths.is_empty() and result.felt_coughs == 0
   claim if journal.own_word is some(word) and journal.breed.can_start_at(lexicon, word) {
     result.chest == Chest { word, shape: journal.breed.first_shape, said: [word] }
       and result.seed == journal.seed
@@ -72,14 +72,14 @@ pub fn Replay.new(journal: Journal, lexicon: Frozen<Lexicon>) -> Replay {
 
   claim every n in result.to_last_breath..=journal.exhales.size {
     game_after(journal, lexicon, n).breaths == result.game.breaths
-      and game_after(journal, lexicon, n).coughs <= result.game.coughs
+      and game_after(journal, lexicon, n).felt_coughs <= result.game.felt_coughs
       and (result.game.answer is not none
         or identical(game_after(journal, lexicon, n), result.game))
   }
 
   claim if result.to_last_breath > 0 {
-    game_after(journal, lexicon, result.to_last_breath - 1).coughs
-      == game_after(journal, lexicon, result.to_last_breath).coughs
+    game_after(journal, lexicon, result.to_last_breath - 1).felt_coughs
+      == game_after(journal, lexicon, result.to_last_breath).felt_coughs
   }
 
   claim result.game.chest.said.first() == first_game(journal, lexicon).chest.word
@@ -101,7 +101,7 @@ pub fn Replay.new(journal: Journal, lexicon: Frozen<Lexicon>) -> Replay {
 
     invariant every n in to_last_breath..=at {
       game_after(journal, lexicon, n).breaths == game.breaths
-        and game_after(journal, lexicon, n).coughs <= game.coughs
+        and game_after(journal, lexicon, n).felt_coughs <= game.felt_coughs
         and if game.answer is none {
           identical(game_after(journal, lexicon, n), game)
         } else {
@@ -110,12 +110,12 @@ pub fn Replay.new(journal: Journal, lexicon: Frozen<Lexicon>) -> Replay {
     }
 
     invariant if to_last_breath > 0 {
-      game_after(journal, lexicon, to_last_breath - 1).coughs
-        == game_after(journal, lexicon, to_last_breath).coughs
+      game_after(journal, lexicon, to_last_breath - 1).felt_coughs
+        == game_after(journal, lexicon, to_last_breath).felt_coughs
     }
 
-    invariant game.breaths.size + game.coughs <= at
-    invariant (game.breaths.size + game.coughs == at)
+    invariant game.breaths.size + game.felt_coughs <= at
+    invariant (game.breaths.size + game.felt_coughs == at)
       == every n in 0..at { fits(game_after(journal, lexicon, n), journal.exhales[n]) }
 
     if game.answer is none or ribs.size != game.chest.word.size { continue }
@@ -129,6 +129,6 @@ pub fn Replay.new(journal: Journal, lexicon: Frozen<Lexicon>) -> Replay {
     }
   }
 
-  is_whole = is_word_kept and game.breaths.size + game.coughs == journal.exhales.size
+  is_whole = is_word_kept and game.breaths.size + game.felt_coughs == journal.exhales.size
   Replay { game, own_ribs, strides, to_last_breath, is_whole }
 }

@@ -6,12 +6,12 @@ fn replayed(exhales: [Str]) -> Replay {
 
 test "a journal's breaths and coughs are played again" {
   game = replayed(["top upon sand kid", "top undo sand kid", "tab undo sofa kit"]).game
-  expect game.chest.said == ["tusk", "boat"] and game.coughs == 2 and game.run == 1
+  expect game.chest.said == ["tusk", "boat"] and game.felt_coughs == 2 and game.run == 1
 }
 
 test "moves that the rules refuse are skipped" {
   game = replayed(["", "tab undo", "tab undo sofa kkt", "tab undo sofa kit"]).game
-  expect game.chest.said == ["tusk", "boat"] and game.coughs == 0
+  expect game.chest.said == ["tusk", "boat"] and game.felt_coughs == 0
 }
 
 test "only the ribs that weren't in a basket are the player's own" {

@@ -1,11 +1,12 @@
 import ./journal { Journal }
+import ./tally
 import ./test_helpers/games { at_tusk, followed_by, replay_of }
 
 fn score_at_tusk(exhales: [Str], hinted_places: [Int] = []) -> Int? {
   var journal = followed_by(at_tusk, exhales)
   for place in hinted_places { journal.add_hint(HintedPlace { word: "tusk", place }) }
   replay = replay_of(journal)
-  journal.scorecard(replay)?.score()
+  tally.scorecard(journal, replay)?.score()
 }
 
 test "a game starts at 0, and coughs don't take it lower" {
@@ -33,9 +34,9 @@ test "a hint costs nothing at the chests after its own" {
 test "a game that was saved with hints, but not their places, never has a score" {
   var journal = Journal { breed: :elephant, seed: 0, hints: 1 }
   replay = replay_of(journal)
-  expect journal.scorecard(replay) is none
+  expect tally.scorecard(journal, replay) is none
   journal.add_hint(HintedPlace { word: "tusk", place: 0 })
-  expect journal.scorecard(replay) is none
+  expect tally.scorecard(journal, replay) is none
 }
 
 test "the score agrees with a count that's made a letter at a time" (card: Scorecard) {

@@ -8,6 +8,7 @@ import ./journal { GivenUpWord, Journal }
 import ./lexicon { Lexicon }
 import ./replay { Replay, game_after }
 import ./score { HintedPlace }
+import ./tally
 
 // A year of walks would be slow to replay, so each has a note of its `standing`. The `seal` is a
 // checksum, which shows whether that note still goes with these moves.
@@ -70,7 +71,7 @@ pub fn Walk.replayed_standing(self, date: Date, lexicon: Frozen<Lexicon>) -> Sta
 
   journal = @journal(date)
   replay = Replay(journal, lexicon)
-  points = journal.scorecard(replay)?.score() else panic("Every walk has a score.")
+  points = tally.scorecard(journal, replay)?.score() else panic("Every walk has a score.")
   match replay.game.stage() {
     :arrived => :arrived(points)
     :overslept => :overslept(points)

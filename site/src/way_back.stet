@@ -3,6 +3,7 @@ import ./game { Breath }
 import ./journal { GivenUpWord, Journal }
 import ./lexicon { Lexicon }
 import ./replay { Replay, game_after }
+import ./tally
 import ./way_on { baskets_have_way_on, has_no_way_on, words_given_up }
 
 // A dead end can't be seen coming, and nor can a chest with no way on, so the breath that led to
@@ -24,8 +25,8 @@ pub fn take_back(edit journal: Journal, lexicon: Frozen<Lexicon>) -> Breath? {
 
   // It never erases a hint or a cough.
   claim journal.hints == old journal.hints and journal.hinted == old journal.hinted
-  claim journal.coughs_in(game_after(journal, lexicon, journal.exhales.size))
-    == (old journal).coughs_in(ended)
+  claim tally.coughs(journal, game_after(journal, lexicon, journal.exhales.size))
+    == tally.coughs(old journal, ended)
 
   // The moves are just as they were before that breath, and so the game is too.
   claim every n in 0..old journal.exhales.size {
@@ -61,7 +62,7 @@ pub fn take_back(edit journal: Journal, lexicon: Frozen<Lexicon>) -> Breath? {
     journal.given_up.push(GivenUpWord {
       chest: before.chest,
       word: game.chest.word,
-      coughs: u32(game.coughs - before.coughs),
+      coughs: u32(game.felt_coughs - before.felt_coughs),
       hints_so_far: u32(journal.hinted.size),
     })
   }

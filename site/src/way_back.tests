@@ -52,8 +52,8 @@ fn play_out(seed: Int) -> Int {
     replay = Replay(journal, lexicon)
     game = replay.game
     expect replay.is_whole and journal.do_hints_fit(game)
-    expect journal.scorecard(replay)?.coughs == coughs and journal.hints == hints.size
-    expect journal.hinted_in(game)
+    expect tally.scorecard(journal, replay)?.coughs == coughs and journal.hints == hints.size
+    expect tally.hinted_places(journal, game)
       == hints.filter(((said, _)) => game.chest.said.starts_with(said)).map(it => copy it.1)
 
     if game.answer is none {

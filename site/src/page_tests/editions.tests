@@ -18,7 +18,7 @@ test "a new visitor can breathe out ROTI, and it's still there after a reload" {
   expect message(tab) == "She breathes out ROTI. An ear twitches."
   for _ in 0..2 {
     expect tab.texts(css("h2 b")) == ["ROTI"] and tab.is_visible("1 of 4 in a row")
-    expect saved_game(tab).coughs == 0
+    expect saved_game(tab).felt_coughs == 0
     tab.reload()
   }
 }
@@ -27,7 +27,7 @@ test "a game that coughed on ROTI opens as it was left, and the next one has the
   tab = open_saved(coughed_on_roti)
   expect tab.texts(css("h2 b")) == ["BEST"] and tab.is_visible("1 of 4 in a row")
   expect lengths(tab) == "3543"
-  expect saved_game(tab).coughs == 1 and tab.count(css(".damage")) == 0
+  expect saved_game(tab).felt_coughs == 1 and tab.count(css(".damage")) == 0
 
   tab.click("New game")
   tab.click("Elephant, with 4 ribs")
@@ -40,7 +40,7 @@ test "an old game keeps its list through the moves that are made in it now" {
   breathe(tab, "tar undo suet koi")
   expect message(tab).starts_with("She coughs! ROTI")
   tab.reload()
-  expect tab.texts(css("h2 b")) == ["TUSK"] and saved_game(tab).coughs == 1
+  expect tab.texts(css("h2 b")) == ["TUSK"] and saved_game(tab).felt_coughs == 1
 }
 
 test "a tab takes up the list of the game that another tab has saved" {

@@ -83,7 +83,7 @@ test "she has already breathed her first word" {
   expect message(tab) == "She has already breathed DAD. It has to be a new word."
   expect chest(tab) == "DAD 343" and saved(tab)?.exhales == []
   breathe(tab, "dim area dip")
-  expect word(tab) == "MAP" and saved_game(tab).coughs == 0
+  expect word(tab) == "MAP" and saved_game(tab).felt_coughs == 0
 }
 
 test "a word that's turned down is told why, and changes no game and no bench" {
