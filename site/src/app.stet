@@ -12,6 +12,7 @@ import ./progress { Progress }
 import ./scene { Scene }
 import ./sound
 import ./walks { Walks }
+import ./wording
 
 // No move is saved without the check that it's for the game that the player could see.
 claim never uses Storage.set except [play.save, play.put_on_bench, play.show, sound.toggle]
@@ -36,8 +37,12 @@ view Page() {
       if play.has_no_way_on { <NoWayOn key={play.game.chest.word}/> }
       if @has_save_failed { <Notice text="This browser couldn't save your changes."/> }
       if links.refusal is some(text) { <Notice class="refusal" text={text}/> }
-      if play.damage is some(text) {
-        <Notice class="damage" key={(play.date, play.game.seed)} text={text}/>
+      if play.damage is some(damage) {
+        <Notice
+          class="damage"
+          key={(play.date, play.game.seed)}
+          text={wording.about_damage(damage)}
+        />
       }
     </div>
     <div class="desk">

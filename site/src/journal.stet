@@ -3,24 +3,32 @@ import json { Json }
 import ./breeds { Breed }
 import ./chest { Chest }
 import ./english { Edition, newest_edition }
-import ./game { Game }
 import ./score { HintedPlace }
 
-// What's kept of a breath that was taken back from `word`, whose chest had no way on. `chest` is
-// the one that it was made at. `coughs` were made at `word`, and `hints_so_far` is how many places
-// the whole game had hinted by then.
-pub data GivenUpWord { chest: Chest, word: Text, coughs: u32, hints_so_far: u32 }
+// What's kept of a breath that was taken back, because the chest that it led to had no way on.
+pub data GivenUpWord {
+  // The chest that she's back at.
+  chest: Chest,
+  // The word that the breath spelled.
+  word: Text,
+  // The coughs that were made at that word's chest. They've left `exhales`, but still count.
+  coughs: u32,
+  // How many places the whole game had hinted by then, which tells earlier hints from later ones.
+  hints_so_far: u32,
+}
+
 GivenUpWord is Json
 
-// `exhales` has the ribs of each good breath and each cough. A game that names no `edition` of the
-// list was saved when there was only one. `hinted` has the place of each hint, apart from any that
-// were given before places were kept. The seed picks the first word, unless there's an `own_word`.
 pub data Journal {
   breed: Breed,
+  // It picks the chests and the baskets, and the first word unless there's an `own_word`.
   seed: u32,
+  // The ribs of each good breath and each cough.
   exhales: List<List<Text>> = [],
   hints: u32 = 0,
+  // A game that names no edition of the list was saved when there was only one.
   edition: Edition = :first,
+  // The place of each hint, in order, apart from any that were given before places were kept.
   hinted: List<HintedPlace> = [],
   own_word: Text? = none,
   given_up: List<GivenUpWord> = [],
@@ -60,10 +68,4 @@ pub fn Journal.add_hint(edit self, hinted: HintedPlace) {
 
   @hints = @hints.checked_add(1) else @hints
   @hinted.push(hinted)
-}
-
-// A hint that's been damaged would otherwise just stop costing anything.
-pub fn Journal.do_hints_fit(self, game: Game) -> Bool {
-  reached = game.chest.said + @given_up.map(it => copy it.word)
-  @hinted.all(hint => reached.has(hint.word) and 0 <= hint.place < hint.word.size)
 }

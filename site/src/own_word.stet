@@ -1,6 +1,7 @@
 // The new game that a word typed by the player asks for.
 import unicode
 import ./breeds { Breed }
+import ./damage { is_whole }
 import ./english { newest_edition }
 import ./journal { Journal }
 import ./lexicon { Lexicon }
@@ -24,7 +25,7 @@ pub fn journal_for(typed: Str, lexicon: Frozen<Lexicon>, seed: u32) -> Journal {
   // The player is never given some other word, or a new game that's said to be damaged.
   claim if succeeds {
     if Replay(result, lexicon) returns replay {
-      replay.game.chest.word == wanted and replay.is_whole
+      replay.game.chest.word == wanted and is_whole(result, replay)
     }
   }
 

@@ -4,6 +4,7 @@ import ./baskets
 import ./breeds { Breed }
 import ./chest { Flaw }
 import ./daily { WalkDate }
+import ./damage { damage_to }
 import ./draft { Draft }
 import ./english { newest_edition }
 import ./game { Breath }
@@ -43,14 +44,7 @@ pub live dealt = baskets.deal(@game)
 live given_up = way_on.words_given_up(@games.journal, @game)
 live hinted_places = tally.hinted_places(@games.journal, @game)
 
-// What the player is told, if their saved game isn't all there.
-pub live damage: Text? = if @games.is_unreadable {
-  "Your saved game couldn't be restored."
-} else if not @replay.is_whole or not @games.journal.do_hints_fit(@game) {
-  "Part of this game couldn't be restored."
-} else {
-  none
-}
+pub live damage = damage_to(@games.journal, @replay, @games.is_unreadable)
 
 // What's in each place of the chest so far.
 pub live ribs = @games.draft_of(@date).ribs_for(@game)

@@ -14,8 +14,8 @@ pub data Replay {
   strides: Int,
   // How many of the journal's exhales it takes to get to the end of her last good breath.
   to_last_breath: Int,
-  // It's false if the player's own word or any exhale had to be skipped.
-  is_whole: Bool,
+  // How many exhales were neither a good breath nor a cough.
+  skipped: Int,
 }
 
 // The game before any move. A saved word that can't start it gives way to the seed's.
@@ -54,7 +54,7 @@ fn after_exhale(take game: Game, ribs: [Text]) -> Game {
 }
 
 // Whether these ribs are a good breath or a cough, which are the only exhales that the page saves.
-spec fn fits(game: Game, ribs: [Text]) -> Bool {
+pub spec fn fits(game: Game, ribs: [Text]) -> Bool {
   game.answer is not none
     and ribs.size == game.chest.word.size
     and game.chest.judge(game.lexicon, ribs) is :good(_) | :not_a_word(_)
@@ -63,6 +63,8 @@ spec fn fits(game: Game, ribs: [Text]) -> Bool {
 // An exhale that the rules refuse is skipped, so that the ones made after it still count.
 pub fn Replay.new(journal: Journal, lexicon: Frozen<Lexicon>) -> Replay {
   claim identical(result.game, game_after(journal, lexicon, journal.exhales.size))
+
+  // Her last good breath is just where `to_last_breath` says, which taking it back relies on.
   claim 0 <= result.to_last_breath <= journal.exhales.size
     and (result.to_last_breath == 0) == result.game.breaths.is_empty()
   claim every n in 0..result.to_last_breath {
@@ -82,13 +84,12 @@ pub fn Replay.new(journal: Journal, lexicon: Frozen<Lexicon>) -> Replay {
       == game_after(journal, lexicon, result.to_last_breath).felt_coughs
   }
 
+  // These two are what damage is found by.
   claim result.game.chest.said.first() == first_game(journal, lexicon).chest.word
-  claim result.is_whole
-    == ((journal.own_word is none or journal.own_word == first_game(journal, lexicon).chest.word)
-      and every n, ribs in journal.exhales { fits(game_after(journal, lexicon, n), ribs) })
+  claim (result.skipped == 0)
+    == every n, ribs in journal.exhales { fits(game_after(journal, lexicon, n), ribs) }
 
   var game = first_game(journal, lexicon)
-  is_word_kept = journal.own_word is none or journal.own_word == game.chest.word
   var own_ribs = List<Text>(), strides = 0, to_last_breath = 0
   for at, ribs in journal.exhales {
     invariant identical(game, game_after(journal, lexicon, at))
@@ -129,6 +130,6 @@ pub fn Replay.new(journal: Journal, lexicon: Frozen<Lexicon>) -> Replay {
     }
   }
 
-  is_whole = is_word_kept and game.breaths.size + game.felt_coughs == journal.exhales.size
-  Replay { game, own_ribs, strides, to_last_breath, is_whole }
+  skipped = journal.exhales.size - game.breaths.size - game.felt_coughs
+  Replay { game, own_ribs, strides, to_last_breath, skipped }
 }

@@ -1,3 +1,4 @@
+import ./damage
 import ./test_helpers/games { followed_by, replay_of }
 
 fn replayed(exhales: [Str]) -> Replay {
@@ -21,9 +22,10 @@ test "only the ribs that weren't in a basket are the player's own" {
 }
 
 test "a journal with the player's own word begins there, whatever its seed" {
-  journal = Journal { ..Journal(:calf, each(0, 7, 999_999_999)), own_word: "cat" }
-  replay = replay_of(followed_by(journal, ["cod also tug"]))
-  expect replay.game.chest.said == ["cat", "dog"] and replay.is_whole
+  at_cat = Journal { ..Journal(:calf, each(0, 7, 999_999_999)), own_word: "cat" }
+  journal = followed_by(at_cat, ["cod also tug"])
+  replay = replay_of(journal)
+  expect replay.game.chest.said == ["cat", "dog"] and damage.is_whole(journal, replay)
 }
 
 test "no journal makes the replay panic" (journal: Journal) {

@@ -84,6 +84,9 @@ fn Walk.sealed(take self, date: Date) -> Walk { Walk { ..self, seal: @checksum(d
 // Changing this would unseal every saved walk, and they'd all be replayed whenever they're listed.
 fn Walk.checksum(self, date: Date) -> u32 {
   moves = "{json.encode(@exhales)}{json.encode(@hinted)}"
+
+  // Some walks were sealed before any word could be given up. So these come last, and have no
+  // brackets around them, which leaves the sum as it was for a walk that has none.
   given_up = @given_up.map(it => json.encode(it)).join("")
   crc.crc32(0, "{date}{moves}{json.encode(@standing)}{given_up}")
 }

@@ -3,6 +3,7 @@
 import random { Rng }
 import ./baskets
 import ./chest { Chest }
+import ./damage
 import ./game { Game }
 import ./hints { next_hint }
 import ./score { HintedPlace }
@@ -51,7 +52,7 @@ fn play_out(seed: Int) -> Int {
   for _ in 0..2000 {
     replay = Replay(journal, lexicon)
     game = replay.game
-    expect replay.is_whole and journal.do_hints_fit(game)
+    expect damage.is_whole(journal, replay)
     expect tally.scorecard(journal, replay)?.coughs == coughs and journal.hints == hints.size
     expect tally.hinted_places(journal, game)
       == hints.filter(((said, _)) => game.chest.said.starts_with(said)).map(it => copy it.1)

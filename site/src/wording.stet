@@ -2,6 +2,7 @@
 import time { Date }
 import ./chest { Chest, Flaw, Verdict }
 import ./daily { Standing }
+import ./damage { Damage }
 import ./game { Game, run_to_wake }
 import ./own_word { Refusal }
 import ./score { Scorecard }
@@ -65,6 +66,11 @@ pub table about_refusal(refusal: Refusal) -> Str {
   :wrong_length => "Your word needs three to five letters."
   :unknown      => "That isn't in her list of words."
   :no_answer    => "She knows that word, but her baskets can't fill its first chest. Try another."
+}
+
+pub table about_damage(damage: Damage) -> Str {
+  :unreadable  => "Your saved game couldn't be restored."
+  :partly_lost => "Part of this game couldn't be restored."
 }
 
 pub fn chain(game: Game) -> Text { game.chest.said.map(word => capitals(word)).join(" → ") }
