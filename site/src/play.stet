@@ -1,4 +1,4 @@
-// The page's state, and the moves that change it.
+// The page's state, and the moves that change it. What's said of them is in wording.stet.
 import widgets/toasts
 import ./baskets
 import ./breeds { Breed }
@@ -19,9 +19,9 @@ import ./sound
 import ./tally
 import ./way_back
 import ./way_on { ribs_are_way_on }
-import ./wording { capitals }
+import ./wording { Remark }
 
-live games = saved_games(on.game_change: forget_last_move(), on.bench_change: @notice = none)
+live games = saved_games(on.game_change: forget_last_move(), on.bench_change: @reply = none)
 
 // The date of the walk that's showing, or none for the free game.
 pub live date = @games.date
@@ -63,15 +63,22 @@ pub live is_free_game_under_way = {
   }
 }
 
-// What came of the last thing that the player did.
-var notice: Text? = none
+// What the bench says of the last thing that the player did.
+var reply: Text? = none
 
 // What she's doing in answer to a move. It's only for show, since the move has already been saved.
 pub type Gesture = exhale(Breath) | cough(letters: Text)
 pub var gesture: Gesture? = none
 pub var gestures_made = 0
 
-pub live message = @notice else first_mistake() else advice()
+pub live message = @reply else first_mistake() else words_for(@advice)
+live advice: Remark = if @flaws.all(flaw => flaw is none) { :filled } else { :unfilled }
+
+fn words_for(remark: Remark) -> Text {
+  if @has_no_way_on { wording.with_no_way_on(remark) } else { wording.about(remark) }
+}
+
+fn say(remark: Remark) { @reply = words_for(remark) }
 
 pub fn is_hinted(place: Int) -> Bool {
   @hinted_places.has(HintedPlace { word: @game.chest.word, place })
@@ -86,40 +93,30 @@ fn trouble_with(place: Int) -> Text? {
   wording.about_flaw(@game.chest, @ribs[place], place, try @flaws[place])
 }
 
-pub fn explain(place: Int) { @notice = trouble_with(place) }
-
-fn advice() -> Text {
-  if @has_no_way_on { return wording.ways_out }
-  if @flaws.all(flaw => flaw is none) { return "If the last letters spell a word, breathe it out." }
-  "Pick or type a rib for each letter, so that their last letters spell a new word."
-}
+pub fn explain(place: Int) { @reply = trouble_with(place) }
 
 pub fn set_rib(place: Int, text: Str) {
   var changed = copy @ribs
   changed[place] = text
   put_on_bench(changed)
-  @notice = none
+  @reply = none
   if @flaws[place] is none { sound.rib(place) }
 }
 
 fn put_on_bench(new_ribs: [Text]) { @games.set_draft(Draft.of(@game, new_ribs)) }
 
 pub fn hint() {
-  Hint { place, rib } = next_hint(@game, @given_up, @ribs) else {
-    @notice = "A puppeteer whispers: “{instead_of_a_hint()}”"
-    return
-  }
-
+  Hint { place, rib } = next_hint(@game, @given_up, @ribs) else return say(why_no_hint())
   hinted = HintedPlace { word: @game.chest.word, place }
   if not save(@date, it => it.add_hint(hinted)) { return }
   set_rib(place, rib)
-  @notice = "A puppeteer whispers: “Try {capitals(rib)} for rib {place + 1}.”"
+  say(:hinted(Hint { place, rib }))
 }
 
-fn instead_of_a_hint() -> Text {
-  if not @has_no_way_on { return "That's all of them. Let her breathe out." }
-  if ribs_are_way_on(@game, @given_up, @ribs) { return "You've found a way that I didn't know." }
-  "That's a dead end. {wording.ways_out}"
+// While there's a way on, a dead end always gets a hint, so it needn't be looked for again.
+fn why_no_hint() -> Remark {
+  is_dead_end = @has_no_way_on and not ribs_are_way_on(@game, @given_up, @ribs)
+  if is_dead_end { :dead_end_on_bench } else { :no_hint_needed }
 }
 
 pub fn exhale() {
@@ -141,7 +138,7 @@ pub fn exhale() {
     :flawed(_, _) | :already_said(_) => {}
   }
 
-  @notice = wording.about_verdict(before, @game, tried, verdict, @has_no_way_on)
+  say(:exhaled(before, @game, tried, verdict))
 }
 
 fn breathe(was_awake: Bool) {
@@ -162,8 +159,7 @@ pub fn take_back() {
   if not save(@date, it => _ = way_back.take_back(edit it, list)) { return }
   forget_last_move()
   put_on_bench(last.ribs)
-  if @has_no_way_on { return }
-  @notice = "Change a rib, so that she breathes out something other than {capitals(last.new_word)}."
+  say(:took_back(last.new_word))
 }
 
 pub fn start(next_breed: Breed) { replace_free_game(Journal(next_breed, new_seed())) }
@@ -188,10 +184,7 @@ pub fn show(walk: WalkDate?) {
 // Returns false if the move wasn't made, because this tab had fallen behind.
 fn save(walk: WalkDate?, make_move: pure fn(edit Journal)) -> Bool {
   is_made = @games.change(walk, make_move)
-  if not is_made {
-    toasts.show("The game had moved on in another tab, so this one has caught up.")
-  }
-
+  if not is_made { toasts.show(wording.caught_up) }
   is_made
 }
 
@@ -206,5 +199,5 @@ action perform(next: Gesture, time: Duration) {
 
 fn forget_last_move() {
   @gesture = none
-  @notice = none
+  @reply = none
 }

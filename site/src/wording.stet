@@ -4,16 +4,55 @@ import ./chest { Chest, Flaw, Verdict }
 import ./daily { Standing }
 import ./damage { Damage }
 import ./game { Game, run_to_wake }
+import ./hints { Hint }
 import ./own_word { Refusal }
 import ./score { Scorecard }
 
 pub const too_late = "Too late to wake her"
 
-pub const ways_out = "Take back her last breath, or try ribs of your own."
+pub const caught_up = "The game had moved on in another tab, so this one has caught up."
+
+const ways_out = "Take back her last breath, or try ribs of your own."
 
 pub fn capitals(word: Str) -> Text { word.upper_ascii() }
 
 pub fn letter_at(word: Str, place: Int) -> Text { capitals(word[place..place + 1]) }
+
+// Something for the bench's message to say. When she has `exhaled`, `before` is the game as it was,
+// and `after` is what the ribs left.
+pub type Remark =
+  | unfilled
+  | filled
+  | hinted(Hint)
+  | no_hint_needed
+  | dead_end_on_bench
+  | exhaled(before: Game, after: Game, ribs: List<Text>, verdict: Verdict)
+  | took_back(word: Text)
+
+pub fn about(remark: Remark) -> Text {
+  match remark {
+    :unfilled => "Pick or type a rib for each letter, so that their last letters spell a new word."
+    :filled => "If the last letters spell a word, breathe it out."
+    :hinted(hint) => whisper("Try {capitals(hint.rib)} for rib {hint.place + 1}.")
+    :no_hint_needed => whisper("That's all of them. Let her breathe out.")
+    :dead_end_on_bench => whisper("That's a dead end. {ways_out}")
+    :exhaled(before, after, ribs, verdict) => about_verdict(before, after, ribs, verdict)
+    :took_back(word) =>
+      "Change a rib, so that she breathes out something other than {capitals(word)}."
+  }
+}
+
+// At a chest with no way on, the usual words would ask for what the baskets can't give.
+pub fn with_no_way_on(remark: Remark) -> Text {
+  match remark {
+    :unfilled | :filled | :took_back(_) => ways_out
+    :no_hint_needed => whisper("You've found a way that I didn't know.")
+    :exhaled(_, _, _, :good(word)) => "She breathes out {capitals(word)}. {ways_out}"
+    else => about(remark)
+  }
+}
+
+fn whisper(words: Str) -> Text { "A puppeteer whispers: “{words}”" }
 
 pub fn about_flaw(chest: Chest, rib: Str, place: Int, flaw: Flaw) -> Text {
   (word, first, length) = (capitals(rib), letter_at(chest.word, place), chest.shape[place])
@@ -28,17 +67,8 @@ pub fn about_flaw(chest: Chest, rib: Str, place: Int, flaw: Flaw) -> Text {
   }
 }
 
-// `before` is the game as it was when she was asked to breathe out these ribs, and `after` is
-// what they left, which `has_no_way_on` if its baskets have no way on.
-pub fn about_verdict(
-  before: Game,
-  after: Game,
-  ribs: [Text],
-  verdict: Verdict,
-  has_no_way_on: Bool,
-) -> Text {
+fn about_verdict(before: Game, after: Game, ribs: [Text], verdict: Verdict) -> Text {
   match verdict {
-    :good(word) if has_no_way_on => "She breathes out {capitals(word)}. {ways_out}"
     :good(word) => "She breathes out {capitals(word)}. {stirring(before)}"
     :flawed(place, flaw) => about_flaw(before.chest, ribs[place], place, flaw)
     :already_said(word) => "She has already breathed {capitals(word)}. It has to be a new word."
