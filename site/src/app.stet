@@ -11,6 +11,7 @@ import ./playbill { Playbill }
 import ./progress { Progress }
 import ./scene { Scene }
 import ./sound
+import ./take_back_button { TakeBackButton }
 import ./walks { Walks }
 import ./wording
 
@@ -22,11 +23,11 @@ type Popup = help | walks | new_game
 var popup: Popup? = none
 
 // It stays true, so that the player is told just once, even if only some saves fail.
-var has_save_failed = false
+var has_any_save_failed = false
 
 task watch_the_saves {
-  await until play.has_save_failed or sound.has_save_failed
-  @has_save_failed = true
+  await until play.has_failed_to_save_game or sound.has_failed_to_save_setting
+  @has_any_save_failed = true
 }
 
 view Page() {
@@ -35,7 +36,7 @@ view Page() {
     <Scene/>
     <div class="notices">
       if play.has_no_way_on { <NoWayOn key={play.game.chest.word}/> }
-      if @has_save_failed { <Notice text="This browser couldn't save your changes."/> }
+      if @has_any_save_failed { <Notice text="This browser couldn't save your changes."/> }
       if links.refusal is some(text) { <Notice class="refusal" text={text}/> }
       if play.damage is some(damage) {
         <Notice
@@ -117,9 +118,6 @@ view Notice(text: Str, ...div) {
 view NoWayOn() {
   <div class="notice no-way-on" role="alert">
     "There's no way on."
-    <button class="primary" on.click={play.take_back()}>
-      <Icon name={icons.undo_2}/>
-      "Take that breath back"
-    </button>
+    <TakeBackButton/>
   </div>
 }

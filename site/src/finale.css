@@ -19,4 +19,4 @@ dt { font-size: 0.8rem; }
 dd { margin: 0; font: 700 1.7rem var(--font-heading); }
 
 .buttons { display: flex; gap: 8px; }
-.buttons button { flex: 1; height: 44px; }
+.buttons :global(button) { flex: 1; height: 44px; }

@@ -3,6 +3,7 @@ import icons { Icon }
 import widgets/toasts
 import ./links
 import ./play
+import ./take_back_button { TakeBackButton }
 import ./wording
 
 pub view Finale(on.restart) {
@@ -20,10 +21,7 @@ pub view Finale(on.restart) {
     </dl>
     <div class="buttons">
       if @is_out_of_breath {
-        <button class="primary" on.click={play.take_back()}>
-          <Icon name={icons.undo_2}/>
-          "Take that breath back"
-        </button>
+        <TakeBackButton/>
       } else {
         <button on.click={copy_story()}><Icon name={icons.share_2}/>"Copy the result"</button>
       }

@@ -26,7 +26,7 @@ live games = saved_games(on.game_change: forget_last_move(), on.bench_change: @r
 // The date of the walk that's showing, or none for the free game.
 pub live date = @games.date
 pub live outings = @games.outings
-pub live has_save_failed = @games.has_failed
+pub live has_failed_to_save_game = @games.has_failed
 
 live lexicon = list_of(@games.journal.edition)
 live replay = Replay(@games.journal, @lexicon)

@@ -4,7 +4,7 @@ import storage
 
 live muted = storage.slot("breathing-elephant-muted", false, shows_notice: false)
 pub live is_on = not @muted.value
-pub live has_save_failed = @muted.has_failed
+pub live has_failed_to_save_setting = @muted.has_failed
 
 // A browser allows sound only after a click or a key press, so this is made for the first note.
 var audio: AudioContext? = none
