@@ -41,7 +41,7 @@ view Page() {
       if play.damage is some(damage) {
         <Notice
           class="damage"
-          key={(play.date, play.game.seed)}
+          key={(play.shown, play.game.seed)}
           text={wording.about_damage(damage)}
         />
       }

@@ -52,7 +52,7 @@ pub view NewGame(on.close) {
     // The focus begins here, so that a second press of the key that opened this ends no game.
     <h2 tabindex="-1" autofocus>"Who will you wake?"</h2>
     if play.is_free_game_under_way {
-      if play.date is none {
+      if play.shown == :free {
         <p>"This ends the game that you're playing."</p>
       } else {
         <p>"This ends the free game that you were playing."</p>

@@ -31,10 +31,13 @@ pub view Finale(on.restart) {
 }
 
 fn story() -> Text {
-  date = play.date
-    else return wording.story(play.game, play.coughs, play.hints, play.own_ribs.size, play.points)
-  card = play.scorecard else panic("Every walk has a score.")
-  wording.walk_story(date, wording.headline(play.game), card, links.link_to(date))
+  match play.shown {
+    :free => wording.story(play.game, play.coughs, play.hints, play.own_ribs.size, play.points)
+    :walk(date) => {
+      card = play.scorecard else panic("Every walk has a score.")
+      wording.walk_story(date, wording.headline(play.game), card, links.link_to(date))
+    }
+  }
 }
 
 action copy_story() {

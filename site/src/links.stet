@@ -17,7 +17,7 @@ pub fn link_to(date: Date) -> Text { "{window.origin}{path()}?day={date}" }
 task follow_link {
   day = router.query("day") else return
   match read_link(day, saves.today()) {
-    :walk(date) => play.show(date)
+    :walk(date) => play.show(:walk(date))
     :still_to_come(date) => @refusal = "The walk for {date} is still to come."
     :too_early(date) => @refusal = "{date} is too early. The walks began on {daily.first_date}."
     :not_a_date => @refusal = "The day in that link is not a date."
@@ -30,7 +30,7 @@ task follow_link {
 task forget_refusal {
   run while @refusal is not none
 
-  shown = copy play.date
-  await until play.date != shown
+  was_shown = copy play.shown
+  await until play.shown != was_shown
   @refusal = none
 }

@@ -3,7 +3,6 @@ import widgets/toasts
 import ./baskets
 import ./breeds { Breed }
 import ./chest { Flaw }
-import ./daily { WalkDate }
 import ./damage { damage_to }
 import ./draft { Draft }
 import ./english { newest_edition }
@@ -13,7 +12,7 @@ import ./journal { Journal }
 import ./own_word
 import ./replay { Replay }
 import ./route
-import ./saves { list_of, saved_games }
+import ./saves { GameId, list_of, saved_games }
 import ./score { HintedPlace }
 import ./sound
 import ./tally
@@ -23,8 +22,7 @@ import ./wording { Remark }
 
 live games = saved_games(on.game_change: forget_last_move(), on.bench_change: @reply = none)
 
-// The date of the walk that's showing, or none for the free game.
-pub live date = @games.date
+pub live shown = @games.shown
 pub live outings = @games.outings
 pub live has_failed_to_save_game = @games.has_failed
 
@@ -47,17 +45,17 @@ live hinted_places = tally.hinted_places(@games.journal, @game)
 pub live damage = damage_to(@games.journal, @replay, @games.is_unreadable)
 
 // What's in each place of the chest so far.
-pub live ribs = @games.draft_of(@date).ribs_for(@game)
+pub live ribs = @games.draft_of(@shown).ribs_for(@game)
 pub live flaws = List.filled_by(@ribs.size, place => @game.chest.flaw(@lexicon, @ribs, place))
 live is_bench_empty = @ribs.all(rib => rib.is_empty())
 
 // Whether a new game would throw away something that the player could carry on with.
 pub live is_free_game_under_way = {
-  journal = @games.journal_of(none)
-  free = if @date is none { @game } else { Replay(journal, list_of(journal.edition)).game }
+  journal = @games.journal_of(:free)
+  free = if @shown == :free { @game } else { Replay(journal, list_of(journal.edition)).game }
   match free.stage() {
     :asleep | :walking =>
-      not free.breaths.is_empty() or @games.draft_of(none).ribs_for(free).any(rib => rib != "")
+      not free.breaths.is_empty() or @games.draft_of(:free).ribs_for(free).any(rib => rib != "")
     :out_of_breath => true
     :arrived | :overslept => false
   }
@@ -103,12 +101,12 @@ pub fn set_rib(place: Int, text: Str) {
   if @flaws[place] is none { sound.rib(place) }
 }
 
-fn put_on_bench(new_ribs: [Text]) { @games.set_draft(Draft.of(@game, new_ribs)) }
+fn put_on_bench(new_ribs: [Text]) { @games.set_draft(@shown, Draft.of(@game, new_ribs)) }
 
 pub fn hint() {
   Hint { place, rib } = next_hint(@game, @given_up, @ribs) else return say(why_no_hint())
   hinted = HintedPlace { word: @game.chest.word, place }
-  if not save(@date, it => it.add_hint(hinted)) { return }
+  if not save(@shown, it => it.add_hint(hinted)) { return }
   set_rib(place, rib)
   say(:hinted(Hint { place, rib }))
 }
@@ -128,7 +126,7 @@ pub fn exhale() {
   verdict = @game.chest.judge(@lexicon, tried)
   if verdict is :good(_) | :not_a_word(_) {
     // Trying the very same ribs again is still the one mistake.
-    is_saved = save(@date, it => if it.exhales.last() != tried { it.exhales.push(copy tried) })
+    is_saved = save(@shown, it => if it.exhales.last() != tried { it.exhales.push(copy tried) })
     if not is_saved { return }
   }
 
@@ -156,7 +154,7 @@ fn cough(letters: Str) {
 pub fn take_back() {
   list = copy @lexicon
   last = copy @game.breaths.last() else panic("Only a breath can leave her with no way on.")
-  if not save(@date, it => _ = way_back.take_back(edit it, list)) { return }
+  if not save(@shown, it => _ = way_back.take_back(edit it, list)) { return }
   forget_last_move()
   put_on_bench(last.ribs)
   say(:took_back(last.new_word))
@@ -172,18 +170,18 @@ pub fn start_at(typed: Str) {
 fn new_seed() -> u32 { u32(Random.below(1_000_000_000)) }
 
 fn replace_free_game(fresh: Journal) {
-  if save(none, it => it = copy fresh) { show(none) }
+  if save(:free, it => it = copy fresh) { show(:free) }
 }
 
-// Shows the walk for a date, or the free game, as it was left.
-pub fn show(walk: WalkDate?) {
-  @games.show(walk)
+// Shows a game as it was left.
+pub fn show(id: GameId) {
+  @games.show(id)
   forget_last_move()
 }
 
 // Returns false if the move wasn't made, because this tab had fallen behind.
-fn save(walk: WalkDate?, make_move: pure fn(edit Journal)) -> Bool {
-  is_made = @games.change(walk, make_move)
+fn save(id: GameId, make_move: pure fn(edit Journal)) -> Bool {
+  is_made = @games.change(id, make_move)
   if not is_made { toasts.show(wording.caught_up) }
   is_made
 }

@@ -8,9 +8,9 @@ pub view Playbill() {
     if not play.is_over and play.points is some(points) {
       <b class="score">{wording.score_line(points)}</b>
     }
-    if play.date is some(date) {
+    if play.shown is :walk(date) {
       <span class="date">"Walk of {date}"</span>
-      <button class="plain" on.click={play.show(none)}>"Free game"</button>
+      <button class="plain" on.click={play.show(:free)}>"Free game"</button>
     }
   </div>
 }

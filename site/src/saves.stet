@@ -1,5 +1,4 @@
-// Where the games are kept. Each has its own keys, for its moves and for its bench. A game is named
-// by its walk's date, or by none if it's the free game.
+// Where the games are kept. Each has its own keys, for its moves and for its bench.
 import json { Json }
 import locale
 import storage
@@ -12,8 +11,23 @@ import ./lexicon { Lexicon }
 import ./shelf { shelf }
 import ./walk { Walk }
 
+// Which of the saved games is meant.
+pub type GameId = free | walk(WalkDate)
+
+// How the choice of game is saved. It names no walk while the free game is showing.
 data Showing { walk: WalkDate? = none }
 Showing is Json
+
+fn Showing.new(id: GameId) -> Showing {
+  match id {
+    :free => Showing {}
+    :walk(date) => Showing { walk: date }
+  }
+}
+
+fn Showing.id(self) -> GameId {
+  if @walk is some(date) { :walk(date) } else { :free }
+}
 
 // A list is slow to build, so each is built once, when a game first needs it.
 live first_list = Frozen.of(english.built_in_list(:first))
@@ -65,17 +79,64 @@ pub helper saved_games(on.game_change, on.bench_change) {
     or @benches.has_failed
 
   // These three are about the game that's showing.
-  pub live date = @showing.value.walk
-  pub live journal = journal_of(@date)
+  pub live shown = @showing.value.id()
+  pub live journal = journal_of(@shown)
 
-  pub live is_unreadable = match @date {
-    some(date) => @walks.texts.has("{date}") and walk_on(date) is none
-    none => @free_game.is_unreadable
+  pub live is_unreadable = match @shown {
+    :free => @free_game.is_unreadable
+    :walk(date) => has_opened(date) and walk_on(date) is none
   }
 
   // Every walk that has been opened, and can be read. Only a damaged one has to be replayed.
   pub live outings =
     @walks.texts.keys().filter_map(name => outing_on(try WalkDate.of(try Date.parse(name))))
+
+  pub fn journal_of(id: GameId) -> Journal {
+    match id {
+      :free => @free_game.value
+      :walk(date) => walk_on(date)?.journal(date) else journal_on(date)
+    }
+  }
+
+  pub fn draft_of(id: GameId) -> Draft {
+    match id {
+      :free => @free_bench.value
+      :walk(date) => draft_on(date) else Draft {}
+    }
+  }
+
+  pub fn set_draft(id: GameId, draft: Draft) {
+    match id {
+      :free => @free_bench.set(draft)
+      :walk(date) => @benches.set("{date}", json.encode(draft))
+    }
+  }
+
+  // A move is meant for what's drawn. If another tab has moved on from that, and this one hadn't
+  // heard, it catches up instead, and this returns false.
+  pub fn change(id: GameId, make_move: pure fn(edit Journal)) -> Bool {
+    (was_shown, drawn) = (copy @shown, journal_of(id))
+    catch_up()
+    if @shown != was_shown { return false }
+
+    match id {
+      :free => @free_game.change(it => it.move_on_from(drawn, make_move))
+      :walk(date) => change_walk(date, drawn, make_move)
+    }
+  }
+
+  // A walk's first opening is saved, since the streak goes by it.
+  pub fn show(id: GameId) {
+    catch_up()
+    if id is :walk(date) and not has_opened(date) { keep(date, Walk(date, today())) }
+    @showing.set(Showing(id))
+  }
+
+  fn has_opened(date: Date) -> Bool { @walks.texts.has("{date}") }
+
+  fn walk_on(date: Date) -> Walk? { json.try_decode<Walk>(try @walks.texts.get("{date}")) }
+
+  fn draft_on(date: Date) -> Draft? { json.try_decode<Draft>(try @benches.texts.get("{date}")) }
 
   fn outing_on(date: Date) -> Outing? {
     walk = try walk_on(date)
@@ -84,45 +145,11 @@ pub helper saved_games(on.game_change, on.bench_change) {
     Outing { date, is_on_time: walk.first_opened == date, standing }
   }
 
-  fn walk_on(date: Date) -> Walk? { json.try_decode<Walk>(try @walks.texts.get("{date}")) }
-
-  pub fn journal_of(game: WalkDate?) -> Journal {
-    walk_date = game else return @free_game.value
-    walk_on(walk_date)?.journal(walk_date) else journal_on(walk_date)
-  }
-
-  pub fn draft_of(game: WalkDate?) -> Draft {
-    walk_date = game else return @free_bench.value
-    text = @benches.texts.get("{walk_date}") else return Draft {}
-    json.try_decode<Draft>(text) else Draft {}
-  }
-
-  // A walk's first opening is saved, since the streak goes by it.
-  pub fn show(game: WalkDate?) {
-    catch_up()
-    if game is some(date) and not @walks.texts.has("{date}") { keep(date, Walk(date, today())) }
-    @showing.set(Showing { walk: game })
-  }
-
-  pub fn set_draft(draft: Draft) {
-    match @date {
-      some(date) => @benches.set("{date}", json.encode(draft))
-      none => @free_bench.set(draft)
-    }
-  }
-
-  // A move is meant for what's drawn. If another tab has moved on from that, and this one hadn't
-  // heard, it catches up instead, and this returns false.
-  pub fn change(game: WalkDate?, make_move: pure fn(edit Journal)) -> Bool {
-    (drawn_date, drawn) = (copy @date, journal_of(game))
-    catch_up()
-    if @date != drawn_date { return false }
-
-    walk_date = game else return @free_game.change(it => it.move_on_from(drawn, make_move))
-    walk = walk_on(walk_date) else Walk(walk_date, today())
-    var newest = walk.journal(walk_date)
+  fn change_walk(date: Date, drawn: Journal, make_move: pure fn(edit Journal)) -> Bool {
+    walk = walk_on(date) else Walk(date, today())
+    var newest = walk.journal(date)
     if not newest.move_on_from(drawn, make_move) { return false }
-    keep(walk_date, walk.with_moves(walk_date, newest, list_of(newest.edition)))
+    keep(date, walk.with_moves(date, newest, list_of(newest.edition)))
     true
   }
 

@@ -37,9 +37,9 @@ pub view Walks(on.close) {
         <li>
           <button
             class="plain"
-            aria-current={if date == play.date { "true" }}
+            aria-current={if play.shown == :walk(date) { "true" }}
             on.click={
-              play.show(date)
+              play.show(:walk(date))
               on.close()
             }
           >
