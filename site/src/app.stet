@@ -12,13 +12,13 @@ import ./progress { Progress }
 import ./scene { Scene }
 import ./sound
 import ./take_back_button { TakeBackButton }
-import ./walks { Walks }
+import ./walk_list { WalkList }
 import ./wording
 
 // No move is saved without the check that it's for the game that the player could see.
 claim never uses Storage.set except [play.save, play.put_on_bench, play.show, sound.toggle]
 
-type Popup = help | walks | new_game
+type Popup = help | walk_list | new_game
 
 var popup: Popup? = none
 
@@ -59,7 +59,7 @@ view Page() {
     </div>
     match @popup {
       some(:help) => <Help on.close={@popup = none}/>
-      some(:walks) => <Walks on.close={@popup = none}/>
+      some(:walk_list) => <WalkList on.close={@popup = none}/>
       some(:new_game) => <NewGame on.close={@popup = none}/>
       none => {}
     }
@@ -87,7 +87,7 @@ view Marquee() {
         <Icon name={icons.book_open}/>
         <span>"How to play"</span>
       </button>
-      <button aria-label="Daily walk" data-tip="Daily walk" on.click={@popup = :walks}>
+      <button aria-label="Daily walk" data-tip="Daily walk" on.click={@popup = :walk_list}>
         <Icon name={icons.calendar_days}/>
         <span class="lasting">"Daily walk"</span>
       </button>

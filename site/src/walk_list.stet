@@ -5,7 +5,7 @@ import ./play
 import ./saves
 import ./wording
 
-pub view Walks(on.close) {
+pub view WalkList(on.close) {
   var today = saves.today()
 
   // The list may be left open past midnight.
