@@ -5,7 +5,7 @@ import ./shape { RibLength }
 pub data Point { x: F64, y: F64 }
 
 pub const middle = 352.0
-pub const spine_y = 204.0
+const spine_y = 204.0
 const bead_pitch = 40.0
 const half_width = 166.0
 const floor_y = 548.0

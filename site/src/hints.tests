@@ -4,7 +4,7 @@ import ./breeds { Breed }
 import ./test_helpers/games { cat_on, one_way_on }
 import ./test_helpers/lists { each_list, newest_list, words }
 
-test "a hint gives up a rib sooner than lead to a dead end" (seed: u16) {
+test "a hint changes a rib sooner than lead to a dead end" (seed: u16) {
   game = cat_on(one_way_on, seed)
   expect next_hint(game, [], ["", "also", "tug"]) == Hint { place: 0, rib: "cod" }
   expect next_hint(game, [], words("cod also tug")) == Hint { place: 2, rib: "tot" }

@@ -2,7 +2,7 @@
 import random { Rng }
 import ./chest { Chest }
 import ./lexicon { Lexicon }
-import ./shape { RibLength, Shape, can_follow, deeper_shapes, depth }
+import ./shape { Shape, can_follow, deeper_shapes, depth }
 
 // One way to fill a chest.
 pub data Answer { ribs: List<Text>, word: Text }

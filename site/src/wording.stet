@@ -136,7 +136,7 @@ pub table weekday(number: Int) -> Str {
   else => "Sunday"
 }
 
-pub fn out_of_100(points: Int) -> Text { "{points} of 100" }
+fn out_of_100(points: Int) -> Text { "{points} of 100" }
 
 // A walk has no standing until it has been opened.
 pub fn standing(of_walk: Standing?) -> Text {

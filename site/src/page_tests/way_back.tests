@@ -285,7 +285,7 @@ test "a walk's copied result has no row for a breath that was taken back" {
     """
 }
 
-test "a walk that was saved past a chest with no way on gets back, and keeps its hint and its cough" {
+test "a walk that was saved at LATEX goes back twice, and keeps its hint and its cough" {
   set_time_limit(120s)
   tab = open_old_walk(old_walk_at_latex)
   expect tab.is_visible("Out of breath") and score(tab) == 78
