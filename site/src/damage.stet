@@ -8,6 +8,8 @@ pub type Damage = unreadable | partly_lost
 
 // If the save `is_unreadable`, the journal is just the fresh one that took its place.
 pub fn damage_to(journal: Journal, replay: Replay, is_unreadable: Bool) -> Damage? {
+  claim (result is none) == (not is_unreadable and is_whole(journal, replay))
+
   if is_unreadable { return :unreadable }
   if is_whole(journal, replay) { none } else { :partly_lost }
 }
