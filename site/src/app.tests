@@ -1,7 +1,7 @@
 // The page as a whole, with its help, its sound and its tooltips.
 import test_tabs { css, open_tab, wait }
-import ../test_helpers/player { breathe_well, cough, open_page, type_ribs }
-import ../test_helpers/screen { endings }
+import ./test_helpers/player { breathe_well, cough, open_page, type_ribs }
+import ./test_helpers/screen { endings }
 
 with test_tabs
 
